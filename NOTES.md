@@ -1,0 +1,22 @@
+# Notes
+
+## Open questions about the spec
+- **How wide is a word?** A 64-bit word holds the links of 11 dots, and taps can turn 11 dots into
+  at most 3^11 = 177,147 graphs. The spec speaks of millions, so a word here has 128 bits. It holds
+  16 dots, and a larger network is refused.
+- **Which graphs have to be exhausted?** Taps can be undone, so running out of graphs at the
+  target's end would also settle a puzzle. The spec says "the reachable graphs", so the search goes
+  on until the start's end has run out too, though that can take longer.
+- **Do names matter?** They do here: the target A-B-C isn't met by A-C-B, since each dot stands for
+  a particular quantum bit.
+- **What's a move?** A tap and a removal count as one move each. Removing a dot takes its links away
+  and changes no others, as a measurement in the Z basis does.
+
+## Rules that must always hold
+1. A tap toggles every link among the dot's neighbors, and no other link.
+2. Tapping the same dot twice restores the graph exactly.
+3. No dot ever links to itself.
+4. A solution never removes a dot that the target keeps.
+5. Following a solution from the start gives exactly the target.
+6. No solution is shorter than the one that's printed, and a hint is always a step along a shortest one.
+7. A target is called unreachable only after the reachable graphs have been exhausted.
