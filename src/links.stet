@@ -1,0 +1,139 @@
+// The links among 16 dots, packed into one 128-bit word.
+//
+// Dots 0 to 7 are the low dots, and 8 to 15 the high ones. Each half of the word is an 8 by 8 grid
+// of bits, with a byte for each row:
+// - `across` has a row for each low dot and a column for each high one.
+// - `within` has the links between low dots above its diagonal, and those between high dots below
+//   it. The diagonal is spare, so there's no bit for a link from a dot to itself.
+//
+// In this layout, a few multiplications give the mask of all the links among any set of dots.
+
+pub const max_dots = 16
+
+pub type Dot = Int where 0 <= it < max_dots
+
+// A set of dots, with a bit for each.
+pub type Dots = u16
+
+pub data Links { across: u64, within: u64 }
+
+pub const no_links = Links { across: 0, within: 0 }
+
+const first_column: u64 = 0x0101_0101_0101_0101
+const diagonal: u64 = 0x8040_2010_0804_0201
+const above_diagonal: u64 = 0x0080_c0e0_f0f8_fcfe
+const below_diagonal: u64 = 0x7f3f_1f0f_0703_0100
+
+// Toggles every link among the dot's neighbors.
+pub inline fn tap(links: Links, dot: Dot) -> Links {
+  claim every a in 0..16, b in 0..16 {
+    is_linked(result, a, b)
+      == (is_linked(links, a, b)
+        != (a != b and is_linked(links, dot, a) and is_linked(links, dot, b)))
+  } by bits
+
+  links.xor(among(neighbors(links, dot)))
+}
+
+pub proof fn tapping_twice_restores_the_word(links: Links, dot: Dot) {
+  claim tap(tap(links, dot), dot) == links by bits
+}
+
+pub inline fn neighbors(links: Links, dot: Dot) -> Dots {
+  claim every other in 0..16 { has(result, other) == is_linked(links, dot, other) } by bits
+
+  // No dot is ever its own neighbor.
+  claim not has(result, dot) by bits
+
+  Links { across, within } = links
+  if dot < 8 {
+    low_links = within & above_diagonal
+    join(row(low_links, dot) | column(low_links, dot), row(across, dot))
+  } else {
+    high_links = within & below_diagonal
+    join(column(across, dot - 8), row(high_links, dot - 8) | column(high_links, dot - 8))
+  }
+}
+
+// Returns every link that's possible between two of these dots.
+pub inline fn among(dots: Dots) -> Links {
+  claim every a in 0..16, b in 0..16 {
+    is_linked(result, a, b) == (a != b and has(dots, a) and has(dots, b))
+  } by bits
+
+  low = u8.wrap(dots)
+  high = u8(dots >> 8)
+  within = (grid(low, low) & above_diagonal) | (grid(high, high) & below_diagonal)
+  Links { across: grid(low, high), within }
+}
+
+pub inline fn Links.xor(self, other: Links) -> Links {
+  Links { across: @across ^ other.across, within: @within ^ other.within }
+}
+
+pub inline fn Links.masked(self, mask: Links) -> Links {
+  Links { across: @across & mask.across, within: @within & mask.within }
+}
+
+pub inline fn only(dot: Dot) -> Dots { u16(1) << dot }
+
+pub fn without(dots: Dots, dot: Dot) -> Dots {
+  claim every other in 0..16 { has(result, other) == (has(dots, other) and other != dot) } by bits
+
+  dots & ~only(dot)
+}
+
+pub inline fn has(dots: Dots, dot: Dot) -> Bool { (dots >> dot) & 1 == 1 }
+
+// Calls `visit` with each of the dots, in rising order.
+pub inline fn each_dot(dots: Dots, visit: fn(Dot)) {
+  var rest = dots
+  while rest != 0 {
+    visit(rest.trailing_zeros())
+    rest &= rest - 1
+  }
+}
+
+inline fn join(low: u8, high: u8) -> Dots { u16(low) | (u16(high) << 8) }
+
+inline fn row(bits: u64, index: Int) -> u8 {
+  require 0 <= index < 8
+
+  u8.wrap(bits >> (8 * index))
+}
+
+// The multiplication moves the first bit of each row into the top byte, with no carries.
+inline fn column(bits: u64, index: Int) -> u8 {
+  require 0 <= index < 8
+
+  u8((((bits >> index) & first_column) *% 0x0102_0408_1020_4080) >> 56)
+}
+
+// Returns the grid that has a bit wherever one of these rows crosses one of these columns.
+inline fn grid(rows: u8, columns: u8) -> u64 {
+  // Each row's bit is put on the diagonal, carried to the top of its byte, and shifted to the
+  // bottom.
+  on_diagonal = (u64(rows) *% first_column) & diagonal
+  (((on_diagonal +% 0x7f7f_7f7f_7f7f_7f7f) >> 7) & first_column) *% u64(columns)
+}
+
+// The layout, a link at a time. The claims say that the masks and multiplications agree with it.
+pub spec fn is_linked(links: Links, a: Dot, b: Dot) -> Bool {
+  lesser = min(a, b)
+  greater = max(a, b)
+  if a == b {
+    false
+  } else if greater < 8 {
+    is_set(links.within, lesser, greater)
+  } else if lesser < 8 {
+    is_set(links.across, lesser, greater - 8)
+  } else {
+    is_set(links.within, greater - 8, lesser - 8)
+  }
+}
+
+spec fn is_set(bits: u64, row_index: Int, column_index: Int) -> Bool {
+  require 0 <= row_index < 8, 0 <= column_index < 8
+
+  (bits >> (8 * row_index + column_index)) & 1 == 1
+}

@@ -1,0 +1,68 @@
+// The game as SPEC.md words it, a link at a time, for the tests to compare the packed code with.
+import random
+import ./links { Dots, among, no_links, only }
+import ./network { Move, Network }
+
+// rows[a] has bit b set if a is linked to b.
+pub data Graph { dots: u16, rows: [u16; 16] }
+
+pub fn Graph.has_dot(self, dot: Int) -> Bool { (@dots >> dot) & 1 == 1 }
+
+pub fn Graph.has_link(self, a: Int, b: Int) -> Bool { (@rows[a] >> b) & 1 == 1 }
+
+fn Graph.toggle(edit self, a: Int, b: Int) {
+  @rows[a] ^= u16(1) << b
+  @rows[b] ^= u16(1) << a
+}
+
+pub fn Graph.after(self, move: Move) -> Graph {
+  var next = self
+  match move {
+    :tap(dot) => for a in 0..16 {
+      if not @has_link(dot, a) { continue }
+      for b in 0..a {
+        if @has_link(dot, b) { next.toggle(a, b) }
+      }
+    }
+    :remove(dot) => {
+      next.dots &= ~(u16(1) << dot)
+      for other in 0..16 {
+        if @has_link(dot, other) { next.toggle(dot, other) }
+      }
+    }
+  }
+
+  next
+}
+
+pub fn unpacked(network: Network) -> Graph {
+  var rows = [u16(0); 16]
+  for a in 0..16 {
+    for b in 0..16 {
+      if network.has_link(a, b) { rows[a] |= u16(1) << b }
+    }
+  }
+
+  Graph { dots: network.dots, rows }
+}
+
+// Picks this many dots of the pool, so that small networks use every part of the word.
+pub fn random_dots(edit rng: random.Rng, count: Size, pool: Dots = 0xffff) -> Dots {
+  var candidates = List<Int>(), dots: Dots = 0
+  links.each_dot(pool, dot => candidates.push(dot))
+  for dot in rng.sample(candidates, count) { dots |= only(dot) }
+  dots
+}
+
+// Returns a network that may be sparse, dense or in between.
+pub fn random_network(edit rng: random.Rng, dots: Dots) -> Network {
+  density = 0.2 + 0.6 * rng.float()
+  var chosen = no_links
+  for a in 0..16 {
+    for b in 0..a {
+      if rng.chance(density) { chosen = chosen.xor(among(only(a) | only(b))) }
+    }
+  }
+
+  Network(dots, chosen)
+}
