@@ -1,0 +1,108 @@
+// Networks as people write them. "A-B-C A-D E" has the links A-B, B-C and A-D, and a lone dot E.
+import unicode
+import ./links { Dot, Dots, Links, among, each_dot, has, max_dots, neighbors, no_links, only }
+import ./network { Network }
+
+const separators = ascii_set(" \t\r\n,")
+
+pub type Mistake =
+  | no_dots
+  | bad_word(Text)
+  | self_link(Text)
+  | too_many_dots(Text)
+  | unknown_dot(Text)
+
+pub fn Mistake.message(self) -> Text {
+  match self {
+    :no_dots => "a network needs at least one dot"
+    :bad_word(word) => "can't read \"{word}\": write names of letters and digits, as in A-B-C D"
+    :self_link(name) => "{name} can't link to itself"
+    :too_many_dots(name) => "there's no room for {name}: a network has at most {max_dots} dots"
+    :unknown_dot(name) => "the start has no dot named \"{name}\""
+  }
+}
+
+// The dots' names, in the order in which the start first mentions them.
+pub type Names { by_dot: List<Text> } where by_dot.size <= max_dots
+
+// Reads a starting network, which gives the dots their names.
+pub fn read_start(text: Str) -> (Names, Network) {
+  var by_dot = List<Text>()
+  for chain in chains(text) {
+    for name in chain {
+      if by_dot.has(name) { continue }
+      if by_dot.size == max_dots { fail Mistake.too_many_dots(name) }
+      by_dot.push(name)
+    }
+  }
+
+  names = Names { by_dot }
+  start = names.read(text)
+  (names, start)
+}
+
+// Reads a network of dots that already have names. A link that's written twice is still one link.
+pub fn Names.read(self, text: Str) -> Network {
+  var dots: Dots = 0, written = no_links
+  for chain in chains(text) {
+    for i, name in chain {
+      dot = @dot(name)
+      dots |= only(dot)
+      if i == 0 { continue }
+
+      previous = @dot(chain[i - 1])
+      if previous == dot { fail Mistake.self_link(name) }
+      if not has(neighbors(written, dot), previous) {
+        written = written.xor(among(only(dot) | only(previous)))
+      }
+    }
+  }
+
+  if dots == 0 { fail Mistake.no_dots }
+  Network(dots, written)
+}
+
+pub fn Names.dot(self, name: Str) -> Dot {
+  @by_dot.find_where(known => known == name) else fail Mistake.unknown_dot(name)
+}
+
+pub fn Names.name(self, dot: Dot) -> Str { @by_dot[dot] }
+
+// Writes each link, and then each dot that has none.
+pub fn Names.network_text(self, network: Network) -> Text {
+  var words = @link_words(network.links)
+  each_dot(network.dots, dot => {
+    if neighbors(network.links, dot) == 0 { words.push(@name(dot)) }
+  })
+
+  words.join(" ")
+}
+
+pub fn Names.link_words(self, written: Links) -> List<Text> {
+  var words = List<Text>()
+  for dot in 0..@by_dot.size {
+    each_dot(neighbors(written, dot), other => {
+      if dot < other { words.push("{@name(dot)}-{@name(other)}") }
+    })
+  }
+
+  words
+}
+
+// Splits the text into words, and each word into the names that it joins.
+fn chains(text: Str) -> List<List<Str>> {
+  var all = List<List<Str>>()
+  for word in text.split_in(separators) {
+    if word.is_empty() { continue }
+    chain = word.split('-').list()
+    if not chain.all(is_name) { fail Mistake.bad_word(word) }
+    all.push(chain)
+  }
+
+  all
+}
+
+fn is_name(text: Str) -> Bool {
+  not text.is_empty()
+    and text.char_list().all(c => unicode.is_letter(c) or c.is_digit() or c == '_')
+}

@@ -1,0 +1,49 @@
+// A puzzle, and the file that staff write it in:
+//
+//     # Link the two ends, and measure the middle.
+//     start:  A-B-C
+//     target: A-C
+import ./network { Network }
+import ./notation { Names }
+
+// The target has no dot that the start lacks.
+pub data Puzzle { start: Network, target: Network } where target.dots & ~start.dots == 0
+
+pub data BadFile { message: Text }
+
+type Label = start | target
+
+// What follows a label in the file.
+type Entry { line_number: Int, text: Str }
+
+pub fn read(file: Str) -> (Names, Puzzle) {
+  var entries = Map<Label, Entry>()
+  for index, line in file.trim_prefix("\u{feff}").lines() {
+    line_number = index + 1
+    (content, _) = line.cut('#')
+    if content.is_blank() { continue }
+
+    (word, rest) = content.cut(':')
+    (some(label), some(text)) = (Label.from_name(word.trim()), rest)
+      else fail at_line(line_number, "expected \"start:\" or \"target:\", and then a network")
+    if entries.has(label) { fail at_line(line_number, "there's already a {label.name}") }
+    entries[label] = Entry { line_number, text }
+  }
+
+  first = entries.get(:start) else fail BadFile { message: "there's no \"start:\" line" }
+  last = entries.get(:target) else fail BadFile { message: "there's no \"target:\" line" }
+  (names, start) = notation.read_start(first.text) catch mistake {
+    fail at_line(first.line_number, mistake.message())
+  }
+
+  target = names.read(last.text) catch mistake { fail at_line(last.line_number, mistake.message()) }
+  (names, Puzzle { start, target })
+}
+
+pub fn Puzzle.text(self, names: Names) -> Text {
+  "start:  {names.network_text(@start)}\ntarget: {names.network_text(@target)}\n"
+}
+
+fn at_line(line_number: Int, message: Str) -> BadFile {
+  BadFile { message: "line {line_number}: {message}" }
+}
