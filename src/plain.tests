@@ -35,6 +35,38 @@ pub fn Graph.after(self, move: Move) -> Graph {
   next
 }
 
+// Returns every graph that can be reached, with the fewest moves that it takes. A move is any tap,
+// or the removal of one of the `removable` dots, in any order.
+pub fn distances(starts: [Graph], removable: u16 = 0) -> Map<Graph, Int> {
+  var found = Map<Graph, Int>(), queue = Deque<Graph>()
+  for start in starts {
+    found[start] = 0
+    queue.push_back(start)
+  }
+
+  while queue.pop_front() is some(graph) {
+    for move in graph.moves(removable) {
+      next = graph.after(move)
+      if found.has(next) { continue }
+      found[next] = found[graph] + 1
+      queue.push_back(next)
+    }
+  }
+
+  found
+}
+
+fn Graph.moves(self, removable: u16) -> List<Move> {
+  var moves = List<Move>()
+  for dot in 0..16 {
+    if not @has_dot(dot) { continue }
+    moves.push(:tap(dot))
+    if (removable >> dot) & 1 == 1 { moves.push(:remove(dot)) }
+  }
+
+  moves
+}
+
 pub fn unpacked(network: Network) -> Graph {
   var rows = [u16(0); 16]
   for a in 0..16 {

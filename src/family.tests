@@ -1,0 +1,58 @@
+import random
+import ./links { among }
+import ./network { Move, Network }
+import ./plain
+
+type DotCount = Int where 1 <= it <= 6
+type OneToThree = Int where 1 <= it <= 3
+
+// The batches are tiny, so that a layer takes several.
+test "each layer is what a plain search finds" (
+  seed: u32,
+  dot_count: DotCount,
+  seed_count: OneToThree,
+  batch_size: OneToThree,
+) {
+  var rng = random.new(seed)
+  dots = plain.random_dots(edit rng, dot_count)
+  var starts = List<Network>()
+  for _ in 0..seed_count { starts.push(plain.random_network(edit rng, dots)) }
+  expected = plain.distances(starts.map(plain.unpacked))
+
+  var family = Family(dots, starts.map(start => start.links))
+  while not family.is_exhausted() {
+    expect family.frontier_size() == expected.count((_, distance) => distance == family.depth)
+    family.advance(batch_size)
+  }
+
+  expect family.size() == expected.size
+  for shard in family.shards {
+    for graph in shard.set.graphs {
+      expect family.distance(graph) == expected[plain.unpacked(Network(dots, graph))]
+    }
+  }
+}
+
+test "the way back takes one tap for each layer" (seed: u32, depth: OneToThree) {
+  var rng = random.new(seed)
+  start = plain.random_network(edit rng, 0xffff)
+  var family = Family(start.dots, [start.links])
+  for _ in 0..depth { family.advance() }
+
+  if family.find_in_frontier(_ => true) is some(graph) {
+    taps = family.taps_to_seed(graph)
+    expect taps.size == depth
+    expect Network(start.dots, graph).after_all(taps.map(dot => Move.tap(dot))) == start
+  } else {
+    expect family.is_exhausted()
+  }
+}
+
+test "a complete graph's family is itself and a star for each dot" {
+  var family = Family(0xffff, [among(0xffff)])
+  family.advance()
+  expect family.frontier_size() == 16
+  family.advance()
+  expect family.is_exhausted() and family.size() == 17
+  expect family.distance(links.no_links) is none
+}
