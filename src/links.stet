@@ -75,6 +75,11 @@ pub inline fn Links.masked(self, mask: Links) -> Links {
   Links { across: @across & mask.across, within: @within & mask.within }
 }
 
+pub fn Links.count(self) -> Int { @across.count_ones() + @within.count_ones() }
+
+// Returns the word that has just the link between these two dots.
+pub fn link(a: Dot, b: Dot) -> Links { among(only(a) | only(b)) }
+
 pub inline fn only(dot: Dot) -> Dots { u16(1) << dot }
 
 pub fn without(dots: Dots, dot: Dot) -> Dots {

@@ -1,8 +1,9 @@
 import random
+import ./links { link }
 import ./plain
 
 test "tapping the middle of a star links all of its points" {
-  star = among(only(0) | only(3)).xor(among(only(0) | only(8))).xor(among(only(0) | only(15)))
+  star = link(0, 3).xor(link(0, 8)).xor(link(0, 15))
   dots = only(0) | only(3) | only(8) | only(15)
   expect Network(dots, star).after(:tap(0)) == Network(dots, among(dots))
   expect Network(dots, star).after(:tap(8)) == Network(dots, star)

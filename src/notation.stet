@@ -1,6 +1,6 @@
 // Networks as people write them. "A-B-C A-D E" has the links A-B, B-C and A-D, and a lone dot E.
 import unicode
-import ./links { Dot, Dots, Links, among, each_dot, has, max_dots, neighbors, no_links, only }
+import ./links { Dot, Dots, Links, each_dot, has, link, max_dots, neighbors, no_links, only }
 import ./network { Network }
 
 const separators = ascii_set(" \t\r\n,")
@@ -52,9 +52,7 @@ pub fn Names.read(self, text: Str) -> Network {
 
       previous = @dot(chain[i - 1])
       if previous == dot { fail Mistake.self_link(name) }
-      if not has(neighbors(written, dot), previous) {
-        written = written.xor(among(only(dot) | only(previous)))
-      }
+      if not has(neighbors(written, dot), previous) { written = written.xor(link(dot, previous)) }
     }
   }
 

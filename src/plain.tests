@@ -1,6 +1,6 @@
 // The game as SPEC.md words it, a link at a time, for the tests to compare the packed code with.
 import random
-import ./links { Dots, among, no_links, only }
+import ./links { Dots, link, no_links, only }
 import ./network { Move, Network }
 
 // rows[a] has bit b set if a is linked to b.
@@ -67,6 +67,17 @@ fn Graph.moves(self, removable: u16) -> List<Move> {
   moves
 }
 
+pub fn Graph.packed(self) -> Network {
+  var all = no_links
+  for a in 0..16 {
+    for b in 0..a {
+      if @has_link(a, b) { all = all.xor(link(a, b)) }
+    }
+  }
+
+  Network(@dots, all)
+}
+
 pub fn unpacked(network: Network) -> Graph {
   var rows = [u16(0); 16]
   for a in 0..16 {
@@ -92,7 +103,7 @@ pub fn random_network(edit rng: random.Rng, dots: Dots) -> Network {
   var chosen = no_links
   for a in 0..16 {
     for b in 0..a {
-      if rng.chance(density) { chosen = chosen.xor(among(only(a) | only(b))) }
+      if rng.chance(density) { chosen = chosen.xor(link(a, b)) }
     }
   }
 

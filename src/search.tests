@@ -1,0 +1,98 @@
+import random
+import ./links { link }
+import ./network { Network }
+import ./notation
+import ./plain
+import ./puzzle as puzzles
+
+type DotCount = Int where 1 <= it <= 7
+type RemovalCount = Int where 0 <= it <= 3
+
+// The plain search tries removals between the taps too, and only goes forward.
+fn check_against_plain(given: Puzzle) {
+  start = plain.unpacked(given.start)
+  target = plain.unpacked(given.target)
+  distances = plain.distances([start], removable: start.dots & ~target.dots)
+  match solve(given) {
+    :solved(moves) => {
+      expect distances.get(target) == moves.size
+
+      var graph = start
+      for move in moves {
+        expect graph.has_dot(move.dot())
+        graph = graph.after(move)
+      }
+
+      expect graph == target
+    }
+    :unreachable(searched) => {
+      expect not distances.has(target)
+      expect searched == distances.count((graph, _) => graph.dots == start.dots)
+    }
+  }
+}
+
+test "a scrambled start is solved in the fewest moves" (
+  seed: u32,
+  dot_count: DotCount,
+  removal_count: RemovalCount,
+) {
+  var rng = random.new(seed)
+  start = plain.random_network(edit rng, plain.random_dots(edit rng, dot_count))
+  var scrambled = start
+  for _ in 0..100 { scrambled = scrambled.after(:tap(rng.below(max_dots))) }
+  kept = plain.random_dots(edit rng, max(dot_count - removal_count, 1), pool: start.dots)
+  check_against_plain(Puzzle { start, target: Network(kept, scrambled.links) })
+}
+
+test "any target is solved, or else every reachable graph is counted" (
+  seed: u32,
+  dot_count: DotCount,
+  removal_count: RemovalCount,
+) {
+  var rng = random.new(seed)
+  start = plain.random_network(edit rng, plain.random_dots(edit rng, dot_count))
+  kept = plain.random_dots(edit rng, max(dot_count - removal_count, 1), pool: start.dots)
+  check_against_plain(Puzzle { start, target: plain.random_network(edit rng, kept) })
+}
+
+// Small starts seldom have a frontier that outnumbers the completions, but this one does.
+test "the two ends meet when a dot has to be removed" {
+  (_, start) = notation.read_start("A-B-C-D-E-F-G-H-A-D B-F C-H")
+  distances = plain.distances([plain.unpacked(start)], removable: 1)
+  for moves in 5..=8 {
+    far = distances.filter_map((graph, distance) => {
+      if distance == moves and not graph.has_dot(0) { graph } else { none }
+    })
+
+    expect not far.is_empty()
+    for graph in far.first_items(5) {
+      expect solve(Puzzle { start, target: graph.packed() }) is :solved(found)
+        and found.size == moves
+    }
+  }
+}
+
+fn solve_text(start: Str, target: Str) -> Outcome {
+  (_, given) = puzzles.read("start: {start}\ntarget: {target}")
+  solve(given)
+}
+
+test "small puzzles that can be checked by hand" {
+  expect solve_text("A-B", "B-A") == :solved([])
+  expect solve_text("A-B-C", "A-B") == :solved([:remove(2)])
+  expect solve_text("A-B-C", "A-C") == :solved([:tap(1), :remove(1)])
+  expect solve_text("A-B C-D", "A-C") == :unreachable(1)
+}
+
+// These sizes are published: a ring of five has 132 equivalent graphs, and a ring of six has 372.
+test "the start's end is exhausted, even if the target's runs out first" {
+  expect solve_text("A-B-C-D-E-A", "A B C D E") == :unreachable(132)
+  expect solve_text("A-B-C-D-E-F-A", "A-B A-C A-D A-E A-F") == :unreachable(372)
+}
+
+test "the completions are every choice of the free links" {
+  found = completions(link(0, 1), link(0, 9).xor(link(9, 15)))
+  expect found.size == 4 and Set.of(found).size == 4
+  expect found.all(graph => graph.masked(among(0b11)) == link(0, 1))
+}
