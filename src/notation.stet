@@ -1,7 +1,7 @@
 // Networks as people write them. "A-B-C A-D E" has the links A-B, B-C and A-D, and a lone dot E.
 import unicode
 import ./links { Dot, Dots, Links, each_dot, has, link, max_dots, neighbors, no_links, only }
-import ./network { Network }
+import ./network { Move, Network }
 
 const separators = ascii_set(" \t\r\n,")
 
@@ -85,6 +85,13 @@ pub fn Names.link_words(self, written: Links) -> List<Text> {
   }
 
   words
+}
+
+pub fn Names.move_text(self, move: Move) -> Text {
+  match move {
+    :tap(dot) => "tap {@name(dot)}"
+    :remove(dot) => "remove {@name(dot)}"
+  }
 }
 
 // Splits the text into words, and each word into the names that it joins.

@@ -1,0 +1,60 @@
+// The text that the commands print.
+import unicode
+import ./network { Move, Network }
+import ./notation { Names }
+import ./puzzle { Puzzle }
+import ./search { Outcome }
+
+pub fn solution(names: Names, puzzle: Puzzle, outcome: Outcome) -> Text {
+  puzzle.text(names) + "\n" + match outcome {
+    :unreachable(searched) => unreachable(searched)
+    :solved(moves) if moves.is_empty() => "The start is already the target.\n"
+    :solved(moves) =>
+      "A shortest solution takes {tally(moves)}:\n{steps(names, puzzle.start, moves)}"
+  }
+}
+
+fn unreachable(searched: Int) -> Text {
+  networks = if searched == 1 {
+    "the only network"
+  } else {
+    "all {searched.with_commas()} networks"
+  }
+
+  "The target is unreachable. The search tried {networks} that taps can make from the start.\n"
+}
+
+// For example, "2 taps and 1 removal".
+fn tally(moves: [Move]) -> Text {
+  taps = moves.count(move => move is :tap(_))
+  var parts = List<Text>()
+  if taps > 0 { parts.push(taps.with_noun("tap", "taps")) }
+  if taps < moves.size {
+    parts.push((moves.size - taps).with_noun("removal", "removals"))
+  }
+
+  parts.join(" and ")
+}
+
+fn steps(names: Names, start: Network, moves: [Move]) -> Text {
+  var rows = List<List<Text>>(), network = start
+  for i, move in moves {
+    rows.push(["{i + 1}.", names.move_text(move), effect(names, network, move)])
+    network = network.after(move)
+  }
+
+  unicode.format_table(rows, [:right])
+}
+
+// For example, "links A-C, unlinks A-D C-D".
+fn effect(names: Names, before: Network, move: Move) -> Text {
+  after = before.after(move)
+  changed = before.links.xor(after.links)
+  added = names.link_words(changed.masked(after.links))
+  lost = names.link_words(changed.masked(before.links))
+
+  var parts = List<Text>()
+  if not added.is_empty() { parts.push("links {added.join(" ")}") }
+  if not lost.is_empty() { parts.push("unlinks {lost.join(" ")}") }
+  if parts.is_empty() { "changes no links" } else { parts.join(", ") }
+}
