@@ -6,7 +6,7 @@
 // thread only edits its own outbox or shard, so there are no locks, and every run is the same.
 import parallel
 import ./graph_set { GraphSet }
-import ./links { Dot, Dots, Links, each_dot, has, max_dots, tap }
+import ./links { Dot, Dots, Links, each_dot, neighbors, only, tap }
 
 const shard_bits = 6
 const shard_count = 1 << shard_bits
@@ -14,8 +14,9 @@ const shard_count = 1 << shard_bits
 // How many graphs a shard taps before the results are collected. It keeps the outboxes small.
 const default_batch_size = 1024
 
-// Layer n is the part of the set from layer_bounds[n] up to layer_bounds[n + 1].
-type Shard { set: GraphSet, layer_bounds: List<Size> }
+// The set has the layers in order, and `first..end` is its part of the frontier. A graph's tag is
+// one more than the dot whose tap first made it, or 0 for a seed.
+type Shard { set: GraphSet, first: Size, end: Size }
 
 type Outbox { by_shard: List<List<Links>> }
 
@@ -35,7 +36,7 @@ pub fn Family.new(dots: Dots, seeds: [Links]) -> Family {
   shards = List.filled_by(shard_count, index => {
     var set = GraphSet()
     set.add_all(outbox.by_shard[index])
-    Shard { layer_bounds: [0, set.graphs.size], set }
+    Shard { first: 0, end: set.graphs.size, set }
   })
 
   Family { dots, shards, depth: 0 }
@@ -44,7 +45,7 @@ pub fn Family.new(dots: Dots, seeds: [Links]) -> Family {
 // The number of graphs that have been found.
 pub fn Family.size(self) -> Int { @shards.sum(shard => shard.set.graphs.size) }
 
-pub fn Family.frontier_size(self) -> Int { @shards.sum(shard => shard.layer(@depth).size) }
+pub fn Family.frontier_size(self) -> Int { @shards.sum(shard => shard.frontier().size) }
 
 // No tap led to a new graph, so the family is complete.
 pub fn Family.is_exhausted(self) -> Bool { @frontier_size() == 0 }
@@ -52,9 +53,9 @@ pub fn Family.is_exhausted(self) -> Bool { @frontier_size() == 0 }
 // Adds the next layer.
 pub fn Family.advance(edit self, batch_size: Size = default_batch_size) {
   var outboxes = List.filled_by(shard_count, _ => Outbox()), done = 0
-  while @shards.any(shard => shard.layer(@depth).size > done) {
+  while @shards.any(shard => shard.frontier().size > done) {
     outboxes.parallel_each((index, edit outbox) => {
-      frontier = @shards[index].layer(@depth)
+      frontier = @shards[index].frontier()
       outbox.fill(@dots, frontier[min(done, frontier.size)..].first_items(batch_size))
     })
 
@@ -65,46 +66,40 @@ pub fn Family.advance(edit self, batch_size: Size = default_batch_size) {
     done += batch_size
   }
 
-  for edit shard in @shards { shard.layer_bounds.push(shard.set.graphs.size) }
+  for edit shard in @shards {
+    (shard.first, shard.end) = (shard.end, shard.set.graphs.size)
+  }
+
   @depth += 1
 }
 
-// Returns the graph's layer, or none if it hasn't been found.
-pub fn Family.distance(self, graph: Links) -> Size? {
-  shard = @shards[shard_of(graph)]
-  position = try shard.set.position(graph)
-  shard.layer_bounds.partition_point(bound => bound <= position) - 1
+pub fn Family.has(self, graph: Links) -> Bool {
+  @shards[shard_of(graph)].set.position(graph) is not none
 }
 
 // Returns the first graph of the frontier that passes the test.
 pub fn Family.find_in_frontier(self, test: pure fn(Links) -> Bool) -> Links? {
-  shard = @shards[try parallel.find_where(@shards, each_one => each_one.layer(@depth).any(test))]
-  shard.layer(@depth).first_where(test)
+  index = try parallel.find_where(@shards, shard => shard.find(test) is not none)
+  @shards[index].find(test)
 }
 
-// Returns the fewest taps that turn a graph of the family into a seed. A tap undoes itself, so the
-// way back is found by trying each, and no graph has to remember where it came from.
+// Returns the fewest taps that turn a graph of the family into a seed. A tap undoes itself, so each
+// graph's tag leads back a layer.
 pub fn Family.taps_to_seed(self, from: Links) -> List<Dot> {
   var taps = List<Dot>(), graph = from
-  for layer in reverse 0..(@distance(from) else panic("the graph isn't in the family")) {
-    dot = @tap_into(layer, graph) else panic("a graph has no way back to the layer before it")
+  loop {
+    set = @shards[shard_of(graph)].set
+    position = set.position(graph) else panic("the graph isn't in the family")
+    dot = last_tap(set.graphs[position]) else return taps
     taps.push(dot)
     graph = tap(graph, dot)
   }
-
-  taps
 }
 
-fn Family.tap_into(self, layer: Size, graph: Links) -> Dot? {
-  for dot in 0..max_dots {
-    if has(@dots, dot) and @distance(tap(graph, dot)) == layer { return dot }
-  }
+fn Shard.frontier(self) -> [Links] { @set.graphs[@first..@end] }
 
-  none
-}
-
-fn Shard.layer(self, number: Size) -> [Links] {
-  @set.graphs[@layer_bounds[number]..@layer_bounds[number + 1]]
+fn Shard.find(self, test: pure fn(Links) -> Bool) -> Links? {
+  @frontier().first_where(graph => test(graph.untagged()))?.untagged()
 }
 
 fn Outbox.new() -> Outbox {
@@ -113,7 +108,23 @@ fn Outbox.new() -> Outbox {
 
 fn Outbox.fill(edit self, dots: Dots, graphs: [Links]) {
   for edit results in @by_shard { results.clear() }
-  for graph in graphs { each_dot(dots, dot => @post(tap(graph, dot))) }
+  for graph in graphs {
+    each_dot(dots & worth_tapping(graph), dot => @post(tap(graph, dot).tagged(u8(dot + 1))))
+  }
+}
+
+// Leaves out the last tap, which would only go back, and each lower dot that isn't linked to it.
+// Those two taps can be made in either order, so the graph that they'd make can also be reached by
+// ending on the higher one. The highest tap that leads into a graph is never left out, so no graph
+// is missed or found late.
+inline fn worth_tapping(graph: Links) -> Dots {
+  last = last_tap(graph) else return 0xffff
+  higher = ~(only(last) | (only(last) - 1))
+  higher | neighbors(graph, last)
+}
+
+inline fn last_tap(graph: Links) -> Dot? {
+  if graph.tag() == 0 { none } else { graph.tag() - 1 }
 }
 
 inline fn Outbox.post(edit self, graph: Links) { @by_shard[shard_of(graph)].push(graph) }

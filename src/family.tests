@@ -28,7 +28,7 @@ test "each layer is what a plain search finds" (
   expect family.size() == expected.size
   for shard in family.shards {
     for graph in shard.set.graphs {
-      expect family.distance(graph) == expected[plain.unpacked(Network(dots, graph))]
+      expect family.taps_to_seed(graph).size == expected[plain.unpacked(Network(dots, graph))]
     }
   }
 }
@@ -54,5 +54,5 @@ test "a complete graph's family is itself and a star for each dot" {
   expect family.frontier_size() == 16
   family.advance()
   expect family.is_exhausted() and family.size() == 17
-  expect family.distance(links.no_links) is none
+  expect not family.has(links.no_links)
 }

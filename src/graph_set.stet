@@ -1,7 +1,8 @@
 // A set of packed graphs that keeps them in the order in which they were added.
 //
 // The graphs lie end to end in one list, at 16 bytes each. Beside it is a hash table with open
-// addressing, whose slots take only 4 bytes, so its empty ones cost little.
+// addressing, whose slots take only 4 bytes, so its empty ones cost little. Graphs that differ only
+// in their tags count as the same, and the first is kept.
 import ./links { Links }
 
 // A slot has a graph's position plus one in its low bits. The others hold a fingerprint, taken from
@@ -15,7 +16,7 @@ const initial_slots = 16
 // How many graphs `add_all` fetches into the cache at once.
 const group_size = 32
 
-// At least half of the slots are empty, so a search soon reaches one.
+// At least a quarter of the slots are empty, so a search soon reaches one.
 pub type GraphSet { pub readonly graphs: List<Links>, slots: List<u32> }
   where slots.size.is_power_of_two()
 
@@ -24,7 +25,7 @@ pub fn GraphSet.new() -> GraphSet {
 }
 
 // A set uses the low 40 bits, which leaves the top ones to choose among several sets.
-pub inline fn hash(graph: Links) -> u64 { mix(mix(graph.across) ^ graph.within) }
+pub inline fn hash(graph: Links) -> u64 { mix(mix(graph.across) ^ graph.untagged().within) }
 
 pub fn GraphSet.position(self, graph: Links) -> Size? {
   slot = @slots[find_slot(@slots, @graphs, graph, hash(graph))]
@@ -37,7 +38,7 @@ pub fn GraphSet.add_all(edit self, candidates: [Links]) {
   // step for a whole group lets those reads overlap.
   var hashes = [u64(0); group_size]
   for group in candidates.chunks(group_size) {
-    while 2 * (@graphs.size + group.size) > @slots.size { @grow() }
+    while 4 * (@graphs.size + group.size) > 3 * @slots.size { @grow() }
 
     for i, graph in group {
       hashes[i] = hash(graph)
@@ -74,7 +75,8 @@ inline fn find_slot(slots: [u32], graphs: [Links], graph: Links, hashed: u64) ->
   loop {
     slot = slots[at]
     if slot == empty { return at }
-    if slot & ~position_mask == fingerprint(hashed) and graphs[position_in(slot)] == graph {
+    if slot & ~position_mask == fingerprint(hashed)
+        and graphs[position_in(slot)].untagged() == graph.untagged() {
       return at
     }
 

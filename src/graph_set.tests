@@ -35,3 +35,10 @@ test "nothing is lost as the table grows" {
   expect set.graphs == graphs
   for position, graph in graphs { expect set.position(graph) == position }
 }
+
+test "a tag doesn't make a graph new" (byte: u8, first_tag: u8, second_tag: u8) {
+  graph = small_graph(byte)
+  var set = GraphSet()
+  set.add_all([graph.tagged(first_tag), graph.tagged(second_tag)])
+  expect set.graphs == [graph.tagged(first_tag)] and set.position(graph) == 0
+}

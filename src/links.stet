@@ -39,6 +39,16 @@ pub proof fn tapping_twice_restores_the_word(links: Links, dot: Dot) {
   claim tap(tap(links, dot), dot) == links by bits
 }
 
+// The search relies on this to try such a pair of taps in only one order.
+pub proof fn unlinked_taps_commute(links: Links, a: Dot, b: Dot) {
+  require not is_linked(links, a, b)
+  claim tap(tap(links, a), b) == tap(tap(links, b), a)
+
+  // Neither tap changes the other dot's neighbors, so the same two masks are applied.
+  prove neighbors(tap(links, a), b) == neighbors(links, b) by bits
+  prove neighbors(tap(links, b), a) == neighbors(links, a) by bits
+}
+
 pub inline fn neighbors(links: Links, dot: Dot) -> Dots {
   claim every other in 0..16 { has(result, other) == is_linked(links, dot, other) } by bits
 
@@ -74,6 +84,17 @@ pub inline fn Links.xor(self, other: Links) -> Links {
 pub inline fn Links.masked(self, mask: Links) -> Links {
   Links { across: @across & mask.across, within: @within & mask.within }
 }
+
+// The spare bits can carry a byte along with a graph, at no cost in space.
+pub inline fn Links.tagged(self, tag: u8) -> Links {
+  claim result.tag() == tag and result.untagged() == @untagged() by bits
+
+  Links { ..self, within: (@within & ~diagonal) | ((u64(tag) *% first_column) & diagonal) }
+}
+
+pub inline fn Links.tag(self) -> u8 { u8(((@within & diagonal) *% first_column) >> 56) }
+
+pub inline fn Links.untagged(self) -> Links { Links { ..self, within: @within & ~diagonal } }
 
 pub fn Links.count(self) -> Int { @across.count_ones() + @within.count_ones() }
 

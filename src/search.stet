@@ -68,7 +68,7 @@ fn fewest_taps(puzzle: Puzzle, edit from_start: Family) -> List<Dot>? {
 // Returns a graph that both ends have reached. They hadn't met before, so it's in both frontiers.
 fn meeting(a: Family, b: Family) -> Links? {
   if a.frontier_size() > b.frontier_size() { return meeting(b, a) }
-  a.find_in_frontier(graph => b.distance(graph) is not none)
+  a.find_in_frontier(graph => b.has(graph))
 }
 
 // Returns the target with each possible choice of the free links.
