@@ -2,6 +2,7 @@
 import cli
 import io
 import system
+import ./hint
 import ./notation { Names }
 import ./puzzle { Puzzle }
 import ./report
@@ -14,6 +15,8 @@ import ./search
 //     target: A-C
 type Command =
   | solve(file: cli.FileOrDash)  // print a shortest solution
+  // give the next move after those so far, such as: tap B remove B
+  | hint(file: cli.FileOrDash, moves: List<Text>)
 
 Command is cli.Cli
 
@@ -34,9 +37,23 @@ fn solve(file: cli.FileOrDash) -> Answer {
   Answer { text: report.solution(names, given, outcome), is_positive: outcome is :solved(_) }
 }
 
+fn give_hint(file: cli.FileOrDash, words: [Text]) -> Answer {
+  (names, given) = read_puzzle(file)
+  played = names.read_moves(words.join(" ")) catch mistake {
+    fail BadInput { message: mistake.message() }
+  }
+
+  advice = hint.advise(given, played) catch illegal {
+    fail BadInput { message: report.illegal_move(names, illegal) }
+  }
+
+  Answer { text: report.advice(names, given, played, advice), is_positive: advice is :go_on(_) }
+}
+
 fn run(command: Command) -> Answer {
   match command {
     :solve(file) => solve(file)
+    :hint(file, moves) => give_hint(file, moves)
   }
 }
 

@@ -17,7 +17,7 @@ test "solve prints each move and what it does" with scenarios {
 
     A shortest solution takes 2 taps and 2 removals:
     1.  tap C     links B-D
-    2.  tap B     links A-C A-D, unlinks C-D
+    2.  tap B     links A-C A-D and unlinks C-D
     3.  remove B  unlinks A-B B-C B-D
     4.  remove C  unlinks A-C
 
@@ -60,6 +60,54 @@ test "bad input exits with 2" with scenarios {
     expect run_command("solve -", input: "start: A-A\ntarget: A")
       == refusal("line 1: A can't link to itself")
     expect run_command("").exit_code == 2
+  })
+}
+
+test "hint gives the next move, for a visitor on any route" with scenarios {
+  expected = """
+    now:    A-B A-C B-C C-D
+    target: A-D
+
+    You can finish with 1 tap and 2 removals.
+    Next, tap C. That links A-D B-D and unlinks A-B.
+
+    """
+
+  with_tool(() => {
+    expect run_command("hint relay").stdout.contains("with 2 taps and 2 removals.\nNext, tap C.")
+    expect run_command("hint relay tap B") == CommandResult { stdout: expected }
+    expect run_command("hint relay tap B, remove B, tap C, remove C")
+      == CommandResult { stdout: "now:    A-D\ntarget: A-D\n\nSolved!\n" }
+  })
+}
+
+test "hint names the removal that led to a dead end" with scenarios {
+  expected = """
+    now:    A D
+    target: A-D
+
+    This is a dead end. Go back to just before move 2 (remove B).
+
+    """
+
+  with_tool(() => {
+    expect run_command("hint relay tap C remove B tap D remove C")
+      == CommandResult { exit_code: 1, stdout: expected }
+
+    hopeless = run_command("hint - remove B", input: "start: A-B C\ntarget: A-C")
+    expect hopeless.exit_code == 1 and hopeless.stdout.contains("tried the only network that")
+  })
+}
+
+test "hint refuses moves that can't be made" with scenarios {
+  advice = "write tap or remove, and then a dot's name"
+  with_tool(() => {
+    expect run_command("hint relay remove A")
+      == refusal("move 1: the target keeps A, so it can't be removed")
+    expect run_command("hint relay remove B tap B") == refusal("move 2: B has already been removed")
+    expect run_command("hint relay tap E") == refusal("the start has no dot named \"E\"")
+    expect run_command("hint relay poke A") == refusal("can't read the move \"poke A\": {advice}")
+    expect run_command("hint relay tap A tap") == refusal("can't read the move \"tap\": {advice}")
   })
 }
 

@@ -1,4 +1,5 @@
-// Networks as people write them. "A-B-C A-D E" has the links A-B, B-C and A-D, and a lone dot E.
+// Networks and moves as people write them. "A-B-C A-D E" has the links A-B, B-C and A-D, and a lone
+// dot E.
 import unicode
 import ./links { Dot, Dots, Links, each_dot, has, link, max_dots, neighbors, no_links, only }
 import ./network { Move, Network }
@@ -11,6 +12,7 @@ pub type Mistake =
   | self_link(Text)
   | too_many_dots(Text)
   | unknown_dot(Text)
+  | bad_move(Text)
 
 pub fn Mistake.message(self) -> Text {
   match self {
@@ -19,6 +21,8 @@ pub fn Mistake.message(self) -> Text {
     :self_link(name) => "{name} can't link to itself"
     :too_many_dots(name) => "there's no room for {name}: a network has at most {max_dots} dots"
     :unknown_dot(name) => "the start has no dot named \"{name}\""
+    :bad_move(words) =>
+      "can't read the move \"{words}\": write tap or remove, and then a dot's name"
   }
 }
 
@@ -87,6 +91,20 @@ pub fn Names.link_words(self, written: Links) -> List<Text> {
   words
 }
 
+// Reads moves such as "tap B, remove B".
+pub fn Names.read_moves(self, text: Str) -> List<Move> {
+  var moves = List<Move>()
+  for pair in words_in(text).chunks(2) {
+    moves.push(match pair {
+      ["tap", name] => :tap(@dot(name))
+      ["remove", name] => :remove(@dot(name))
+      else => fail Mistake.bad_move(pair.join(" "))
+    })
+  }
+
+  moves
+}
+
 pub fn Names.move_text(self, move: Move) -> Text {
   match move {
     :tap(dot) => "tap {@name(dot)}"
@@ -97,14 +115,17 @@ pub fn Names.move_text(self, move: Move) -> Text {
 // Splits the text into words, and each word into the names that it joins.
 fn chains(text: Str) -> List<List<Str>> {
   var all = List<List<Str>>()
-  for word in text.split_in(separators) {
-    if word.is_empty() { continue }
+  for word in words_in(text) {
     chain = word.split('-').list()
     if not chain.all(is_name) { fail Mistake.bad_word(word) }
     all.push(chain)
   }
 
   all
+}
+
+fn words_in(text: Str) -> List<Str> {
+  text.split_in(separators).filter(word => not word.is_empty())
 }
 
 fn is_name(text: Str) -> Bool {

@@ -1,5 +1,6 @@
 // The text that the commands print.
 import unicode
+import ./hint { Hint, IllegalMove }
 import ./network { Move, Network }
 import ./notation { Names }
 import ./puzzle { Puzzle }
@@ -11,6 +12,30 @@ pub fn solution(names: Names, puzzle: Puzzle, outcome: Outcome) -> Text {
     :solved(moves) if moves.is_empty() => "The start is already the target.\n"
     :solved(moves) =>
       "A shortest solution takes {tally(moves)}:\n{steps(names, puzzle.start, moves)}"
+  }
+}
+
+// Gives away only the next move.
+pub fn advice(names: Names, puzzle: Puzzle, played: [Move], hint: Hint) -> Text {
+  now = puzzle.start.after_all(played)
+  position = "now:    {names.network_text(now)}\ntarget: {names.network_text(puzzle.target)}\n\n"
+  position + match hint {
+    :go_on(remaining) => match remaining {
+      [] => "Solved!\n"
+      [next, ..] => "You can finish with {tally(remaining)}.\n"
+        + "Next, {names.move_text(next)}. That {effect(names, now, next)}.\n"
+    }
+    :take_back(index) => "This is a dead end. "
+      + "Go back to just before move {index + 1} ({names.move_text(played[index])}).\n"
+    :unreachable(searched) => unreachable(searched)
+  }
+}
+
+pub fn illegal_move(names: Names, illegal: IllegalMove) -> Text {
+  name = names.name(illegal.dot)
+  "move {illegal.index + 1}: " + match illegal.foul {
+    :already_removed => "{name} has already been removed"
+    :kept_by_target => "the target keeps {name}, so it can't be removed"
   }
 }
 
@@ -46,7 +71,7 @@ fn steps(names: Names, start: Network, moves: [Move]) -> Text {
   unicode.format_table(rows, [:right])
 }
 
-// For example, "links A-C, unlinks A-D C-D".
+// For example, "links A-C and unlinks A-D C-D".
 fn effect(names: Names, before: Network, move: Move) -> Text {
   after = before.after(move)
   changed = before.links.xor(after.links)
@@ -56,5 +81,5 @@ fn effect(names: Names, before: Network, move: Move) -> Text {
   var parts = List<Text>()
   if not added.is_empty() { parts.push("links {added.join(" ")}") }
   if not lost.is_empty() { parts.push("unlinks {lost.join(" ")}") }
-  if parts.is_empty() { "changes no links" } else { parts.join(", ") }
+  if parts.is_empty() { "changes no links" } else { parts.join(" and ") }
 }
