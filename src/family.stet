@@ -77,6 +77,12 @@ pub fn Family.has(self, graph: Links) -> Bool {
   @shards[shard_of(graph)].set.position(graph) is not none
 }
 
+pub inline fn Family.each_in_frontier(self, visit: fn(Links)) {
+  for shard in @shards {
+    for graph in shard.frontier() { visit(graph.untagged()) }
+  }
+}
+
 // Returns the first graph of the frontier that passes the test.
 pub fn Family.find_in_frontier(self, test: pure fn(Links) -> Bool) -> Links? {
   index = try parallel.find_where(@shards, shard => shard.find(test) is not none)
