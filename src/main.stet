@@ -7,6 +7,7 @@ import ./notation { Names }
 import ./puzzle { Puzzle }
 import ./report
 import ./search
+import ./setter
 
 // Sets and solves puzzles about rewiring a network. Tapping a dot toggles every link among its
 // neighbors, and removing a dot takes its links with it. A puzzle's file looks like this:
@@ -14,11 +15,24 @@ import ./search
 //     start:  A-B-C
 //     target: A-C
 type Command =
-  | solve(file: cli.FileOrDash)  // print a shortest solution
+  // print a shortest solution
+  | solve(file: cli.FileOrDash)
   // give the next move after those so far, such as: tap B remove B
   | hint(file: cli.FileOrDash, moves: List<Text>)
+  // make a puzzle from a starting network, such as A-B-C-D-A
+  | set(start: Text, SetOptions)
+
+data SetOptions {
+  taps: setter.TapCount?,  // how many taps it should take (default: as many as possible)
+  remove: List<Text>,      // dots that have to be removed, such as B,C
+  seed: u64?,              // set the same puzzle as an earlier run
+}
 
 Command is cli.Cli
+SetOptions is cli.Cli { remove as "--remove DOTS" }
+
+// A seed that's chosen for the user is short enough to copy by hand.
+const fresh_seeds = 1_000_000
 
 // `is_positive` is false if the text says that what was asked for can't be done.
 data Answer { text: Text, is_positive: Bool }
@@ -39,10 +53,7 @@ fn solve(file: cli.FileOrDash) -> Answer {
 
 fn give_hint(file: cli.FileOrDash, words: [Text]) -> Answer {
   (names, given) = read_puzzle(file)
-  played = names.read_moves(words.join(" ")) catch mistake {
-    fail BadInput { message: mistake.message() }
-  }
-
+  played = names.read_moves(words.join(" ")) catch mistake { fail misread(mistake) }
   advice = hint.advise(given, played) catch illegal {
     fail BadInput { message: report.illegal_move(names, illegal) }
   }
@@ -50,10 +61,28 @@ fn give_hint(file: cli.FileOrDash, words: [Text]) -> Answer {
   Answer { text: report.advice(names, given, played, advice), is_positive: advice is :go_on(_) }
 }
 
+fn set(start_text: Str, options: SetOptions) -> Answer {
+  (names, start) = notation.read_start(start_text) catch mistake { fail misread(mistake) }
+  removed = names.read_dots(options.remove.join(" ")) catch mistake { fail misread(mistake) }
+  if removed == start.dots {
+    fail BadInput { message: "the target has to keep at least one dot" }
+  }
+
+  seed = options.seed else u64(Random.below(fresh_seeds))
+  rated = setter.choose(start, start.dots & ~removed, options.taps, seed) catch reason {
+    fail BadInput { message: report.no_puzzle(reason) }
+  }
+
+  Answer { text: report.new_puzzle(names, rated, seed), is_positive: true }
+}
+
+fn misread(mistake: notation.Mistake) -> BadInput { BadInput { message: mistake.message() } }
+
 fn run(command: Command) -> Answer {
   match command {
     :solve(file) => solve(file)
     :hint(file, moves) => give_hint(file, moves)
+    :set(start, options) => set(start, options)
   }
 }
 

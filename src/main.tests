@@ -111,6 +111,41 @@ test "hint refuses moves that can't be made" with scenarios {
   })
 }
 
+test "set writes a puzzle that solve can read" with scenarios {
+  expected = """
+    # This takes 2 taps and 2 removals. It was set with --seed 7.
+    start:  A-B B-C C-D
+    target: A-D
+
+    """
+
+  with_tool(() => {
+    expect run_command("set A-B-C-D --remove B,C --seed 7") == CommandResult { stdout: expected }
+
+    command = "set A-B-C-D-E-F-A --taps 3 --remove A"
+    file = run_command(command).stdout
+    expect run_command("solve -", input: file).stdout.contains("takes 3 taps and 1 removal:")
+
+    // The comment has the seed that sets it again.
+    seed = file.lines()[0].trim_suffix(".").words().last() else panic("there's no comment")
+    expect run_command("{command} --seed {seed}").stdout == file
+  })
+}
+
+test "set says why there's no such puzzle" with scenarios {
+  with_tool(() => {
+    expect run_command("set A-B-C --taps 3")
+      == refusal("no target takes exactly 3 taps: the hardest takes 2")
+    expect run_command("set A-B")
+      == refusal("no puzzle can be set, as taps never change the links among the kept dots")
+    expect run_command("set A-B --remove A --remove B")
+      == refusal("the target has to keep at least one dot")
+    expect run_command("set A-B --remove C") == refusal("the start has no dot named \"C\"")
+    expect run_command("set A-A") == refusal("A can't link to itself")
+    expect run_command("set A-B-C --taps 0").exit_code == 2
+  })
+}
+
 test "a reader that goes away ends the tool with 141" with scenarios {
   with_tool(() => {
     process = start_command("solve relay")

@@ -64,6 +64,13 @@ pub fn Names.read(self, text: Str) -> Network {
   Network(dots, written)
 }
 
+// Reads a list of names, such as "B, C".
+pub fn Names.read_dots(self, text: Str) -> Dots {
+  var dots: Dots = 0
+  for name in words_in(text) { dots |= only(@dot(name)) }
+  dots
+}
+
 pub fn Names.dot(self, name: Str) -> Dot {
   @by_dot.find_where(known => known == name) else fail Mistake.unknown_dot(name)
 }

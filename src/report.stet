@@ -5,6 +5,7 @@ import ./network { Move, Network }
 import ./notation { Names }
 import ./puzzle { Puzzle }
 import ./search { Outcome }
+import ./setter { NoPuzzle, Rated }
 
 pub fn solution(names: Names, puzzle: Puzzle, outcome: Outcome) -> Text {
   puzzle.text(names) + "\n" + match outcome {
@@ -39,6 +40,22 @@ pub fn illegal_move(names: Names, illegal: IllegalMove) -> Text {
   }
 }
 
+// A puzzle's file, which says how hard it is but not how to solve it.
+pub fn new_puzzle(names: Names, rated: Rated, seed: u64) -> Text {
+  removals = rated.puzzle.start.dots.count_ones() - rated.puzzle.target.dots.count_ones()
+  "# This takes {counts(rated.taps, removals)}. It was set with --seed {seed}.\n"
+    + rated.puzzle.text(names)
+}
+
+pub fn no_puzzle(reason: NoPuzzle) -> Text {
+  match reason {
+    :taps_change_nothing =>
+      "no puzzle can be set, as taps never change the links among the kept dots"
+    :wrong_length(wanted, most) =>
+      "no target takes exactly {counts(wanted, 0)}: the hardest takes {most}"
+  }
+}
+
 fn unreachable(searched: Int) -> Text {
   networks = if searched == 1 {
     "the only network"
@@ -49,15 +66,16 @@ fn unreachable(searched: Int) -> Text {
   "The target is unreachable. The search tried {networks} that taps can make from the start.\n"
 }
 
-// For example, "2 taps and 1 removal".
 fn tally(moves: [Move]) -> Text {
   taps = moves.count(move => move is :tap(_))
+  counts(taps, moves.size - taps)
+}
+
+// For example, "2 taps and 1 removal".
+fn counts(taps: Int, removals: Int) -> Text {
   var parts = List<Text>()
   if taps > 0 { parts.push(taps.with_noun("tap", "taps")) }
-  if taps < moves.size {
-    parts.push((moves.size - taps).with_noun("removal", "removals"))
-  }
-
+  if removals > 0 { parts.push(removals.with_noun("removal", "removals")) }
   parts.join(" and ")
 }
 
