@@ -4,6 +4,7 @@ import unicode
 import ./links { Dot, Dots, Links, each_dot, has, link, max_dots, neighbors, no_links, only }
 import ./network { Move, Network }
 
+const digits = ascii_set("0123456789")
 const separators = ascii_set(" \t\r\n,")
 
 pub type Mistake =
@@ -26,7 +27,7 @@ pub fn Mistake.message(self) -> Text {
   }
 }
 
-// The dots' names, in the order in which the start first mentions them.
+// The dots' names, which are sorted so that the output doesn't depend on how a network was written.
 pub type Names { by_dot: List<Text> } where by_dot.size <= max_dots
 
 // Reads a starting network, which gives the dots their names.
@@ -40,6 +41,8 @@ pub fn read_start(text: Str) -> (Names, Network) {
     }
   }
 
+  // Sorting by size after the stem puts q2 before q10.
+  by_dot.sort_by(name => (name.trim_chars(digits), name.size, name[..]))
   names = Names { by_dot }
   start = names.read(text)
   (names, start)

@@ -11,7 +11,13 @@ fn rewritten(text: Str) -> Text {
 test "chains, lone dots and commas" {
   expect rewritten("A-B-C-A") == "A-B A-C B-C"
   expect rewritten(" q1-q2,\tZoë , q2-the_lab") == "q1-q2 q2-the_lab Zoë"
-  expect rewritten("a-A") == "a-A"
+  expect rewritten("a-A") == "A-a"
+}
+
+test "names are sorted, with numbers in order" {
+  expect rewritten("C-B-A") == "A-B B-C"
+  expect rewritten("q10 q2 Bob q1 Alice") == "Alice Bob q1 q2 q10"
+  expect rewritten("10 9") == "9 10"
 }
 
 test "writing a link twice doesn't toggle it" { expect rewritten("A-B B-A A-B-A A") == "A-B" }
