@@ -20,3 +20,14 @@
 5. Following a solution from the start gives exactly the target.
 6. No solution is shorter than the one that's printed, and a hint is always a step along a shortest one.
 7. A target is called unreachable only after the reachable graphs have been exhausted.
+
+## Other rules
+- A name has letters, digits and underscores, and case matters. Spaces or commas separate the words of
+  a network, which has to be on one line in a file.
+- A link that's written twice is one link. A network needs at least one dot.
+- A target that names a dot which the start lacks is refused as a mistake, and isn't called unreachable.
+- A solution makes its removals last, which never makes it longer. Among equally short solutions, the
+  same one is printed every time.
+- `hint` accepts taps and removals in any order, but refuses a move on a dot that's gone, and the
+  removal of a dot that the target keeps.
+- `set` never sets a puzzle that needs no taps.
