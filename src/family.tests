@@ -39,13 +39,10 @@ test "the way back takes one tap for each layer" (seed: u32, depth: OneToThree) 
   var family = Family(start.dots, [start.links])
   for _ in 0..depth { family.advance() }
 
-  if family.find_in_frontier(_ => true) is some(graph) {
-    taps = family.taps_to_seed(graph)
-    expect taps.size == depth
-    expect Network(start.dots, graph).after_all(taps.map(dot => Move.tap(dot))) == start
-  } else {
-    expect family.is_exhausted()
-  }
+  graph = family.find_in_frontier(_ => true) else panic("a random family of 16 dots ran out early")
+  taps = family.taps_to_seed(graph)
+  expect taps.size == depth
+  expect Network(start.dots, graph).after_all(taps.map(dot => Move.tap(dot))) == start
 }
 
 test "a complete graph's family is itself and a star for each dot" {
