@@ -1,0 +1,79 @@
+// A 32-bit address for each graph of a family.
+//
+// Give each dot a dial with three positions. Of the two that it isn't in, one is open and the other
+// is blocked. A tap turns the dot's dial to the open position, and makes each neighbor's open and
+// blocked positions trade places. Then the dials determine the graph, whatever taps led to them,
+// and each setting that can be reached is one dial away from its neighbors. (In the literature, the
+// settings are the Eulerian vectors of Bouchet's isotropic system.)
+//
+// A family with symmetries has several settings for each graph, and the same number for them all.
+import ./links { Dot, Dots, Links, neighbors, only, tap }
+
+// A position from 1 to 3 for each dot, with the low bits in the low half and the high bits in the
+// high half. The XOR of two different positions is the third.
+pub type Dials = u32
+
+pub data Frame { dials: Dials, blocked: Dials }
+
+// Every dial is at 1, with 2 blocked.
+pub const first_frame = Frame { dials: 0x0000_ffff, blocked: 0xffff_0000 }
+
+// A graph, and where the taps that made it left the dials.
+pub data State { links: Links, frame: Frame }
+
+pub fn State.new(start: Links) -> State { State { links: start, frame: first_frame } }
+
+pub inline fn State.after_tap(self, dot: Dot) -> State {
+  State { links: tap(@links, dot), frame: @frame.after_tap(dot, neighbors(@links, dot)) }
+}
+
+pub inline fn Frame.after_tap(self, dot: Dot, linked: Dots) -> Frame {
+  Frame { dials: @turned(dot), blocked: @blocked ^ (@dials & bits_of(linked)) }
+}
+
+// Returns the dials as a tap would leave them.
+pub inline fn Frame.turned(self, dot: Dot) -> Dials { @dials ^ (@blocked & bits_of(only(dot))) }
+
+// Taps until the dials are at a setting that's known to be in the family.
+pub inline fn State.turn_to(edit self, wanted: Dials) {
+  loop {
+    wrong = dots_in(@frame.dials ^ wanted)
+    if wrong == 0 { return }
+
+    // If every wrong dial needs its blocked position, then each that's linked to another wrong one
+    // can free it by a tap, and there has to be such a pair.
+    ready = wrong & dots_in(@frame.blocked ^ wanted)
+    self = @after_tap(if ready != 0 { ready.trailing_zeros() } else { first_linked(@links, wrong) })
+  }
+}
+
+// Visits one state for each way that the dials of `varied` can be set, by taps on those dots and on
+// `helpers`. The helpers' dials end up anywhere, and the rest don't move.
+pub fn State.each_setting(self, varied: Dots, helpers: Dots, visit: fn(State)) {
+  if varied == 0 { return visit(self) }
+
+  dot = varied.trailing_zeros()
+  rest = varied & (varied - 1)
+  @each_setting(rest, helpers, visit)
+  @after_tap(dot).each_setting(rest, helpers, visit)
+
+  // Only a tap on a neighbor opens the blocked position.
+  partners = neighbors(@links, dot) & (rest | helpers)
+  if partners != 0 {
+    @after_tap(partners.trailing_zeros()).after_tap(dot).each_setting(rest, helpers, visit)
+  }
+}
+
+// Returns both bits of each of these dots' dials.
+pub inline fn bits_of(dots: Dots) -> Dials { u32(dots) | (u32(dots) << 16) }
+
+// Returns the dots that have either bit set.
+inline fn dots_in(bits: u32) -> Dots { u16.wrap(bits | (bits >> 16)) }
+
+fn first_linked(graph: Links, dots: Dots) -> Dot {
+  for dot in 0..links.max_dots {
+    if links.has(dots, dot) and neighbors(graph, dot) & dots != 0 { return dot }
+  }
+
+  panic("no taps lead to that setting of the dials")
+}
