@@ -32,6 +32,12 @@ pub fn GraphSet.position(self, graph: Links) -> Size? {
   if slot == empty { none } else { position_in(slot) }
 }
 
+// Appends the graph if it's new, and returns its position.
+pub inline fn GraphSet.add(edit self, graph: Links) -> Size {
+  if 4 * (@graphs.size + 1) > 3 * @slots.size { @grow() }
+  @put(graph, hash(graph))
+}
+
 // Appends those of the graphs that are new.
 pub fn GraphSet.add_all(edit self, candidates: [Links]) {
   // A lookup reads a slot and then a graph, and in a large set neither is in the cache. Taking each
@@ -49,14 +55,18 @@ pub fn GraphSet.add_all(edit self, candidates: [Links]) {
       @graphs.prefetch(Int(@slots[home(@slots, hashes[i])] & position_mask) - 1)
     }
 
-    for i, graph in group {
-      at = find_slot(@slots, @graphs, graph, hashes[i])
-      if @slots[at] == empty {
-        @slots[at] = slot_for(@graphs.size, hashes[i])
-        @graphs.push(graph)
-      }
-    }
+    for i, graph in group { _ = @put(graph, hashes[i]) }
   }
+}
+
+inline fn GraphSet.put(edit self, graph: Links, hashed: u64) -> Size {
+  at = find_slot(@slots, @graphs, graph, hashed)
+  if @slots[at] == empty {
+    @slots[at] = slot_for(@graphs.size, hashed)
+    @graphs.push(graph)
+  }
+
+  position_in(@slots[at])
 }
 
 fn GraphSet.grow(edit self) {

@@ -42,3 +42,11 @@ test "a tag doesn't make a graph new" (byte: u8, first_tag: u8, second_tag: u8) 
   set.add_all([graph.tagged(first_tag), graph.tagged(second_tag)])
   expect set.graphs == [graph.tagged(first_tag)] and set.position(graph) == 0
 }
+
+test "add returns the position of a new graph or an old one" (bytes: List<u8>) {
+  var set = GraphSet(), model = Set<Links>()
+  for graph in bytes.map(small_graph) {
+    model.add(graph)
+    expect set.add(graph) == model.keys().find(graph)
+  }
+}

@@ -111,6 +111,13 @@ pub fn without(dots: Dots, dot: Dot) -> Dots {
 
 pub inline fn has(dots: Dots, dot: Dot) -> Bool { (dots >> dot) & 1 == 1 }
 
+// Returns the first `count` of the dots, or all of them if there are fewer.
+pub fn lowest(dots: Dots, count: Int) -> Dots {
+  var rest = dots
+  for _ in 0..min(count, dots.count_ones()) { rest &= rest - 1 }
+  dots ^ rest
+}
+
 // Calls `visit` with each of the dots, in rising order.
 pub inline fn each_dot(dots: Dots, visit: fn(Dot)) {
   var rest = dots

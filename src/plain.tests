@@ -109,3 +109,10 @@ pub fn random_network(edit rng: random.Rng, dots: Dots) -> Network {
 
   Network(dots, chosen)
 }
+
+// Returns a network of the same family.
+pub fn scrambled(edit rng: random.Rng, start: Network) -> Network {
+  var network = start
+  for _ in 0..100 { network = network.after(:tap(rng.below(16))) }
+  network
+}

@@ -39,8 +39,7 @@ test "a scrambled start is solved in the fewest moves" (
 ) {
   var rng = random.new(seed)
   start = plain.random_network(edit rng, plain.random_dots(edit rng, dot_count))
-  var scrambled = start
-  for _ in 0..100 { scrambled = scrambled.after(:tap(rng.below(max_dots))) }
+  scrambled = plain.scrambled(edit rng, start)
   kept = plain.random_dots(edit rng, max(dot_count - removal_count, 1), pool: start.dots)
   check_against_plain(Puzzle { start, target: Network(kept, scrambled.links) })
 }

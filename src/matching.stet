@@ -1,0 +1,86 @@
+// Finds where in a family a target can be met, without a search by layers.
+//
+// It works from both ends. The start's end tries every setting of some of the dials, the target's
+// end tries every setting of the others, and they match where the links among the kept dots agree.
+// That takes thousands of graphs at each end, where the family has millions.
+import ./dials { Dials, Frame, State, bits_of, first_frame }
+import ./graph_set { GraphSet }
+import ./links { Dots, Links, among, lowest }
+import ./network { Network }
+
+// Two states whose links among the kept dots agree. They still do after the same taps on kept dots,
+// so one match pairs up all the settings that such taps can reach.
+pub data Match { from: Frame, to: Frame }
+
+// Returns the setting that's paired with this one. Each dial's three positions are renamed, so that
+// those of `from` become those of `to`.
+pub inline fn Match.paired(self, setting: Dials) -> Dials {
+  (differing(setting, @from.blocked) & @to.dials) ^ (differing(setting, @from.dials) & @to.blocked)
+}
+
+// Returns every setting of the start's family whose graph leaves the target on the target's dots.
+pub fn settings(start: Network, target: Network) -> List<Dials> {
+  var found = List<Dials>()
+  each_match(start, target.dots, [State(target.links)], (_, pair) => {
+    found.push(pair.paired(first_frame.dials))
+  })
+
+  found
+}
+
+// Returns how many graphs the start's end of `settings` has to try, at most.
+pub fn cost(start: Dots, kept: Dots) -> Int {
+  3.pow((start & ~targets_share(start, kept, 1)).count_ones())
+}
+
+// Visits each way to match one of the targets with the start's family, with the target's index.
+pub fn each_match<E>(start: Network, kept: Dots, targets: [State], visit: fn(Int, Match) fails E) {
+  share = targets_share(start.dots, kept, targets.size)
+  kept_links = among(kept)
+
+  // `latest` has an entry for each graph of the set, which is the head of its chain of origins.
+  var graphs = GraphSet(), latest = List<Int?>(), origins = List<Origin>()
+  for index, target in targets {
+    target.each_setting(share, 0, state => {
+      position = graphs.add(state.links.masked(kept_links))
+      latest.grow_to(graphs.graphs.size, none)
+      origins.push(Origin { target: index, frame: state.frame, earlier: latest[position] })
+      latest[position] = origins.size - 1
+    })
+  }
+
+  var meetings = List<(Size, Frame)>()
+  State(start.links).each_setting(start.dots & ~share, share, state => {
+    if graphs.position(state.links.masked(kept_links)) is some(position) {
+      meetings.push((position, state.frame))
+    }
+  })
+
+  for (position, frame) in meetings {
+    var next = latest[position]
+    while next is some(at) {
+      visit(origins[at].target, Match { from: origins[at].frame, to: frame })
+      next = origins[at].earlier
+    }
+  }
+}
+
+// How the targets' end made a graph, and the previous way that it made the same one.
+type Origin { target: Int, frame: Frame, earlier: Int? }
+
+// Returns the dots whose dials the targets' end tries, so that the two ends have about equal work.
+fn targets_share(start: Dots, kept: Dots, target_count: Size) -> Dots {
+  var count = 0
+  while target_count * 3.pow(count) < 3.pow(start.count_ones() - count) {
+    count += 1
+    if 2 * count >= start.count_ones() { break }
+  }
+
+  lowest(kept, count)
+}
+
+// Returns both bits of each dial that the two have in different positions.
+inline fn differing(a: Dials, b: Dials) -> u32 {
+  unequal = a ^ b
+  bits_of(u16.wrap(unequal | (unequal >> 16)))
+}
