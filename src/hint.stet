@@ -15,20 +15,24 @@ pub data IllegalMove { index: Size, dot: Dot, foul: Foul }
 pub fn advise(puzzle: Puzzle, played: [Move]) -> Hint {
   check_moves(puzzle, played)
 
+  var searched = match search.solve(after(puzzle, played)) {
+    :solved(remaining) => return :go_on(remaining)
+    :unreachable(count) => count
+  }
+
   // A tap can be undone by another, so only a removal can put the target out of reach. Go back
   // through the removals until it's in reach again.
-  var standing = played.size
-  loop {
-    so_far = played[..standing]
-    match search.solve(Puzzle { ..puzzle, start: puzzle.start.after_all(so_far) }) {
-      :solved(remaining) if standing == played.size => return :go_on(remaining)
-      :solved(_) => return :take_back(standing)
-      :unreachable(searched) => {
-        standing =
-          so_far.find_last_where(move => move is :remove(_)) else return :unreachable(searched)
-      }
-    }
+  for index, move in reverse played {
+    if move is not :remove(_) { continue }
+    earlier = after(puzzle, played[..index])
+    searched = search.exhausted_without_target(earlier) else return :take_back(index)
   }
+
+  :unreachable(searched)
+}
+
+fn after(puzzle: Puzzle, played: [Move]) -> Puzzle {
+  Puzzle { ..puzzle, start: puzzle.start.after_all(played) }
 }
 
 fn check_moves(puzzle: Puzzle, played: [Move]) {

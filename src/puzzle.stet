@@ -3,6 +3,7 @@
 //     # Link the two ends, and measure the middle.
 //     start:  A-B-C
 //     target: A-C
+import ./links { Links, among }
 import ./network { Network }
 import ./notation { Names }
 
@@ -39,6 +40,9 @@ pub fn read(file: Str) -> (Names, Puzzle) {
   target = names.read(last.text) catch mistake { fail at_line(last.line_number, mistake.message()) }
   (names, Puzzle { start, target })
 }
+
+// Returns the links that touch a dot which has to be removed, and so don't matter to the target.
+pub fn Puzzle.free_links(self) -> Links { among(@start.dots).xor(among(@target.dots)) }
 
 pub fn Puzzle.text(self, names: Names) -> Text {
   "start:  {names.network_text(@start)}\ntarget: {names.network_text(@target)}\n"

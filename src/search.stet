@@ -1,26 +1,39 @@
-// Finds a shortest solution, by searching from the start and from the target until the two meet.
+// Finds a shortest solution, or shows that there's none.
 //
 // Removing a dot doesn't change what a later tap does to the others, so any solution can leave its
 // removals until last at no cost. That makes the search one over taps alone. Its goals are the
 // target's completions: the graphs on all of the start's dots that match the target on its own.
+import ./dials { Dials }
 import ./family { Family }
-import ./links { Dot, Links, among, has, max_dots }
+import ./links { Dot, max_dots }
+import ./listing
+import ./matching
 import ./network { Move }
 import ./puzzle { Puzzle }
+import ./sweep
 
 // `searched` is the number of graphs that taps can make from the start.
 pub type Outcome = solved(List<Move>) | unreachable(searched: Int)
 
+// What can be learned about a puzzle without searching large layers.
+type Survey = near(taps: List<Dot>) | far(goals: List<Dials>) | unreachable(searched: Int)
+
 pub fn solve(puzzle: Puzzle) -> Outcome {
-  claim if result is :solved(moves) { puzzle.start.after_all(moves) == puzzle.target }
-  claim if result is :solved(moves) {
+  tested claim if result is :solved(moves) { puzzle.start.after_all(moves) == puzzle.target }
+  tested claim if result is :solved(moves) {
     every move in moves {
       if move is :remove(dot) { not puzzle.target.has_dot(dot) }
     }
   }
 
-  var from_start = Family(puzzle.start.dots, [puzzle.start.links])
-  taps = fewest_taps(puzzle, edit from_start) else return :unreachable(from_start.size())
+  taps = match survey(puzzle, listing_limit(puzzle)) {
+    :near(taps) => taps
+    :far(_) => match survey(puzzle, Int.max_value()) {
+      :near(taps) => taps
+      else => panic("the target has a setting, but no taps lead to it")
+    }
+    :unreachable(searched) => return :unreachable(searched)
+  }
 
   var moves = taps.map(dot => Move.tap(dot))
   for dot in 0..max_dots {
@@ -31,55 +44,32 @@ pub fn solve(puzzle: Puzzle) -> Outcome {
   :solved(moves)
 }
 
-// Each pass adds one layer to one end, so the first meeting is on a shortest path.
-fn fewest_taps(puzzle: Puzzle, edit from_start: Family) -> List<Dot>? {
-  claim if result is none { from_start.is_exhausted() }
-
-  // Each link that touches a removed dot doubles the number of completions. While they outnumber
-  // the frontier, it's cheaper to recognize them by a mask than to list them.
-  kept_links = among(puzzle.target.dots)
-  free_links = among(puzzle.start.dots).xor(kept_links)
-  loop {
-    goal = from_start.find_in_frontier(graph => graph.masked(kept_links) == puzzle.target.links)
-    if goal is some(graph) { return from_start.taps_to_seed(graph).reversed() }
-    if from_start.is_exhausted() { return none }
-    if from_start.frontier_size().bit_width() > free_links.count() { break }
-    from_start.advance()
-  }
-
-  var from_target = Family(puzzle.start.dots, completions(puzzle.target.links, free_links))
-  while not from_start.is_exhausted() {
-    // The smaller frontier is the cheaper one to advance. If the target's end runs out, the start's
-    // still goes on, since only that can show that the reachable graphs have been exhausted.
-    if 0 < from_target.frontier_size() < from_start.frontier_size() {
-      from_target.advance()
-    } else {
-      from_start.advance()
-    }
-
-    if meeting(from_start, from_target) is some(graph) {
-      return from_start.taps_to_seed(graph).reversed() + from_target.taps_to_seed(graph)
-    }
-  }
-
-  none
+// If the target is unreachable, returns the number of graphs that taps can make from the start.
+pub fn exhausted_without_target(puzzle: Puzzle) -> Int? {
+  if survey(puzzle, listing_limit(puzzle)) is :unreachable(searched) { searched } else { none }
 }
 
-// Returns a graph that both ends have reached. They hadn't met before, so it's in both frontiers.
-fn meeting(a: Family, b: Family) -> Links? {
-  if a.frontier_size() > b.frontier_size() { return meeting(b, a) }
-  a.find_in_frontier(graph => b.has(graph))
-}
+fn survey(puzzle: Puzzle, limit: Int) -> Survey {
+  var from_start = Family(puzzle.start.dots, [puzzle.start.links])
+  match listing.fewest_taps(puzzle, edit from_start, limit) {
+    :met(taps) => :near(taps)
+    :exhausted => :unreachable(from_start.size())
+    :too_large => {
+      goals = matching.settings(puzzle.start, puzzle.target)
+      if not goals.is_empty() { return :far(goals) }
 
-// Returns the target with each possible choice of the free links.
-fn completions(target: Links, free_links: Links) -> List<Links> {
-  var all: List<Links> = [target]
-  for a in 0..max_dots {
-    for b in 0..a {
-      if not has(links.neighbors(free_links, a), b) { continue }
-      all.append(all.map(graph => graph.xor(links.link(a, b))))
+      // That's already an answer, but the spec asks for every reachable graph to be tried.
+      tally = sweep.exhaust(puzzle.start, puzzle.target)
+      if tally.has_target { panic("a graph has the target, but no setting does") }
+      :unreachable(tally.graphs)
     }
   }
-
-  all
 }
+
+// Listing goes on while a layer costs less than matching would. Tapping a graph and looking up the
+// results costs about as much as matching 8.
+fn listing_limit(puzzle: Puzzle) -> Int {
+  max(small_frontier, matching.cost(puzzle.start.dots, puzzle.target.dots) / 8)
+}
+
+const small_frontier = 1000

@@ -1,5 +1,4 @@
 import random
-import ./links { link }
 import ./network { Network }
 import ./notation
 import ./plain
@@ -90,8 +89,16 @@ test "the start's end is exhausted, even if the target's runs out first" {
   expect solve_text("A-B-C-D-E-F-A", "A-B A-C A-D A-E A-F") == :unreachable(372)
 }
 
-test "the completions are every choice of the free links" {
-  found = completions(link(0, 1), link(0, 9).xor(link(9, 15)))
-  expect found.size == 4 and Set.of(found).size == 4
-  expect found.all(graph => graph.masked(among(0b11)) == link(0, 1))
+test "a survey that lists nothing agrees with one that lists everything" (
+  seed: u32,
+  removal_count: RemovalCount,
+) {
+  var rng = random.new(seed)
+  start = plain.random_network(edit rng, plain.random_dots(edit rng, 8))
+  kept = plain.random_dots(edit rng, 8 - removal_count, pool: start.dots)
+  given = Puzzle { start, target: plain.random_network(edit rng, kept) }
+  match survey(given, Int.max_value()) {
+    :unreachable(searched) => expect survey(given, 0) == :unreachable(searched)
+    else => expect survey(given, 0) is :near(_) | :far(_)
+  }
 }
