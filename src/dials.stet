@@ -64,6 +64,10 @@ pub fn State.each_setting(self, varied: Dots, helpers: Dots, visit: fn(State)) {
   }
 }
 
+pub inline fn position(setting: Dials, dot: Dot) -> Int {
+  Int((setting >> dot) & 1) + 2 * Int((setting >> (16 + dot)) & 1)
+}
+
 // Returns both bits of each of these dots' dials.
 pub inline fn bits_of(dots: Dots) -> Dials { u32(dots) | (u32(dots) << 16) }
 

@@ -1,0 +1,200 @@
+// Gives each setting of a family's dials a bit of its own, and knows which settings can be reached.
+//
+// A setting is a number in base 3, with a digit for each dot. The first three digits choose one of
+// 27 bits in a cell, the next three one of 27 cells in a row, and the next three one of 27 rows in
+// a block. The rest choose the block. Cells and rows are padded to 32, to suit vector instructions.
+import ./dials { Dials, first_frame }
+import ./links { Dot, Dots, each_dot, max_dots }
+import ./network { Network }
+
+// A smaller network wouldn't fill a block.
+pub const min_dots = 9
+
+pub type Row = [u32; 32]
+pub const empty_row: Row = [0; 32]
+pub const block_rows = 27
+
+// The index of a bit, counting through the rows.
+pub type Position = Int where 0 <= it < 1 << 26
+
+pub type Chart {
+  pub readonly dots: Dots,
+  pub readonly block_count: Size,
+
+  // The dot of each digit, and how far a step of each dot's dial moves a position.
+  digit_dots: List<Dot>,
+  steps: [i32; max_dots],
+
+  // The sum of the steps for each set of low dots, and for each set of high ones.
+  step_sums: [[i32; 256]; 2],
+
+  // The reachable settings, in the rows whose digits are all 0 or 1. See `reachable_rows`.
+  basis: List<Row>,
+}
+
+pub fn Chart.new(start: Network) -> Chart {
+  require start.dots.count_ones() >= min_dots
+
+  var digit_dots = List<Dot>(), steps = [i32(0); max_dots]
+  each_dot(start.dots, dot => {
+    digit = digit_dots.size
+    group = min(digit / 3, 2)
+    steps[dot] = i32(32.pow(group) * 3.pow(digit - 3 * group))
+    digit_dots.push(dot)
+  })
+
+  var step_sums = [[i32(0); 256]; 2]
+  for half in 0..2 {
+    for set in 1..256 {
+      step_sums[half][set] =
+        step_sums[half][set & (set - 1)] + steps[8 * half + u8(set).trailing_zeros()]
+    }
+  }
+
+  basis = basis_rows(pairing_parities(start, digit_dots))
+  block_count = 3.pow(digit_dots.size - min_dots)
+  Chart { dots: start.dots, block_count, digit_dots, steps, step_sums, basis }
+}
+
+pub inline fn Chart.position(self, setting: Dials) -> Position {
+  @step_sum(u16.wrap(setting)) + 2 * @step_sum(u16(setting >> 16)) - @step_sum(0xffff)
+}
+
+// Returns how far the position moves when this dot's dial goes from one setting to the other.
+pub inline fn Chart.shift(self, dot: Dot, from: Dials, to: Dials) -> Int {
+  (dials.position(to, dot) - dials.position(from, dot)) * Int(@steps[dot])
+}
+
+// Appends the setting of each bit that `cells` returns for the block's rows.
+pub inline fn Chart.list_block(
+  self,
+  block: Size,
+  edit settings: List<Dials>,
+  cells: fn(Size) -> Row,
+) {
+  var turns = [[Dials(0); 27]; 3]
+  for group in 0..3 {
+    for index in 0..27 { turns[group][index] = @turns(3 * group, index) }
+  }
+
+  first = first_frame.dials ^ @turns(min_dots, block)
+  for row in 0..block_rows {
+    bits = cells(block * block_rows + row)
+    for cell in 0..27 {
+      var rest = bits[cell]
+      while rest != 0 {
+        settings.push(first ^ turns[2][row] ^ turns[1][cell] ^ turns[0][rest.trailing_zeros()])
+        rest &= rest - 1
+      }
+    }
+  }
+}
+
+// Sets the bits of the block's reachable settings.
+//
+// With the other dials fixed, a dial's three positions have either two reachable settings or none.
+// So the bits for a digit of 2 are the XOR of those for 0 and 1, and the basis gives all the rest.
+pub inline fn Chart.reachable_rows(self, block: Size, edit rows: [Row; block_rows]) {
+  var ones = 0, twos = 0, rest = block, bit = 1
+  while rest > 0 {
+    if rest % 3 == 1 { ones |= bit }
+    if rest % 3 == 2 { twos |= bit }
+    (rest, bit) = (rest / 3, bit * 2)
+  }
+
+  for corner in 0..8 {
+    var sum = empty_row, choice = twos
+    loop {
+      sum = xor(sum, @basis[8 * (ones | choice) + corner])
+      if choice == 0 { break }
+      choice = (choice - 1) & twos
+    }
+
+    rows[corners[corner]] = sum
+  }
+
+  for (sum, a, b) in sums { rows[sum] = xor(rows[a], rows[b]) }
+}
+
+pub inline fn xor(a: Row, b: Row) -> Row {
+  var result = empty_row
+  for cell in 0..32 { result[cell] = a[cell] ^ b[cell] }
+  result
+}
+
+// The three-digit numbers that have no 2, and how to get each of the others from two earlier ones.
+const corners = [0, 1, 3, 4, 9, 10, 12, 13]
+const sums: List<(Int, Int, Int)> = list_sums()
+
+fn list_sums() -> List<(Int, Int, Int)> {
+  var all = List<(Int, Int, Int)>()
+  for index in 0..27 {
+    step = [1, 3, 9].first_where(step => index / step % 3 == 2) else continue
+    all.push((index, index - step, index - 2 * step))
+  }
+
+  all
+}
+
+inline fn Chart.step_sum(self, dots: Dots) -> Int {
+  Int(@step_sums[0][u8.wrap(dots)]) + Int(@step_sums[1][u8(dots >> 8)])
+}
+
+// Returns the bits in which the dials differ from their first setting, if the digits from `first`
+// on spell this number.
+fn Chart.turns(self, first: Size, number: Size) -> Dials {
+  var bits: Dials = 0, rest = number, digit = first
+  while rest > 0 {
+    bits |= [Dials(0), 0x0001_0001, 0x0001_0000][rest % 3] << @digit_dots[digit]
+    (rest, digit) = (rest / 3, digit + 1)
+  }
+
+  bits
+}
+
+// A set of dots can all be turned to their blocked positions, with the others unmoved, just if
+// there's an odd number of ways to pair them off along links. Returns that for each set of digits,
+// as 0 or 1.
+fn pairing_parities(start: Network, digit_dots: [Dot]) -> List<u8> {
+  var parities = List.filled(1 << digit_dots.size, u8(0))
+  parities[0] = 1
+  for last, dot in digit_dots {
+    for partner in 0..last {
+      if not start.has_link(dot, digit_dots[partner]) { continue }
+      run = 1 << partner
+      for others in 0..1 << last by 2 * run {
+        for set in others..others + run { parities[(1 << last) + run + set] ^= parities[set] }
+      }
+    }
+  }
+
+  parities
+}
+
+fn basis_rows(parities: [u8]) -> List<Row> {
+  var cells = List<u32>()
+  for pattern in 0..256 {
+    var bits = [u32(0); 8], cell: u32 = 0
+    for corner in 0..8 { bits[corner] = u32((pattern >> corner) & 1) }
+    for index, bit in filled_in(bits) { cell |= bit << index }
+    cells.push(cell)
+  }
+
+  List.filled_by(parities.size / 64, row => {
+    var corner_cells = [u32(0); 8]
+    for corner in 0..8 {
+      var pattern = 0
+      for bit in 0..8 { pattern |= Int(parities[64 * row + 8 * corner + bit]) << bit }
+      corner_cells[corner] = cells[pattern]
+    }
+
+    filled_in(corner_cells)
+  })
+}
+
+fn filled_in(at_corners: [u32; 8]) -> Row {
+  var row = empty_row
+  for corner in 0..8 { row[corners[corner]] = at_corners[corner] }
+  for (sum, a, b) in sums { row[sum] = row[a] ^ row[b] }
+  row
+}

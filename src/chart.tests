@@ -1,0 +1,44 @@
+import random
+import ./dials { State }
+import ./plain
+
+type DotCount = Int where min_dots <= it <= 11
+
+test "the reachable bits are the settings that taps make" (seed: u32, dot_count: DotCount) {
+  var rng = random.new(seed)
+  start = plain.random_network(edit rng, plain.random_dots(edit rng, dot_count))
+  chart = Chart(start)
+
+  var listed = List<Dials>(), rows = [empty_row; block_rows]
+  for block in 0..chart.block_count {
+    chart.reachable_rows(block, edit rows)
+    chart.list_block(block, edit listed, row => rows[row % block_rows])
+  }
+
+  var expected = List<Dials>()
+  State(start.links).each_setting(start.dots, 0, state => expected.push(state.frame.dials))
+  expected.sort_by_int(setting => chart.position(setting))
+  expect listed == expected
+}
+
+test "a tap shifts the position, and the position leads back to the dials" (
+  seed: u32,
+  taps: List<Dot>,
+) {
+  var rng = random.new(seed)
+  start = plain.random_network(edit rng, 0xffff)
+  chart = Chart(start)
+
+  var state = State(start.links), position = 0
+  for dot in taps {
+    position += chart.shift(dot, state.frame.dials, state.frame.turned(dot))
+    state = state.after_tap(dot)
+    expect position == chart.position(state.frame.dials)
+  }
+
+  var found = List<Dials>(), marked = empty_row
+  marked[position / 32 % 32] = u32(1) << (position % 32)
+  row = position / 1024
+  chart.list_block(row / block_rows, edit found, at => if at == row { marked } else { empty_row })
+  expect found == [state.frame.dials]
+}
