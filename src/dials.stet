@@ -47,6 +47,21 @@ pub inline fn State.turn_to(edit self, wanted: Dials) {
   }
 }
 
+// Returns the state at each of these settings of the family. It's quickest if each setting is like
+// the one before.
+pub fn State.at_each(self, settings: [Dials]) -> List<State> {
+  var states = List.filled(settings.size, self)
+  states.parallel_chunks(1024, (first, edit part) => {
+    var state = copy self
+    for i, edit item in part {
+      state.turn_to(settings[first + i])
+      item = state
+    }
+  })
+
+  states
+}
+
 // Visits one state for each way that the dials of `varied` can be set, by taps on those dots and on
 // `helpers`. The helpers' dials end up anywhere, and the rest don't move.
 pub fn State.each_setting(self, varied: Dots, helpers: Dots, visit: fn(State)) {

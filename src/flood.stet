@@ -1,0 +1,282 @@
+// The layers of a family, held as three bits for each setting of the dials.
+//
+// A tap changes one digit of a setting, so a few masks and shifts tap a whole row of graphs at
+// once. A flood knows what's in each layer, but not in what order a listing would have found it.
+import parallel
+import ./chart { Chart, Position, Row, block_rows, empty_row }
+import ./dials { Dials }
+
+// How many blocks a thread takes at a time.
+const job_blocks = 27
+
+// How many of a block's settings are in the frontier, and whether all of them have been reached.
+data Block { in_frontier: u16 = 0, is_full: Bool = false }
+
+// Layer n is marked in plane n % 3. A tap moves at most one layer, so that's enough to tell where
+// it leads. The planes are named for how they stand to the frontier, and trade names as it
+// advances. Until the flood is sealed, the frontier is marked in `next` too, which sets it apart.
+pub type Flood {
+  previous: List<Row>,
+  current: List<Row>,
+  next: List<Row>,
+  blocks: List<Block>,
+
+  // How many settings each graph has.
+  symmetry: Int where it >= 1,
+
+  // The number of graphs in each layer so far.
+  pub readonly sizes: List<Int>,
+}
+
+// The seeds have to be all the settings of one graph.
+pub fn Flood.new(chart: Chart, seeds: [Dials]) -> Flood {
+  require not seeds.is_empty()
+
+  row_count = chart.block_count * block_rows
+  var flood = Flood {
+    previous: List.filled(row_count, empty_row),
+    current: List.filled(row_count, empty_row),
+    next: List.filled(row_count, empty_row),
+    blocks: List.filled(chart.block_count, Block {}),
+    symmetry: seeds.size,
+    sizes: [1],
+  }
+
+  for seed in seeds {
+    position = chart.position(seed)
+    mark(edit flood.current, position)
+    mark(edit flood.next, position)
+    flood.blocks[position / 1024 / block_rows].in_frontier += 1
+  }
+
+  flood
+}
+
+// The number of the frontier's layer.
+pub fn Flood.depth(self) -> Size { @sizes.size - 1 }
+
+pub fn Flood.frontier_size(self) -> Int { @sizes[@depth()] }
+
+pub fn Flood.is_exhausted(self) -> Bool { @frontier_size() == 0 }
+
+// Adds the next layer.
+pub fn Flood.advance(edit self, chart: Chart) {
+  before = copy @blocks
+  edit blocks = @blocks[..]
+  edit next = @next[..]
+  edit previous = @previous[..]
+  parallel.each_index(before.size.ceil_div(job_blocks), job => {
+    advance_blocks(
+      chart,
+      job * job_blocks,
+      before,
+      @current,
+      edit blocks.chunk_up_to(job, job_blocks),
+      edit next.chunk_up_to(job, job_blocks * block_rows),
+      edit previous.chunk_up_to(job, job_blocks * block_rows),
+    )
+  })
+
+  swap(edit @previous, edit @current)
+  swap(edit @current, edit @next)
+  @sizes.push(@blocks.sum(block => Int(block.in_frontier)) / @symmetry)
+}
+
+pub inline fn Flood.frontier_has(self, position: Position) -> Bool {
+  is_marked(@current, position) and is_marked(@next, position)
+}
+
+// Whether the setting is in a layer before the frontier.
+pub inline fn Flood.has_passed(self, position: Position) -> Bool {
+  is_marked(@previous, position) or is_marked(@current, position) != is_marked(@next, position)
+}
+
+// Returns the frontier's settings in some blocks.
+pub fn Flood.frontier_part(self, chart: Chart, first: Size, end: Size) -> List<Dials> {
+  var settings = List<Dials>()
+  for block in first..end {
+    if @blocks[block].in_frontier == 0 { continue }
+    chart.list_block(block, edit settings, row => both(@current[row], @next[row]))
+  }
+
+  settings
+}
+
+pub fn Flood.frontier(self, chart: Chart) -> List<Dials> {
+  in_parts(chart, (first, end) => @frontier_part(chart, first, end))
+}
+
+// Returns the settings that are in both frontiers.
+pub fn Flood.meeting(self, other: Flood, chart: Chart) -> List<Dials> {
+  in_parts(chart, (first, end) => {
+    var settings = List<Dials>()
+    for block in first..end {
+      if @blocks[block].in_frontier == 0 or other.blocks[block].in_frontier == 0 { continue }
+      chart.list_block(block, edit settings, row => {
+        both(both(@current[row], @next[row]), both(other.current[row], other.next[row]))
+      })
+    }
+
+    settings
+  })
+}
+
+// A flood that has stopped, with each setting marked in just its own layer's plane.
+pub type Layers { planes: [List<Row>; 3], pub readonly sizes: List<Int> }
+
+pub fn Flood.seal(take self) -> Layers {
+  depth = @depth()
+  Flood { previous, current, next, blocks, sizes, .. } = take self
+  var cleared = next
+  cleared.parallel_chunks(job_blocks * block_rows, (first, edit rows) => {
+    for i, edit row in rows {
+      if blocks[(first + i) / block_rows].in_frontier == 0 { continue }
+      for cell in 0..32 { row[cell] &= ~current[first + i][cell] }
+    }
+  })
+
+  planes = match depth % 3 {
+    0 => [current, cleared, previous]
+    1 => [previous, current, cleared]
+    else => [cleared, previous, current]
+  }
+
+  Layers { planes, sizes }
+}
+
+// Returns the plane that has this layer, along with every third one before and after it.
+pub fn Layers.plane(self, depth: Size) -> [Row] { @planes[depth % 3] }
+
+pub inline fn is_marked(plane: [Row], position: Position) -> Bool {
+  (plane[position >> 10][(position >> 5) & 31] >> (position & 31)) & 1 == 1
+}
+
+fn mark(edit plane: [Row], position: Position) {
+  plane[position >> 10][(position >> 5) & 31] |= u32(1) << (position & 31)
+}
+
+fn in_parts(chart: Chart, list: pure fn(Size, Size) -> List<Dials>) -> List<Dials> {
+  parallel
+    .filled_by(chart.block_count.ceil_div(job_blocks), job => {
+      list(job * job_blocks, min((job + 1) * job_blocks, chart.block_count))
+    })
+    .flatten()
+}
+
+// Finds the next layer in the blocks from `first` on. The edited slices begin there too.
+simd fn advance_blocks(
+  chart: Chart,
+  first: Size,
+  before: [Block],
+  current: [Row],
+  edit blocks: [Block],
+  edit next: [Row],
+  edit previous: [Row],
+) {
+  var reachable = [empty_row; block_rows], sources = [0; 14]
+  for i, edit block in blocks {
+    index = first + i
+    is_source = block.in_frontier > 0
+    if block.is_full and not is_source { continue }
+
+    // The blocks that differ from this one in one digit, and have some of the frontier.
+    var source_count = 0, step = 1, digits = index
+    while step < before.size {
+      digit = digits % 3
+      for other in [
+        index + ((digit + 1) % 3 - digit) * step,
+        index + ((digit + 2) % 3 - digit) * step,
+      ] {
+        sources[source_count] = other * block_rows
+        source_count += Int(before[other].in_frontier > 0)
+      }
+
+      (step, digits) = (step * 3, digits / 3)
+    }
+
+    if source_count == 0 and not is_source { continue }
+
+    chart.reachable_rows(index, edit reachable)
+    own = current[index * block_rows..][..block_rows]
+    var counts = empty_row, missing = empty_row
+    for row in 0..block_rows {
+      var tapped = if is_source { tapped_within(own, row) } else { empty_row }
+      for source in sources[..source_count] { tapped = either(tapped, current[source + row]) }
+
+      at = i * block_rows + row
+      var for_next = next[at], for_previous = previous[at]
+      for cell in 0..32 {
+        unseen = reachable[row][cell] & ~(own[row][cell] | for_next[cell] | for_previous[cell])
+        fresh = tapped[cell] & unseen
+        for_next[cell] = (for_next[cell] & ~own[row][cell]) | fresh
+        for_previous[cell] |= fresh
+        counts[cell] +%= u32.wrap(fresh.count_ones())
+        missing[cell] |= unseen & ~fresh
+      }
+
+      (next[at], previous[at]) = (for_next, for_previous)
+    }
+
+    var count: u32 = 0, any_missing: u32 = 0
+    for cell in 0..32 {
+      count +%= counts[cell]
+      any_missing |= missing[cell]
+    }
+
+    block = Block { in_frontier: u16(count), is_full: any_missing == 0 }
+  }
+}
+
+// Returns the bits of a row that are one digit away from a marked bit of the same block, along with
+// some that are marked themselves.
+inline fn tapped_within(block: [Row], row: Size) -> Row {
+  marked = block[row]
+  var result = empty_row
+  for cell in 0..32 {
+    bits = marked[cell]
+    result[cell] = spread(bits, 1, 0x124_9249) | spread(bits, 3, 0x1c_0e07) | spread(bits, 9, 0x1ff)
+  }
+
+  for mate in 0..6 {
+    for cell in 0..32 { result[cell] |= marked[mates[mate][cell]] }
+    result = either(result, block[mates[mate][row]])
+  }
+
+  result
+}
+
+// Copies each bit to the others of its three, which are `step` apart. `firsts` has the first of
+// each.
+inline fn spread(bits: u32, step: Int, firsts: u32) -> u32 {
+  any = (bits | (bits >> step) | (bits >> (2 * step))) & firsts
+  any | (any <<% step) | (any <<% (2 * step))
+}
+
+// For each number below 27, the six that differ from it in one digit. The padding has itself.
+const mates: [[u8; 32]; 6] = list_mates()
+
+fn list_mates() -> [[u8; 32]; 6] {
+  var all = [[u8(0); 32]; 6]
+  for mate in 0..6 {
+    step = 3.pow(mate / 2)
+    for index in 0..32 {
+      digit = index / step % 3
+      other = index + ((digit + 1 + mate % 2) % 3 - digit) * step
+      all[mate][index] = u8(if index < 27 { other } else { index })
+    }
+  }
+
+  all
+}
+
+inline fn either(a: Row, b: Row) -> Row {
+  var result = empty_row
+  for cell in 0..32 { result[cell] = a[cell] | b[cell] }
+  result
+}
+
+inline fn both(a: Row, b: Row) -> Row {
+  var result = empty_row
+  for cell in 0..32 { result[cell] = a[cell] & b[cell] }
+  result
+}
