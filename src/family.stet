@@ -9,10 +9,11 @@ import ./graph_set { GraphSet }
 import ./links { Dot, Dots, Links, each_dot, neighbors, only, tap }
 
 const shard_bits = 6
-const shard_count = 1 << shard_bits
+pub const shard_count = 1 << shard_bits
 
 // How many graphs a shard taps before the results are collected. It keeps the outboxes small.
-const default_batch_size = 1024
+// Like the hash and the number of shards, it affects the order of a layer, and so what's printed.
+pub const default_batch_size = 1024
 
 // The set has the layers in order, and `first..end` is its part of the frontier. A graph's tag is
 // one more than the dot whose tap first made it, or 0 for a seed.
@@ -123,16 +124,16 @@ fn Outbox.fill(edit self, dots: Dots, graphs: [Links]) {
 // Those two taps can be made in either order, so the graph that they'd make can also be reached by
 // ending on the higher one. The highest tap that leads into a graph is never left out, so no graph
 // is missed or found late.
-inline fn worth_tapping(graph: Links) -> Dots {
+pub inline fn worth_tapping(graph: Links) -> Dots {
   last = last_tap(graph) else return 0xffff
   higher = ~(only(last) | (only(last) - 1))
   higher | neighbors(graph, last)
 }
 
-inline fn last_tap(graph: Links) -> Dot? {
+pub inline fn last_tap(graph: Links) -> Dot? {
   if graph.tag() == 0 { none } else { graph.tag() - 1 }
 }
 
 inline fn Outbox.post(edit self, graph: Links) { @by_shard[shard_of(graph)].push(graph) }
 
-inline fn shard_of(graph: Links) -> Int { Int(graph_set.hash(graph) >> (64 - shard_bits)) }
+pub inline fn shard_of(graph: Links) -> Int { Int(graph_set.hash(graph) >> (64 - shard_bits)) }

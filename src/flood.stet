@@ -5,9 +5,13 @@
 import parallel
 import ./chart { Chart, Position, Row, block_rows, empty_row }
 import ./dials { Dials }
+import ./family
 
 // How many blocks a thread takes at a time.
 const job_blocks = 27
+
+// A listing can't tap more graphs than this in one round.
+const max_small_layer = family.shard_count * family.default_batch_size
 
 // How many of a block's settings are in the frontier, and whether all of them have been reached.
 data Block { in_frontier: u16 = 0, is_full: Bool = false }
@@ -26,6 +30,9 @@ pub type Flood {
 
   // The number of graphs in each layer so far.
   pub readonly sizes: List<Int>,
+
+  // The settings of each small layer that came after a larger one, by its number.
+  small_layers: Map<Int, List<Dials>>,
 }
 
 // The seeds have to be all the settings of one graph.
@@ -40,6 +47,7 @@ pub fn Flood.new(chart: Chart, seeds: [Dials]) -> Flood {
     blocks: List.filled(chart.block_count, Block {}),
     symmetry: seeds.size,
     sizes: [1],
+    small_layers: Map(),
   }
 
   for seed in seeds {
@@ -79,7 +87,10 @@ pub fn Flood.advance(edit self, chart: Chart) {
 
   swap(edit @previous, edit @current)
   swap(edit @current, edit @next)
-  @sizes.push(@blocks.sum(block => Int(block.in_frontier)) / @symmetry)
+  size = @blocks.sum(block => Int(block.in_frontier)) / @symmetry
+  is_small = size < @frontier_size() and size <= max_small_layer
+  @sizes.push(size)
+  if is_small { @small_layers[@depth()] = @frontier(chart) }
 }
 
 pub inline fn Flood.frontier_has(self, position: Position) -> Bool {
@@ -122,11 +133,16 @@ pub fn Flood.meeting(self, other: Flood, chart: Chart) -> List<Dials> {
 }
 
 // A flood that has stopped, with each setting marked in just its own layer's plane.
-pub type Layers { planes: [List<Row>; 3], pub readonly sizes: List<Int> }
+pub type Layers {
+  planes: [List<Row>; 3],
+  pub readonly symmetry: Int,
+  pub readonly sizes: List<Int>,
+  pub readonly small_layers: Map<Int, List<Dials>>,
+}
 
 pub fn Flood.seal(take self) -> Layers {
   depth = @depth()
-  Flood { previous, current, next, blocks, sizes, .. } = take self
+  Flood { previous, current, next, blocks, symmetry, sizes, small_layers } = take self
   var cleared = next
   cleared.parallel_chunks(job_blocks * block_rows, (first, edit rows) => {
     for i, edit row in rows {
@@ -141,7 +157,7 @@ pub fn Flood.seal(take self) -> Layers {
     else => [cleared, previous, current]
   }
 
-  Layers { planes, sizes }
+  Layers { planes, symmetry, sizes, small_layers }
 }
 
 // Returns the plane that has this layer, along with every third one before and after it.
