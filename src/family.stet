@@ -103,6 +103,22 @@ pub fn Family.taps_to_seed(self, from: Links) -> List<Dot> {
   }
 }
 
+// Returns the dot whose tap would make this graph first, if `advance` added the next layer.
+pub fn Family.first_tap_into(self, graph: Links, batch_size: Size) -> Dot? {
+  var ways = List<(Int, Int, Int, Dot)>()
+  each_dot(@dots, dot => {
+    parent = tap(graph, dot)
+    shard = @shards[shard_of(parent)]
+    position = shard.set.position(parent) else return
+    rank = position - shard.first
+    if rank >= 0 and links.has(worth_tapping(shard.set.graphs[position]), dot) {
+      ways.push((rank / batch_size, shard_of(parent), rank, dot))
+    }
+  })
+
+  ways.min().map(way => way.3)
+}
+
 fn Shard.frontier(self) -> [Links] { @set.graphs[@first..@end] }
 
 fn Shard.find(self, test: pure fn(Links) -> Bool) -> Links? {

@@ -10,23 +10,27 @@ pub type Ending = met(taps: List<Dot>) | exhausted | too_large
 
 // Each pass adds one layer to one end, so the first meeting is on a shortest path. It stops before
 // it would tap a frontier of more than `limit` graphs.
-pub fn fewest_taps(puzzle: Puzzle, edit from_start: Family, limit: Int) -> Ending {
+pub fn fewest_taps(
+  puzzle: Puzzle,
+  edit from_start: Family,
+  limit: Int,
+  batch_size: Size,
+) -> Ending {
   tested claim if result is :exhausted { from_start.is_exhausted() }
 
-  // Each link that touches a removed dot doubles the number of completions. While they outnumber
-  // the frontier, it's cheaper to recognize them by a mask than to list them.
+  // While the completions outnumber the frontier, it's cheaper to recognize them by a mask than to
+  // list them.
   kept_links = among(puzzle.target.dots)
-  free_links = puzzle.free_links()
   loop {
     goal = from_start.find_in_frontier(graph => graph.masked(kept_links) == puzzle.target.links)
     if goal is some(graph) { return :met(from_start.taps_to_seed(graph).reversed()) }
     if from_start.is_exhausted() { return :exhausted }
     if from_start.frontier_size() > limit { return :too_large }
-    if from_start.frontier_size().bit_width() > free_links.count() { break }
-    from_start.advance()
+    if outnumbers_completions(from_start.frontier_size(), puzzle) { break }
+    from_start.advance(batch_size)
   }
 
-  var from_target = Family(puzzle.start.dots, completions(puzzle.target.links, free_links))
+  var from_target = Family(puzzle.start.dots, completions(puzzle.target.links, puzzle.free_links()))
   while not from_start.is_exhausted() {
     // The smaller frontier is the cheaper one to advance. If the target's end runs out, the start's
     // still goes on, since only that can show that the reachable graphs have been exhausted.
@@ -37,7 +41,7 @@ pub fn fewest_taps(puzzle: Puzzle, edit from_start: Family, limit: Int) -> Endin
     }
 
     if smaller.frontier_size() > limit { return :too_large }
-    smaller.advance()
+    smaller.advance(batch_size)
 
     if meeting(from_start, from_target) is some(graph) {
       return :met(from_start.taps_to_seed(graph).reversed() + from_target.taps_to_seed(graph))
@@ -45,6 +49,11 @@ pub fn fewest_taps(puzzle: Puzzle, edit from_start: Family, limit: Int) -> Endin
   }
 
   :exhausted
+}
+
+// Each link that touches a removed dot doubles the number of completions.
+pub fn outnumbers_completions(size: Int, puzzle: Puzzle) -> Bool {
+  size.bit_width() > puzzle.free_links().count()
 }
 
 // Returns a graph that both ends have reached. They hadn't met before, so it's in both frontiers.

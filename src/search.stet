@@ -3,8 +3,10 @@
 // Removing a dot doesn't change what a later tap does to the others, so any solution can leave its
 // removals until last at no cost. That makes the search one over taps alone. Its goals are the
 // target's completions: the graphs on all of the start's dots that match the target on its own.
+import ./chart
 import ./dials { Dials }
-import ./family { Family }
+import ./family { Family, default_batch_size }
+import ./flooding
 import ./links { Dot, max_dots }
 import ./listing
 import ./matching
@@ -28,10 +30,7 @@ pub fn solve(puzzle: Puzzle) -> Outcome {
 
   taps = match survey(puzzle, listing_limit(puzzle)) {
     :near(taps) => taps
-    :far(_) => match survey(puzzle, Int.max_value()) {
-      :near(taps) => taps
-      else => panic("the target has a setting, but no taps lead to it")
-    }
+    :far(goals) => flooding.fewest_taps(puzzle, goals, default_batch_size)
     :unreachable(searched) => return :unreachable(searched)
   }
 
@@ -51,7 +50,7 @@ pub fn exhausted_without_target(puzzle: Puzzle) -> Int? {
 
 fn survey(puzzle: Puzzle, limit: Int) -> Survey {
   var from_start = Family(puzzle.start.dots, [puzzle.start.links])
-  match listing.fewest_taps(puzzle, edit from_start, limit) {
+  match listing.fewest_taps(puzzle, edit from_start, limit, default_batch_size) {
     :met(taps) => :near(taps)
     :exhausted => :unreachable(from_start.size())
     :too_large => {
@@ -69,6 +68,7 @@ fn survey(puzzle: Puzzle, limit: Int) -> Survey {
 // Listing goes on while a layer costs less than matching would. Tapping a graph and looking up the
 // results costs about as much as matching 8.
 fn listing_limit(puzzle: Puzzle) -> Int {
+  if puzzle.start.dots.count_ones() < chart.min_dots { return Int.max_value() }
   max(small_frontier, matching.cost(puzzle.start.dots, puzzle.target.dots) / 8)
 }
 

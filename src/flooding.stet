@@ -1,0 +1,142 @@
+// Finds the taps that listing.stet would, for a puzzle whose layers are too large to list.
+//
+// Floods find the layers and where the two ends meet, and replays then choose among the ties.
+import ./chart { Chart }
+import ./dials { Dials, State }
+import ./family { Family }
+import ./flood { Flood }
+import ./links { Dot, Links, tap }
+import ./listing
+import ./matching
+import ./puzzle { Puzzle }
+import ./replay { BatchSize, Replay }
+
+// The goals are all the settings that leave the target.
+pub fn fewest_taps(puzzle: Puzzle, goals: [Dials], batch_size: BatchSize) -> List<Dot> {
+  require not goals.is_empty()
+
+  map = Chart(puzzle.start)
+  if puzzle.start.dots == puzzle.target.dots {
+    without_removals(puzzle, map, goals, batch_size)
+  } else {
+    with_removals(puzzle, map, goals, batch_size)
+  }
+}
+
+fn without_removals(
+  puzzle: Puzzle,
+  map: Chart,
+  goals: [Dials],
+  batch_size: BatchSize,
+) -> List<Dot> {
+  var from_start = Flood(map, matching.settings(puzzle.start, puzzle.start))
+  var from_target = Flood(map, goals)
+  var meeting = from_start.meeting(from_target, map)
+  while meeting.is_empty() {
+    is_targets_turn = from_target.frontier_size() < from_start.frontier_size()
+    edit smaller = if is_targets_turn { from_target } else { from_start }
+    advance(edit smaller, map)
+    meeting = from_start.meeting(from_target, map)
+  }
+
+  start = State(puzzle.start.links)
+  (start_depth, target_depth) = (from_start.depth(), from_target.depth())
+  is_target_smaller = from_target.frontier_size() < from_start.frontier_size()
+  var forward = Replay(map, from_start.seal(), start, batch_size)
+  var backward = Replay(map, from_target.seal(), start.at_each(goals[..1])[0], batch_size)
+
+  graphs = start.at_each(meeting)
+  middle = if is_target_smaller {
+    backward.first(graphs, target_depth)
+  } else {
+    forward.first(graphs, start_depth)
+  }
+
+  forward.taps_to_seed(middle, start_depth).reversed() + backward.taps_to_seed(middle, target_depth)
+}
+
+// Nearly all of the target's completions are in other families, so no chart has them. The flood
+// goes all the way to the goals, and the target's end works back from those that it reached.
+fn with_removals(puzzle: Puzzle, map: Chart, goals: [Dials], batch_size: BatchSize) -> List<Dot> {
+  var from_start = Flood(map, matching.settings(puzzle.start, puzzle.start))
+  while not goals.any(goal => from_start.frontier_has(map.position(goal))) {
+    advance(edit from_start, map)
+  }
+
+  start = State(puzzle.start.links)
+  var graphs = start.at_each(goals.filter(goal => from_start.frontier_has(map.position(goal))))
+  sizes = copy from_start.sizes
+  distance = from_start.depth()
+  var forward = Replay(map, from_start.seal(), start, batch_size)
+
+  var depth = 0
+  while depth < distance and not listing.outnumbers_completions(sizes[depth], puzzle) { depth += 1 }
+  if depth == distance {
+    return forward.taps_to_seed(forward.first(graphs, depth), depth).reversed()
+  }
+
+  var from_target = Completions(puzzle, batch_size)
+  while depth + from_target.depth < distance {
+    if from_target.is_smaller_than(sizes[depth]) {
+      graphs = forward.parents(graphs, distance - from_target.depth)
+      from_target.depth += 1
+    } else {
+      depth += 1
+    }
+  }
+
+  middle = if from_target.is_smaller_than(sizes[depth]) {
+    from_target.first(graphs)
+  } else {
+    forward.first(graphs, depth)
+  }
+
+  forward.taps_to_seed(middle, depth).reversed() + from_target.taps_to_seed(middle.links)
+}
+
+fn advance(edit end: Flood, map: Chart) {
+  end.advance(map)
+  if end.is_exhausted() { panic("the target has a setting, but no taps lead to it") }
+}
+
+// The target's end, whose frontier is layer `depth`. That's only listed if its size has to be known
+// exactly, so `listed` may be a layer behind.
+type Completions { puzzle: Puzzle, batch_size: BatchSize, listed: Family, depth: Size }
+
+fn Completions.new(puzzle: Puzzle, batch_size: BatchSize) -> Completions {
+  seeds = listing.completions(puzzle.target.links, puzzle.free_links())
+  Completions { puzzle, batch_size, listed: Family(puzzle.start.dots, seeds), depth: 0 }
+}
+
+fn Completions.is_smaller_than(edit self, size: Int) -> Bool {
+  if @listed.depth < @depth {
+    if @least_frontier_size() >= size { return false }
+    @listed.advance(@batch_size)
+  }
+
+  @listed.frontier_size() < size
+}
+
+// Taps on kept dots turn the target's completions into all those of the graph that they make from
+// it.
+fn Completions.least_frontier_size(self) -> Int {
+  var nearby = Family(@puzzle.target.dots, [@puzzle.target.links])
+  for _ in 0..@depth { nearby.advance() }
+  (nearby.size() << @puzzle.free_links().count()) - @listed.size()
+}
+
+// The frontier has to have been listed.
+fn Completions.first(self, graphs: [State]) -> State {
+  by_links = Map.of(graphs, state => (state.links, state))
+  found = @listed.find_in_frontier(graph => by_links.has(graph)) else panic("the ends don't meet")
+  by_links[found]
+}
+
+fn Completions.taps_to_seed(self, from: Links) -> List<Dot> {
+  if @listed.depth == @depth { return @listed.taps_to_seed(from) }
+
+  dot = @listed.first_tap_into(from, @batch_size) else panic("the graph isn't in the next layer")
+  var taps = @listed.taps_to_seed(tap(from, dot))
+  taps.insert(0, dot)
+  taps
+}

@@ -1,0 +1,44 @@
+import random
+import ./network { Network }
+import ./plain
+
+type DotCount = Int where 9 <= it <= 11
+type RemovalCount = Int where 0 <= it <= 4
+
+fn check_against_listing(given: Puzzle, batch_size: BatchSize) {
+  var from_start = Family(given.start.dots, [given.start.links])
+  taps = fewest_taps(given, matching.settings(given.start, given.target), batch_size)
+  expect listing.fewest_taps(given, edit from_start, Int.max_value(), batch_size) == :met(taps)
+}
+
+fn scrambled_puzzle(seed: u32, dot_count: Int, removal_count: Int) -> Puzzle {
+  var rng = random.new(seed)
+  start = plain.random_network(edit rng, plain.random_dots(edit rng, dot_count))
+  kept = plain.random_dots(edit rng, dot_count - removal_count, pool: start.dots)
+  Puzzle { start, target: Network(kept, plain.scrambled(edit rng, start).links) }
+}
+
+test "flooding chooses the same taps as listing" (
+  seed: u32,
+  dot_count: DotCount,
+  removal_count: RemovalCount,
+  size_choice: u8,
+) {
+  given = scrambled_puzzle(seed, dot_count, removal_count)
+  check_against_listing(given, [1, 3, 8, 1024][size_choice % 4])
+}
+
+// Only these have a frontier that outnumbers the completions.
+test "with one removal, the ends meet where a listing's would" (seed: u32, dot_count: DotCount) {
+  check_against_listing(scrambled_puzzle(seed, dot_count, 1), 4)
+}
+
+test "the least size of the completions' frontier is never too high" (seed: u32) {
+  var end = Completions(scrambled_puzzle(seed, 7, 1), 1024)
+  for _ in 0..4 {
+    end.depth += 1
+    least = end.least_frontier_size()
+    end.listed.advance()
+    expect least <= end.listed.frontier_size()
+  }
+}
