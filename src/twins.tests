@@ -1,0 +1,31 @@
+import random
+import ./links { Links }
+import ./plain
+
+type KeptCount = Int where 1 <= it <= 6
+
+test "a setting's twins are all those with its target" (seed: u32, kept_count: KeptCount) {
+  var rng = random.new(seed)
+  start = plain.random_network(edit rng, plain.random_dots(edit rng, 6))
+  kept = plain.random_dots(edit rng, kept_count, pool: start.dots)
+  twins = Twins.find(start, kept) else panic("six dots have few matches")
+
+  var by_target = Map<Links, List<Dials>>()
+  State(start.links).each_setting(start.dots, 0, state => {
+    by_target.get_or_insert(Network(kept, state.links).links, []).push(state.frame.dials)
+  })
+
+  for _, settings in by_target {
+    var found = List<Dials>()
+    _ = twins.any(settings[rng.below(settings.size)], twin => {
+      found.push(twin)
+      false
+    })
+
+    expect found.sorted() == settings.sorted()
+  }
+}
+
+test "it declines to remove most of a large network" {
+  expect Twins.find(Network(0xffff), 0b111) is none
+}
