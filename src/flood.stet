@@ -32,7 +32,7 @@ pub type Flood {
   pub readonly sizes: List<Int>,
 
   // The settings of each small layer that came after a larger one, by its number.
-  small_layers: Map<Int, List<Dials>>,
+  pub readonly small_layers: Map<Int, List<Dials>>,
 }
 
 // The seeds have to be all the settings of one graph.
@@ -102,33 +102,38 @@ pub inline fn Flood.has_passed(self, position: Position) -> Bool {
   is_marked(@previous, position) or is_marked(@current, position) != is_marked(@next, position)
 }
 
-// Returns the frontier's settings in some blocks.
-pub fn Flood.frontier_part(self, chart: Chart, first: Size, end: Size) -> List<Dials> {
+// Returns the frontier's settings that pass the test.
+pub fn Flood.frontier_where(self, chart: Chart, test: pure fn(Dials) -> Bool) -> List<Dials> {
+  from_each_block(chart, (block, edit settings) => {
+    for setting in @frontier_in(chart, block) {
+      if test(setting) { settings.push(setting) }
+    }
+  })
+}
+
+pub fn Flood.frontier(self, chart: Chart) -> List<Dials> { @frontier_where(chart, _ => true) }
+
+pub fn Flood.any_in_frontier(self, chart: Chart, test: pure fn(Dials) -> Bool) -> Bool {
+  blocks = List.filled_by(chart.block_count, block => block)
+  parallel.find_where(blocks, block => @frontier_in(chart, block).any(test)) is not none
+}
+
+fn Flood.frontier_in(self, chart: Chart, block: Size) -> List<Dials> {
   var settings = List<Dials>()
-  for block in first..end {
-    if @blocks[block].in_frontier == 0 { continue }
+  if @blocks[block].in_frontier > 0 {
     chart.list_block(block, edit settings, row => both(@current[row], @next[row]))
   }
 
   settings
 }
 
-pub fn Flood.frontier(self, chart: Chart) -> List<Dials> {
-  in_parts(chart, (first, end) => @frontier_part(chart, first, end))
-}
-
 // Returns the settings that are in both frontiers.
 pub fn Flood.meeting(self, other: Flood, chart: Chart) -> List<Dials> {
-  in_parts(chart, (first, end) => {
-    var settings = List<Dials>()
-    for block in first..end {
-      if @blocks[block].in_frontier == 0 or other.blocks[block].in_frontier == 0 { continue }
-      chart.list_block(block, edit settings, row => {
-        both(both(@current[row], @next[row]), both(other.current[row], other.next[row]))
-      })
-    }
-
-    settings
+  from_each_block(chart, (block, edit settings) => {
+    if @blocks[block].in_frontier == 0 or other.blocks[block].in_frontier == 0 { return }
+    chart.list_block(block, edit settings, row => {
+      both(both(@current[row], @next[row]), both(other.current[row], other.next[row]))
+    })
   })
 }
 
@@ -171,10 +176,15 @@ fn mark(edit plane: [Row], position: Position) {
   plane[position >> 10][(position >> 5) & 31] |= u32(1) << (position & 31)
 }
 
-fn in_parts(chart: Chart, list: pure fn(Size, Size) -> List<Dials>) -> List<Dials> {
+fn from_each_block(chart: Chart, add: pure fn(Size, edit List<Dials>)) -> List<Dials> {
   parallel
     .filled_by(chart.block_count.ceil_div(job_blocks), job => {
-      list(job * job_blocks, min((job + 1) * job_blocks, chart.block_count))
+      var settings = List<Dials>()
+      for block in job * job_blocks..min((job + 1) * job_blocks, chart.block_count) {
+        add(block, edit settings)
+      }
+
+      settings
     })
     .flatten()
 }

@@ -1,14 +1,26 @@
 // Chooses a target for a starting network, so that the puzzle takes a given number of taps.
+//
+// A seed has to keep setting the same puzzle, and `by_listing` defines which. `by_flooding` makes
+// the same choice in a large family, without listing it.
 import random
-import ./family { Family }
+import ./chart { Chart }
+import ./dials { Dials, State }
+import ./family { Family, default_batch_size, shard_count, shard_of }
+import ./flood { Flood }
 import ./graph_set { GraphSet }
 import ./links { Dots, Links, among }
+import ./matching
 import ./network { Network }
 import ./puzzle { Puzzle }
+import ./replay { BatchSize, Replay }
+import ./twins { Twins }
 
 // The targets are divided among several sets by their hash, so that threads can fill them.
 const part_bits = 3
-const batch_size = 4096
+const targets_at_once = 4096
+
+// A family is listed if no frontier has more graphs than this.
+const listing_limit = 1000
 
 pub type TapCount = Int where it >= 1
 
@@ -16,6 +28,9 @@ pub type TapCount = Int where it >= 1
 pub data Rated { puzzle: Puzzle, taps: TapCount }
 
 pub type NoPuzzle = taps_change_nothing | wrong_length(wanted: TapCount, most: TapCount)
+
+data Request { start: Network, kept: Dots, wanted: TapCount?, seed: u64, batch_size: BatchSize }
+  where kept & ~start.dots == 0
 
 // The targets that have been seen, of which those from `first_new` on came from the last layer.
 type Part { targets: GraphSet, first_new: Size }
@@ -25,23 +40,38 @@ type Part { targets: GraphSet, first_new: Size }
 pub fn choose(start: Network, kept: Dots, wanted: TapCount?, seed: u64) -> Rated {
   require kept & ~start.dots == 0
 
-  var rng = random.new(seed), hardest: Rated? = none
-  var family = Family(start.dots, [start.links])
+  request = Request { start, kept, wanted, seed, batch_size: default_batch_size }
+  if start.dots.count_ones() >= chart.min_dots {
+    if by_listing(request, listing_limit) is some(rated) { return rated }
+    if by_flooding(request) is some(rated) { return rated }
+  }
+
+  by_listing(request, Int.max_value()) else panic("no frontier is that large")
+}
+
+fn Request.rated(self, target: Links, taps: TapCount) -> Rated {
+  Rated { puzzle: Puzzle { start: @start, target: Network(@kept, target) }, taps }
+}
+
+// Returns none before it would tap a frontier of more than `limit` graphs.
+fn by_listing(request: Request, limit: Int) -> Rated? {
+  var rng = random.new(request.seed), hardest: Rated? = none
+  var family = Family(request.start.dots, [request.start.links])
   var parts = List.filled_by(1 << part_bits, _ => Part { targets: GraphSet(), first_new: 0 })
   while not family.is_exhausted() {
     // Many graphs can leave the same target, and the first layer that has one is its difficulty.
-    parts.parallel_each((index, edit part) => part.add_frontier(index, family, among(kept)))
+    parts.parallel_each((index, edit part) => part.add_frontier(index, family, among(request.kept)))
     if family.depth > 0 and pick_new(parts, edit rng) is some(target) {
-      rated = Rated { puzzle: Puzzle { start, target: Network(kept, target) }, taps: family.depth }
-      if wanted == rated.taps { return rated }
-      hardest = rated
+      hardest = request.rated(target, family.depth)
+      if request.wanted == family.depth { return hardest }
     }
 
-    family.advance()
+    if family.frontier_size() > limit { return none }
+    family.advance(request.batch_size)
   }
 
   rated = hardest else fail NoPuzzle.taps_change_nothing
-  if wanted is some(taps) { fail NoPuzzle.wrong_length(taps, rated.taps) }
+  if request.wanted is some(taps) { fail NoPuzzle.wrong_length(taps, rated.taps) }
   rated
 }
 
@@ -51,8 +81,8 @@ fn Part.add_frontier(edit self, index: Int, family: Family, kept_links: Links) {
   var batch = List<Links>()
   family.each_in_frontier(graph => {
     target = graph.masked(kept_links)
-    if graph_set.hash(target) >> (64 - part_bits) == u64(index) { batch.push(target) }
-    if batch.size == batch_size {
+    if part_of(target) == index { batch.push(target) }
+    if batch.size == targets_at_once {
       @targets.add_all(batch)
       batch.clear()
     }
@@ -66,4 +96,126 @@ fn Part.new_targets(self) -> [Links] { @targets.graphs[@first_new..] }
 fn pick_new(parts: [Part], edit rng: random.Rng) -> Links? {
   index = try rng.weighted(parts.map(part => F64(part.new_targets().size)))
   rng.choice(parts[index].new_targets())
+}
+
+inline fn part_of(target: Links) -> Int { Int(graph_set.hash(target) >> (64 - part_bits)) }
+
+// A layer that has new targets, the generator as a listing would have it there, and if they've been
+// collected, the settings that leave those targets.
+type Candidates { depth: TapCount, rng: random.Rng, settings: List<Dials>? }
+
+// Returns none if the request doesn't suit a flood.
+fn by_flooding(request: Request) -> Rated? {
+  twins = try Twins.find(request.start, request.kept)
+  map = Chart(request.start)
+  seeds = matching.settings(request.start, request.start)
+  (flooded, last) = try last_candidates(request, twins, map, Flood(map, seeds))
+
+  // It takes another flood to go back to a large layer.
+  if last.settings is none {
+    return by_flooding(Request { ..request, wanted: last.depth })
+  }
+
+  start = State(request.start.links)
+  var order = Replay(map, flooded.seal(), start, request.batch_size), rng = copy last.rng
+  graphs = start.at_each(last.settings else [])
+  request.rated(pick_as_listed(graphs, last.depth, request.kept, edit order, edit rng), last.depth)
+}
+
+// Floods as far as the layer that's wanted, or else to the end, and returns the last with new
+// targets.
+fn last_candidates(
+  request: Request,
+  twins: Twins,
+  map: Chart,
+  take flooded: Flood,
+) -> (Flood, Candidates)? {
+  var rng = random.new(request.seed), hardest: Candidates? = none
+  loop {
+    flooded.advance(map)
+    if flooded.is_exhausted() { break }
+    if not flooded.any_in_frontier(map, setting => is_new(setting, twins, map, flooded)) {
+      continue
+    }
+
+    depth = flooded.depth()
+    is_wanted = request.wanted == depth
+    could_be_last = request.wanted is none and flooded.small_layers.has(depth)
+    settings: List<Dials>? = if is_wanted or could_be_last {
+      flooded.frontier_where(map, setting => is_new(setting, twins, map, flooded))
+    } else {
+      none
+    }
+
+    found = Candidates { depth, rng, settings }
+    if is_wanted { return (flooded, found) }
+    hardest = found
+
+    // `pick_new` draws twice. How many targets it would have chosen among is unknown here.
+    _ = rng.next()
+    if could_be_redrawn(rng.next(), flooded.frontier_size()) { return none }
+  }
+
+  last = hardest else fail NoPuzzle.taps_change_nothing
+  if request.wanted is some(taps) { fail NoPuzzle.wrong_length(taps, last.depth) }
+  (flooded, last)
+}
+
+// Whether no earlier layer has the target that this setting leaves.
+inline fn is_new(setting: Dials, twins: Twins, map: Chart, flooded: Flood) -> Bool {
+  not twins.any(setting, twin => flooded.has_passed(map.position(twin)))
+}
+
+// `Rng.below(n)` only draws again if the draw times n, modulo 2^64, is less than n. Returns false
+// if that can't happen for any n up to `most`, which is so for all but about one draw in a million.
+// Euclid's algorithm goes through the multiples that come closer to 0 than any smaller one.
+fn could_be_redrawn(draw: u64, most: Int) -> Bool {
+  var earlier: (i128, i128) = (0, 1 << 64), closest: (i128, i128) = (1, draw)
+  while closest.0 <= most {
+    if closest.1 < most { return true }
+    times = earlier.1 / closest.1
+    (earlier, closest) = (closest, (earlier.0 + times * closest.0, earlier.1 % closest.1))
+  }
+
+  false
+}
+
+// Returns the target that `pick_new` would. Its part is in the order of the first graph that leaves
+// each target, so only one shard's graphs have to be put in order.
+fn pick_as_listed(
+  graphs: [State],
+  depth: Size,
+  kept: Dots,
+  edit order: Replay,
+  edit rng: random.Rng,
+) -> Links {
+  kept_links = among(kept)
+  var targets = GraphSet(), first_shards = List<u8>()
+  for state in graphs {
+    position = targets.add(state.links.masked(kept_links))
+    first_shards.grow_to(targets.graphs.size, shard_count)
+    first_shards[position] = min(first_shards[position], u8(shard_of(state.links)))
+  }
+
+  var counts = [[0; shard_count]; 1 << part_bits]
+  for position, target in targets.graphs { counts[part_of(target)][first_shards[position]] += 1 }
+
+  part = rng.weighted(counts.map(by_shard => F64(by_shard.sum()))) else panic("no target is new")
+  var index = rng.below(counts[part].sum()), shard = 0
+  while index >= counts[part][shard] {
+    index -= counts[part][shard]
+    shard += 1
+  }
+
+  finalists = graphs.filter(state => {
+    target = state.links.masked(kept_links)
+    shard_of(state.links) == shard
+      and part_of(target) == part
+      and targets.position(target) is some(position)
+      and first_shards[position] == shard
+  })
+
+  repeats = Set.of(finalists.map(state => state.links)).size - counts[part][shard]
+  ordered = order.in_order(finalists, depth, index + 1 + repeats)
+  Set.of(ordered.map(state => state.links.masked(kept_links))).keys()[index]
 }
