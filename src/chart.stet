@@ -3,7 +3,7 @@
 // A setting is a number in base 3, with a digit for each dot. The first three digits choose one of
 // 27 bits in a cell, the next three one of 27 cells in a row, and the next three one of 27 rows in
 // a block. The rest choose the block. Cells and rows are padded to 32, to suit vector instructions.
-import ./dials { Dials, first_frame }
+import ./dials { Dials, Frame, bits_of, first_frame }
 import ./links { Dot, Dots, each_dot, max_dots }
 import ./network { Network }
 
@@ -60,9 +60,17 @@ pub inline fn Chart.position(self, setting: Dials) -> Position {
   @step_sum(u16.wrap(setting)) + 2 * @step_sum(u16(setting >> 16)) - @step_sum(0xffff)
 }
 
-// Returns how far the position moves when this dot's dial goes from one setting to the other.
-pub inline fn Chart.shift(self, dot: Dot, from: Dials, to: Dials) -> Int {
-  (dials.position(to, dot) - dials.position(from, dot)) * Int(@steps[dot])
+// Returns the position that a tap on each of these dots leads to. Other dots get the frame's own.
+pub inline fn Chart.after_each_tap(self, frame: Frame, dots: Dots) -> [u32; max_dots] {
+  here = i32(@position(frame.dials))
+  tapped = frame.dials ^ (frame.blocked & bits_of(dots))
+  var positions = [u32(0); max_dots]
+  for dot in 0..max_dots {
+    turn = dials.position(tapped, dot) - dials.position(frame.dials, dot)
+    positions[dot] = u32.wrap(here +% turn *% @steps[dot])
+  }
+
+  positions
 }
 
 // Appends the setting of each bit that `cells` returns for the block's rows.

@@ -31,7 +31,8 @@ test "a tap shifts the position, and the position leads back to the dials" (
 
   var state = State(start.links), position = 0
   for dot in taps {
-    position += chart.shift(dot, state.frame.dials, state.frame.turned(dot))
+    expect chart.after_each_tap(state.frame, ~links.only(dot))[dot] == position
+    position = chart.after_each_tap(state.frame, 0xffff)[dot]
     state = state.after_tap(dot)
     expect position == chart.position(state.frame.dials)
   }

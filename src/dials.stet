@@ -79,8 +79,8 @@ pub fn State.each_setting(self, varied: Dots, helpers: Dots, visit: fn(State)) {
   }
 }
 
-pub inline fn position(setting: Dials, dot: Dot) -> Int {
-  Int((setting >> dot) & 1) + 2 * Int((setting >> (16 + dot)) & 1)
+pub inline fn position(setting: Dials, dot: Dot) -> i32 {
+  i32(((setting >> dot) & 1) | ((setting >> (15 + dot)) & 2))
 }
 
 // Returns both bits of each of these dots' dials.

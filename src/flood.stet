@@ -8,7 +8,7 @@ import ./dials { Dials }
 import ./family
 
 // How many blocks a thread takes at a time.
-const job_blocks = 27
+const job_blocks = 81
 
 // A listing can't tap more graphs than this in one round.
 const max_small_layer = family.shard_count * family.default_batch_size
@@ -39,11 +39,10 @@ pub type Flood {
 pub fn Flood.new(chart: Chart, seeds: [Dials]) -> Flood {
   require not seeds.is_empty()
 
-  row_count = chart.block_count * block_rows
   var flood = Flood {
-    previous: List.filled(row_count, empty_row),
-    current: List.filled(row_count, empty_row),
-    next: List.filled(row_count, empty_row),
+    previous: empty_plane(chart),
+    current: empty_plane(chart),
+    next: empty_plane(chart),
     blocks: List.filled(chart.block_count, Block {}),
     symmetry: seeds.size,
     sizes: [1],
@@ -59,6 +58,19 @@ pub fn Flood.new(chart: Chart, seeds: [Dials]) -> Flood {
 
   flood
 }
+
+// Reading a new page before it's written would make the system stop every core to replace it.
+fn empty_plane(chart: Chart) -> List<Row> {
+  var plane = List.filled(chart.block_count * block_rows, empty_row)
+  plane.parallel_chunks(huge_page_rows, (_, edit rows) => {
+    for row in 0..rows.size by page_rows { rows[row][0] = 0 }
+  })
+
+  plane
+}
+
+const page_rows = 32
+const huge_page_rows = 512 * page_rows
 
 // The number of the frontier's layer.
 pub fn Flood.depth(self) -> Size { @sizes.size - 1 }

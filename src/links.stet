@@ -55,14 +55,14 @@ pub inline fn neighbors(links: Links, dot: Dot) -> Dots {
   // No dot is ever its own neighbor.
   claim not has(result, dot) by bits
 
-  Links { across, within } = links
-  if dot < 8 {
-    low_links = within & above_diagonal
-    join(row(low_links, dot) | column(low_links, dot), row(across, dot))
-  } else {
-    high_links = within & below_diagonal
-    join(column(across, dot - 8), row(high_links, dot - 8) | column(high_links, dot - 8))
-  }
+  // This has no branch, since a search can't predict which half a dot is in.
+  index = dot & 7
+  is_high = u64(0) -% u64(dot >> 3)
+  own_half = links.within & (above_diagonal ^ (~diagonal & is_high))
+  near = row(own_half, index) | column(own_half, index)
+  as_low = join(near, row(links.across, index))
+  as_high = join(column(links.across, index), near)
+  as_low ^ ((as_low ^ as_high) & u16.wrap(is_high))
 }
 
 // Returns every link that's possible between two of these dots.
@@ -71,10 +71,20 @@ pub inline fn among(dots: Dots) -> Links {
     is_linked(result, a, b) == (a != b and has(dots, a) and has(dots, b))
   } by bits
 
-  low = u8.wrap(dots)
-  high = u8(dots >> 8)
-  within = (grid(low, low) & above_diagonal) | (grid(high, high) & below_diagonal)
-  Links { across: grid(low, high), within }
+  (low, high) = (u8.wrap(dots), u8(dots >> 8))
+  Links { across: row_starts[low] *% u64(high), within: among_low[low] | among_high[high] }
+}
+
+// For each set of eight dots: the first bit of their rows, and the links among them as low dots and
+// as high ones.
+const row_starts = for_each_byte(dots => grid(dots, 1))
+const among_low = for_each_byte(dots => grid(dots, dots) & above_diagonal)
+const among_high = for_each_byte(dots => grid(dots, dots) & below_diagonal)
+
+fn for_each_byte(entry: fn(u8) -> u64) -> [u64; 256] {
+  var entries = [u64(0); 256]
+  for byte in 0..256 { entries[byte] = entry(u8(byte)) }
+  entries
 }
 
 pub inline fn Links.xor(self, other: Links) -> Links {

@@ -11,13 +11,16 @@ import ./dials { Dials, Frame, State }
 import ./family { default_batch_size, last_tap, shard_count, shard_of, worth_tapping }
 import ./flood { Layers, is_marked }
 import ./graph_set { GraphSet }
-import ./links { Dot, Links, each_dot, tap }
+import ./links { Dot, Dots, Links, each_dot, tap }
 
 // How many turns are taken side by side. It has to divide the number of shards.
 const turns_at_once = 4
 
 // The front of a shard's part of a layer, which is all that came from the first `turns_read` turns.
 type Shard { set: GraphSet, frames: List<Frame>, turns_read: Size }
+
+// A set of shards, with a bit for each.
+type Shards = u64
 
 // A tap on the graph at this index of a batch.
 type Tap = u16
@@ -43,7 +46,7 @@ pub type Replay {
 
 pub fn Replay.new(chart: Chart, take layers: Layers, seed: State, batch_size: BatchSize) -> Replay {
   var fronts = List.filled_by(layers.sizes.size, _ => {
-    shards = List.filled_by(shard_count, _ => Shard { set: GraphSet(), frames: [], turns_read: 0 })
+    shards = List.filled_by(shard_count, _ => Shard())
     Front { shards, turns: [], tapped: 0 }
   })
 
@@ -63,7 +66,13 @@ pub fn Replay.first(edit self, graphs: [State], depth: Size) -> State {
 pub fn Replay.taps_to_seed(edit self, from: State, depth: Size) -> List<Dot> {
   var taps = List<Dot>(), state = from
   for layer in reverse 1..=depth {
-    dot = last_tap(@in_order([state], layer, 1)[0].links) else panic("only a seed has no tag")
+    back = @taps_back(state, layer)
+    dot = if back.count_ones() == 1 {
+      back.trailing_zeros()
+    } else {
+      last_tap(@in_order([state], layer, 1)[0].links) else panic("only a seed has no tag")
+    }
+
     taps.push(dot)
     state = state.after_tap(dot)
   }
@@ -77,31 +86,63 @@ pub fn Replay.in_order(edit self, graphs: [State], depth: Size, count: Size) -> 
   var wanted = GraphSet()
   for state in graphs { _ = wanted.add(state.links) }
   enough = min(count, wanted.graphs.size)
-  if depth > 0 and @is_last_round(depth - 1) {
-    return @order_by_parents(graphs, wanted, depth, enough)
-  }
 
-  shard = shard_of(graphs[0].links)
-  var found = List<State>(), at = 0
-  while found.size < enough {
-    if at == @fronts[depth].shards[shard].frames.size { @extend(depth, shard, shard + 1, at + 1) }
-    state = @fronts[depth].shards[shard].state(at)
-    if wanted.position(state.links) is not none { found.push(state) }
-    at += 1
-  }
-
+  shard = @fronts[depth].shards[shard_of(graphs[0].links)]
+  var found = shard.among(0, shard.frames.size, wanted)
+  if found.size < enough { found = @order_by_parents(graphs, wanted, depth, enough) }
+  found.truncate(enough)
   found
+}
+
+// Goes through the turns that tap these graphs' parents, until it has made `count` of the graphs.
+fn Replay.order_by_parents(
+  edit self,
+  graphs: [State],
+  wanted: GraphSet,
+  depth: Size,
+  count: Size,
+) -> List<State> {
+  var groups = List.filled_by(shard_count, _ => List<State>())
+  var parents = GraphSet()
+  var shards: Shards = 0
+  for parent in @parents(graphs, depth) {
+    groups[shard_of(parent.links)].push(parent)
+    shards |= u64(1) << shard_of(parent.links)
+    _ = parents.add(parent.links)
+  }
+
+  is_one_round = @is_small_and_late(depth - 1)
+  var made = Shard(), start = 0
+  while start < @layers.sizes[depth - 1] {
+    if not is_one_round { @extend(depth - 1, shards, start + @batch_size) }
+    for shard, group in groups {
+      if group.is_empty() { continue }
+      batch = if is_one_round {
+        @in_order(group, depth - 1, group.size)
+      } else {
+        @fronts[depth - 1].shards[shard].among(start, @batch_size, parents)
+      }
+
+      for parent in batch {
+        each_dot(@chart.dots & worth_tapping(parent.links), dot => {
+          if wanted.position(tap(parent.links, dot)) is not none { made.add(child(parent, dot)) }
+        })
+      }
+
+      if made.frames.size >= count { return made.among(0, count, wanted) }
+    }
+
+    start += @batch_size
+  }
+
+  panic("a graph isn't in the layer")
 }
 
 // Returns the graphs of the layer before that are one tap from any of these.
 pub fn Replay.parents(self, graphs: [State], depth: Size) -> List<State> {
-  require depth > 0
-
   var seen = GraphSet(), parents = List<State>()
-  plane = @layers.plane(depth - 1)
   for state in graphs {
-    each_dot(@chart.dots, dot => {
-      if not is_marked(plane, @chart.position(state.frame.turned(dot))) { return }
+    each_dot(@taps_back(state, depth), dot => {
       parent = state.after_tap(dot)
       if seen.add(parent.links) == parents.size { parents.push(parent) }
     })
@@ -110,10 +151,17 @@ pub fn Replay.parents(self, graphs: [State], depth: Size) -> List<State> {
   parents
 }
 
+// Returns the dots whose taps lead from a graph of this layer to the one before.
+fn Replay.taps_back(self, state: State, depth: Size) -> Dots {
+  require depth > 0
+
+  marked_dots(@layers.plane(depth - 1), @chart.after_each_tap(state.frame, @chart.dots))
+}
+
 // Whether this is one of the small layers near a family's end, and one round would tap all of it.
 // Replaying its turns would take the whole family, since a batch that isn't full only ends when the
 // layer before does.
-fn Replay.is_last_round(edit self, depth: Size) -> Bool {
+fn Replay.is_small_and_late(edit self, depth: Size) -> Bool {
   settings = @layers.small_layers.get(depth) else return false
   if @takes_one_round.get(depth) is some(answer) { return answer }
 
@@ -124,44 +172,17 @@ fn Replay.is_last_round(edit self, depth: Size) -> Bool {
   answer
 }
 
-// With only one round, the parents are tapped in the order of their shards.
-fn Replay.order_by_parents(
-  edit self,
-  graphs: [State],
-  wanted: GraphSet,
-  depth: Size,
-  count: Size,
-) -> List<State> {
-  var parents = @parents(graphs, depth), seen = GraphSet(), found = List<State>()
-  parents.sort_by_int(parent => shard_of(parent.links))
-  for group in parents.chunks_by(parent => shard_of(parent.links)) {
-    for parent in @in_order(group, depth - 1, group.size) {
-      each_dot(@chart.dots & worth_tapping(parent.links), dot => {
-        child = parent.after_tap(dot)
-        if wanted.position(child.links) is not none and seen.add(child.links) == found.size {
-          found.push(State { ..child, links: child.links.tagged(u8(dot + 1)) })
-        }
-      })
-    }
-
-    if found.size >= count { break }
-  }
-
-  found.truncate(count)
-  found
-}
-
 // Lengthens the front of these shards, until each has `size` graphs or all that it ever will.
-fn Replay.extend(edit self, depth: Size, first: Size, end: Size, size: Size) {
+fn Replay.extend(edit self, depth: Size, shards: Shards, size: Size) {
   if depth == 0 { return }
 
   loop {
     is_whole = @fronts[depth - 1].tapped == @layers.sizes[depth - 1]
     var is_enough = true, could_be_enough = true
-    for index in first..end {
-      shard = @fronts[depth].shards[index]
+    for index, shard in @fronts[depth].shards {
+      if (shards >> index) & 1 == 0 or shard.frames.size >= size { continue }
       unread = @fronts[depth - 1].turns[shard.turns_read..].sum(turn => turn.taps_for(index).size)
-      if shard.frames.size < size and (unread > 0 or not is_whole) { is_enough = false }
+      if unread > 0 or not is_whole { is_enough = false }
       if shard.frames.size + unread < size { could_be_enough = false }
     }
 
@@ -173,8 +194,8 @@ fn Replay.extend(edit self, depth: Size, first: Size, end: Size, size: Size) {
 
     batch_size = @batch_size
     @fronts.edit_two(depth - 1, depth, (before, front) => {
-      front.shards[first..end].parallel_each((i, edit shard) => {
-        shard.read_turns(first + i, before, batch_size, size)
+      front.shards.parallel_each((index, edit shard) => {
+        if (shards >> index) & 1 == 1 { shard.read_turns(index, before, batch_size, size) }
       })
     })
   }
@@ -182,15 +203,14 @@ fn Replay.extend(edit self, depth: Size, first: Size, end: Size, size: Size) {
 
 fn Replay.take_turns(edit self, depth: Size) {
   taken = @fronts[depth].turns.size
-  (round, first) = (taken / shard_count, taken % shard_count)
-  @extend(depth, first, first + turns_at_once, (round + 1) * @batch_size)
+  (start, first) = (taken / shard_count * @batch_size, taken % shard_count)
+  @extend(depth, u64((1 << turns_at_once) - 1) << first, start + @batch_size)
 
   shards = @fronts[depth].shards[first..first + turns_at_once]
   plane = @layers.plane(depth + 1)
-  start = round * @batch_size
   turns = parallel.map(shards, shard => {
-    end = min(start + @batch_size, shard.frames.size)
-    Turn(@chart, plane, shard.set.graphs[min(start, end)..end], shard.frames[min(start, end)..end])
+    (from, to) = shard.batch(start, @batch_size)
+    Turn(@chart, plane, shard.set.graphs[from..to], shard.frames[from..to])
   })
 
   tapped = shards.sum(shard => (shard.frames.size - start).clamp(0, @batch_size))
@@ -199,31 +219,62 @@ fn Replay.take_turns(edit self, depth: Size) {
 }
 
 // `plane` has the next layer.
-fn Turn.new(chart: Chart, plane: [Row], graphs: [Links], frames: [Frame]) -> Turn {
-  // Most of these reads miss the cache, so nothing waits for one with a branch.
-  var taps = List.filled(16 * graphs.size + 1, Tap(0)), count = 0
-  for index, frame in frames {
-    position = chart.position(frame.dials)
-    open = frame.dials ^ frame.blocked
-    each_dot(chart.dots & worth_tapping(graphs[index]), dot => {
-      taps[count] = Tap(16 * index + dot)
-      count += Int(is_marked(plane, position + chart.shift(dot, frame.dials, open)))
-    })
+simd fn Turn.new(chart: Chart, plane: [Row], graphs: [Links], frames: [Frame]) -> Turn {
+  require graphs.size == frames.size, graphs.size <= default_batch_size
+
+  // Most of these reads miss the cache, so they're kept apart from any branch that waits for them.
+  var onward = [Dots(0); default_batch_size], positions = [[u32(0); 16]; 32]
+  for first in 0..graphs.size by 32 {
+    group = min(graphs.size - first, 32)
+    for i in 0..group {
+      positions[i] = chart.after_each_tap(frames[first + i], worth_tapping(graphs[first + i]))
+    }
+
+    for i in 0..group { onward[first + i] = marked_dots(plane, positions[i]) }
+  }
+
+  var taps = [Tap(0); 16 * default_batch_size + 16], count = 0
+  for index in 0..graphs.size {
+    var rest = onward[index]
+    for i in 0..8 {
+      taps[count + i] = Tap.wrap(16 * index + rest.trailing_zeros())
+      rest &= rest -% 1
+    }
+
+    if rest != 0 {
+      for i in 8..16 {
+        taps[count + i] = Tap.wrap(16 * index + rest.trailing_zeros())
+        rest &= rest -% 1
+      }
+    }
+
+    count += onward[index].count_ones()
   }
 
   // This is a counting sort, which keeps each shard's taps in order.
-  var starts = [u16(0); shard_count + 1]
-  shards = taps[..count].map(made => u8(shard_of(tap(graphs[made >> 4], made & 15))))
-  for shard in shards { starts[shard + 1] += 1 }
+  var shards = [u8(0); 16 * default_batch_size], starts = [u16(0); shard_count + 1]
+  for i, made in taps[..count] {
+    shard = shard_of(tap(graphs[made >> 4], made & 15))
+    shards[i] = u8(shard)
+    starts[shard + 1] += 1
+  }
+
   for shard in 0..shard_count { starts[shard + 1] += starts[shard] }
 
   var sorted = List.filled(count, Tap(0)), ends = copy starts
-  for i, shard in shards {
+  for i, shard in shards[..count] {
     sorted[ends[shard]] = taps[i]
     ends[shard] += 1
   }
 
   Turn { taps: sorted, starts }
+}
+
+// Returns the dots whose positions are marked.
+inline fn marked_dots(plane: [Row], positions: [u32; 16]) -> Dots {
+  var dots: Dots = 0
+  for dot in 0..16 { dots |= u16(is_marked(plane, positions[dot])) << dot }
+  dots
 }
 
 inline fn Turn.taps_for(self, shard: Size) -> [Tap] { @taps[@starts[shard]..@starts[shard + 1]] }
@@ -234,13 +285,34 @@ fn Shard.read_turns(edit self, index: Size, before: Front, batch_size: BatchSize
     source = before.shards[@turns_read % shard_count]
     start = @turns_read / shard_count * batch_size
     for made in before.turns[@turns_read].taps_for(index) {
-      dot: Dot = made & 15
-      child = source.state(start + (made >> 4)).after_tap(dot)
-      @add(State { ..child, links: child.links.tagged(u8(dot + 1)) })
+      @add(child(source.state(start + (made >> 4)), made & 15))
     }
 
     @turns_read += 1
   }
+}
+
+fn Shard.new() -> Shard { Shard { set: GraphSet(), frames: [], turns_read: 0 } }
+
+// Returns where the graphs from `start` on begin and end, if it takes at most `size` of them.
+fn Shard.batch(self, start: Size, size: Size) -> (Size, Size) {
+  (min(start, @frames.size), min(start + size, @frames.size))
+}
+
+// Returns those of a batch's graphs that are wanted.
+fn Shard.among(self, start: Size, size: Size, wanted: GraphSet) -> List<State> {
+  var found = List<State>()
+  (from, to) = @batch(start, size)
+  for at in from..to {
+    if wanted.position(@set.graphs[at]) is not none { found.push(@state(at)) }
+  }
+
+  found
+}
+
+inline fn child(parent: State, dot: Dot) -> State {
+  tapped = parent.after_tap(dot)
+  State { ..tapped, links: tapped.links.tagged(u8(dot + 1)) }
 }
 
 inline fn Shard.add(edit self, state: State) {
