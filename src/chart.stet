@@ -4,7 +4,7 @@
 // 27 bits in a cell, the next three one of 27 cells in a row, and the next three one of 27 rows in
 // a block. The rest choose the block. Cells and rows are padded to 32, to suit vector instructions.
 import ./dials { Dials, Frame, bits_of, first_frame }
-import ./links { Dot, Dots, each_dot, max_dots }
+import ./links { Dot, Dots, max_dots }
 import ./network { Network }
 
 // A smaller network wouldn't fill a block.
@@ -36,12 +36,15 @@ pub fn Chart.new(start: Network) -> Chart {
   require start.dots.count_ones() >= min_dots
 
   var digit_dots = List<Dot>(), steps = [i32(0); max_dots]
-  each_dot(start.dots, dot => {
+
+  // A listing skips fewer taps on higher dots, so those get the digits that stay in a cache line.
+  for dot in reverse 0..max_dots {
+    if not start.has_dot(dot) { continue }
     digit = digit_dots.size
     group = min(digit / 3, 2)
     steps[dot] = i32(32.pow(group) * 3.pow(digit - 3 * group))
     digit_dots.push(dot)
-  })
+  }
 
   var step_sums = [[i32(0); 256]; 2]
   for half in 0..2 {

@@ -184,6 +184,10 @@ pub inline fn is_marked(plane: [Row], position: Position) -> Bool {
   (plane[position >> 10][(position >> 5) & 31] >> (position & 31)) & 1 == 1
 }
 
+pub inline fn prefetch(plane: [Row], position: Position) {
+  plane[position >> 10].prefetch((position >> 5) & 31)
+}
+
 fn mark(edit plane: [Row], position: Position) {
   plane[position >> 10][(position >> 5) & 31] |= u32(1) << (position & 31)
 }

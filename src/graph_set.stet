@@ -34,7 +34,7 @@ pub fn GraphSet.position(self, graph: Links) -> Size? {
 
 // Appends the graph if it's new, and returns its position.
 pub inline fn GraphSet.add(edit self, graph: Links) -> Size {
-  if 4 * (@graphs.size + 1) > 3 * @slots.size { @grow() }
+  @make_slots(1)
   @put(graph, hash(graph))
 }
 
@@ -44,7 +44,7 @@ pub fn GraphSet.add_all(edit self, candidates: [Links]) {
   // step for a whole group lets those reads overlap.
   var hashes = [u64(0); group_size]
   for group in candidates.chunks(group_size) {
-    while 4 * (@graphs.size + group.size) > 3 * @slots.size { @grow() }
+    @make_slots(group.size)
 
     for i, graph in group {
       hashes[i] = hash(graph)
@@ -69,8 +69,21 @@ inline fn GraphSet.put(edit self, graph: Links, hashed: u64) -> Size {
   position_in(@slots[at])
 }
 
-fn GraphSet.grow(edit self) {
-  var larger = List.filled(2 * @slots.size, empty)
+// Makes room for this many more graphs.
+pub fn GraphSet.reserve(edit self, count: Size) {
+  @make_slots(count)
+  @graphs.reserve(count)
+}
+
+inline fn GraphSet.make_slots(edit self, count: Size) {
+  if 4 * (@graphs.size + count) > 3 * @slots.size { @grow(@graphs.size + count) }
+}
+
+fn GraphSet.grow(edit self, graph_count: Size) {
+  var size = @slots.size
+  while 4 * graph_count > 3 * size { size *= 2 }
+
+  var larger = List.filled(size, empty)
   for position, graph in @graphs {
     hashed = hash(graph)
     larger[find_slot(larger, @graphs, graph, hashed)] = slot_for(position, hashed)

@@ -71,20 +71,10 @@ pub inline fn among(dots: Dots) -> Links {
     is_linked(result, a, b) == (a != b and has(dots, a) and has(dots, b))
   } by bits
 
-  (low, high) = (u8.wrap(dots), u8(dots >> 8))
-  Links { across: row_starts[low] *% u64(high), within: among_low[low] | among_high[high] }
-}
-
-// For each set of eight dots: the first bit of their rows, and the links among them as low dots and
-// as high ones.
-const row_starts = for_each_byte(dots => grid(dots, 1))
-const among_low = for_each_byte(dots => grid(dots, dots) & above_diagonal)
-const among_high = for_each_byte(dots => grid(dots, dots) & below_diagonal)
-
-fn for_each_byte(entry: fn(u8) -> u64) -> [u64; 256] {
-  var entries = [u64(0); 256]
-  for byte in 0..256 { entries[byte] = entry(u8(byte)) }
-  entries
+  low = u8.wrap(dots)
+  high = u8(dots >> 8)
+  within = (grid(low, low) & above_diagonal) | (grid(high, high) & below_diagonal)
+  Links { across: grid(low, high), within }
 }
 
 pub inline fn Links.xor(self, other: Links) -> Links {

@@ -9,7 +9,7 @@ import parallel
 import ./chart { Chart, Row }
 import ./dials { Dials, Frame, State }
 import ./family { default_batch_size, last_tap, shard_count, shard_of, worth_tapping }
-import ./flood { Layers, is_marked }
+import ./flood { Layers, is_marked, prefetch }
 import ./graph_set { GraphSet }
 import ./links { Dot, Dots, Links, each_dot, tap }
 
@@ -228,6 +228,7 @@ simd fn Turn.new(chart: Chart, plane: [Row], graphs: [Links], frames: [Frame]) -
     group = min(graphs.size - first, 32)
     for i in 0..group {
       positions[i] = chart.after_each_tap(frames[first + i], worth_tapping(graphs[first + i]))
+      for position in positions[i] { prefetch(plane, position) }
     }
 
     for i in 0..group { onward[first + i] = marked_dots(plane, positions[i]) }
@@ -281,14 +282,23 @@ inline fn Turn.taps_for(self, shard: Size) -> [Tap] { @taps[@starts[shard]..@sta
 
 // Adds what the next turns on the layer before made for this shard, until it has `size` graphs.
 fn Shard.read_turns(edit self, index: Size, before: Front, batch_size: BatchSize, size: Size) {
+  var parents = List<(State, Dot)>()
   while @frames.size < size and @turns_read < before.turns.size {
-    source = before.shards[@turns_read % shard_count]
-    start = @turns_read / shard_count * batch_size
-    for made in before.turns[@turns_read].taps_for(index) {
-      @add(child(source.state(start + (made >> 4)), made & 15))
+    // Another core has the parents, so they're all fetched before any is used.
+    parents.clear()
+    while @frames.size + parents.size < size and @turns_read < before.turns.size {
+      source = before.shards[@turns_read % shard_count]
+      start = @turns_read / shard_count * batch_size
+      for made in before.turns[@turns_read].taps_for(index) {
+        parents.push((source.state(start + (made >> 4)), made & 15))
+      }
+
+      @turns_read += 1
     }
 
-    @turns_read += 1
+    @set.reserve(parents.size)
+    @frames.reserve(parents.size)
+    for (parent, dot) in parents { @add(child(parent, dot)) }
   }
 }
 
