@@ -3,6 +3,7 @@
 // A setting is a number in base 3, with a digit for each dot. The first three digits choose one of
 // 27 bits in a cell, the next three one of 27 cells in a row, and the next three one of 27 rows in
 // a block. The rest choose the block. Cells and rows are padded to 32, to suit vector instructions.
+import masks
 import ./dials { Dials, Frame, bits_of, first_frame }
 import ./links { Dot, Dots, max_dots }
 import ./network { Network }
@@ -27,6 +28,9 @@ pub type Chart {
 
   // The sum of the steps for each set of low dots, and for each set of high ones.
   step_sums: [[i32; 256]; 2],
+
+  // The `turns` for each bit of a cell, cell of a row and row of a block.
+  group_turns: [[Dials; 27]; 3],
 
   // The reachable settings, in the rows whose digits are all 0 or 1. See `reachable_rows`.
   basis: List<Row>,
@@ -54,9 +58,16 @@ pub fn Chart.new(start: Network) -> Chart {
     }
   }
 
+  var group_turns = [[Dials(0); 27]; 3]
+  for group in 0..3 {
+    for index in 0..27 {
+      group_turns[group][index] = turns(digit_dots[3 * group..][..3], index)
+    }
+  }
+
   basis = basis_rows(pairing_parities(start, digit_dots))
   block_count = 3.pow(digit_dots.size - min_dots)
-  Chart { dots: start.dots, block_count, digit_dots, steps, step_sums, basis }
+  Chart { dots: start.dots, block_count, digit_dots, steps, step_sums, group_turns, basis }
 }
 
 pub inline fn Chart.position(self, setting: Dials) -> Position {
@@ -83,19 +94,19 @@ pub inline fn Chart.list_block(
   edit settings: List<Dials>,
   cells: fn(Size) -> Row,
 ) {
-  var turns = [[Dials(0); 27]; 3]
-  for group in 0..3 {
-    for index in 0..27 { turns[group][index] = @turns(3 * group, index) }
-  }
-
-  first = first_frame.dials ^ @turns(min_dots, block)
+  first = first_frame.dials ^ turns(@digit_dots[min_dots..], block)
   for row in 0..block_rows {
     bits = cells(block * block_rows + row)
-    for cell in 0..27 {
+    var occupied = masks.bitmask_x32(cell => bits[cell] != 0)
+    while occupied != 0 {
+      cell = occupied.trailing_zeros()
+      occupied &= occupied - 1
+
       var rest = bits[cell]
       while rest != 0 {
-        settings.push(first ^ turns[2][row] ^ turns[1][cell] ^ turns[0][rest.trailing_zeros()])
+        bit = rest.trailing_zeros()
         rest &= rest - 1
+        settings.push(first ^ @group_turns[2][row] ^ @group_turns[1][cell] ^ @group_turns[0][bit])
       }
     }
   }
@@ -151,13 +162,13 @@ inline fn Chart.step_sum(self, dots: Dots) -> Int {
   Int(@step_sums[0][u8.wrap(dots)]) + Int(@step_sums[1][u8(dots >> 8)])
 }
 
-// Returns the bits in which the dials differ from their first setting, if the digits from `first`
-// on spell this number.
-fn Chart.turns(self, first: Size, number: Size) -> Dials {
-  var bits: Dials = 0, rest = number, digit = first
-  while rest > 0 {
-    bits |= [Dials(0), 0x0001_0001, 0x0001_0000][rest % 3] << @digit_dots[digit]
-    (rest, digit) = (rest / 3, digit + 1)
+// Returns the bits in which these dots' dials differ from their first setting, if their digits
+// spell this number.
+fn turns(digit_dots: [Dot], number: Size) -> Dials {
+  var bits: Dials = 0, rest = number
+  for dot in digit_dots {
+    bits |= [Dials(0), 0x0001_0001, 0x0001_0000][rest % 3] << dot
+    rest /= 3
   }
 
   bits

@@ -11,6 +11,9 @@ import ./links { Dot, Dots, Links, each_dot, neighbors, only, tap }
 const shard_bits = 6
 pub const shard_count = 1 << shard_bits
 
+// A set of shards, with a bit for each.
+pub type Shards = u64
+
 // How many graphs a shard taps before the results are collected. It keeps the outboxes small.
 // Like the hash and the number of shards, it affects the order of a layer, and so what's printed.
 pub const default_batch_size = 1024
@@ -32,7 +35,7 @@ pub type Family {
 // The seeds can only have links among these dots.
 pub fn Family.new(dots: Dots, seeds: [Links]) -> Family {
   var outbox = Outbox()
-  for seed in seeds { outbox.post(seed) }
+  for seed in seeds { outbox.by_shard[shard_of(seed)].push(seed) }
 
   shards = List.filled_by(shard_count, index => {
     var set = GraphSet()
@@ -53,11 +56,15 @@ pub fn Family.is_exhausted(self) -> Bool { @frontier_size() == 0 }
 
 // Adds the next layer.
 pub fn Family.advance(edit self, batch_size: Size = default_batch_size) {
+  @advance_shards(u64.max_value(), batch_size)
+}
+
+fn Family.advance_shards(edit self, wanted: Shards, batch_size: Size) {
   var outboxes = List.filled_by(shard_count, _ => Outbox()), done = 0
   while @shards.any(shard => shard.frontier().size > done) {
     outboxes.parallel_each((index, edit outbox) => {
       frontier = @shards[index].frontier()
-      outbox.fill(@dots, frontier[min(done, frontier.size)..].first_items(batch_size))
+      outbox.fill(@dots, wanted, frontier[min(done, frontier.size)..].first_items(batch_size))
     })
 
     @shards.parallel_each((index, edit shard) => {
@@ -103,8 +110,31 @@ pub fn Family.taps_to_seed(self, from: Links) -> List<Dot> {
   }
 }
 
+// Returns what `taps_to_seed` would for a graph of layer `depth`, once the family had advanced that
+// far. It leaves out that layer, and the shards of the one before that have none of its neighbors.
+pub fn Family.taps_to_seed_from_beyond(
+  take self,
+  from: Links,
+  depth: Size,
+  batch_size: Size,
+) -> List<Dot> {
+  if depth <= @depth { return @taps_to_seed(from) }
+
+  while @depth + 2 < depth { @advance(batch_size) }
+  if @depth + 2 == depth {
+    var nearby: Shards = 0
+    each_dot(@dots, dot => { nearby |= u64(1) << shard_of(tap(from, dot)) })
+    @advance_shards(nearby, batch_size)
+  }
+
+  dot = @first_tap_into(from, batch_size) else panic("the graph isn't in that layer")
+  var taps = @taps_to_seed(tap(from, dot))
+  taps.insert(0, dot)
+  taps
+}
+
 // Returns the dot whose tap would make this graph first, if `advance` added the next layer.
-pub fn Family.first_tap_into(self, graph: Links, batch_size: Size) -> Dot? {
+fn Family.first_tap_into(self, graph: Links, batch_size: Size) -> Dot? {
   var ways = List<(Int, Int, Int, Dot)>()
   each_dot(@dots, dot => {
     parent = tap(graph, dot)
@@ -129,10 +159,14 @@ fn Outbox.new() -> Outbox {
   Outbox { by_shard: List.filled_by(shard_count, _ => List<Links>()) }
 }
 
-fn Outbox.fill(edit self, dots: Dots, graphs: [Links]) {
+fn Outbox.fill(edit self, dots: Dots, wanted: Shards, graphs: [Links]) {
   for edit results in @by_shard { results.clear() }
   for graph in graphs {
-    each_dot(dots & worth_tapping(graph), dot => @post(tap(graph, dot).tagged(u8(dot + 1))))
+    each_dot(dots & worth_tapping(graph), dot => {
+      tapped = tap(graph, dot)
+      shard = shard_of(tapped)
+      if (wanted >> shard) & 1 == 1 { @by_shard[shard].push(tapped.tagged(u8(dot + 1))) }
+    })
   }
 }
 
@@ -149,7 +183,5 @@ pub inline fn worth_tapping(graph: Links) -> Dots {
 pub inline fn last_tap(graph: Links) -> Dot? {
   if graph.tag() == 0 { none } else { graph.tag() - 1 }
 }
-
-inline fn Outbox.post(edit self, graph: Links) { @by_shard[shard_of(graph)].push(graph) }
 
 pub inline fn shard_of(graph: Links) -> Int { Int(graph_set.hash(graph) >> (64 - shard_bits)) }

@@ -53,3 +53,19 @@ test "a complete graph's family is itself and a star for each dot" {
   expect family.is_exhausted() and family.size() == 17
   expect not family.has(links.no_links)
 }
+
+test "a family that's behind finds the same way back" (
+  seed: u32,
+  depth: OneToThree,
+  batch_size: OneToThree,
+) {
+  var rng = random.new(seed)
+  start = plain.random_network(edit rng, 0xffff)
+  behind = Family(start.dots, [start.links])
+  var family = copy behind, frontier = List<Links>()
+  for _ in 0..depth { family.advance(batch_size) }
+  family.each_in_frontier(graph => frontier.push(graph))
+
+  graph = rng.choice(frontier) else panic("a random family of 16 dots ran out early")
+  expect behind.taps_to_seed_from_beyond(graph, depth, batch_size) == family.taps_to_seed(graph)
+}

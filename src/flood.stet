@@ -132,21 +132,22 @@ pub fn Flood.any_in_frontier(self, chart: Chart, test: pure fn(Dials) -> Bool) -
 
 fn Flood.frontier_in(self, chart: Chart, block: Size) -> List<Dials> {
   var settings = List<Dials>()
-  if @blocks[block].in_frontier > 0 {
-    chart.list_block(block, edit settings, row => both(@current[row], @next[row]))
-  }
+  if @blocks[block].in_frontier > 0 { list_common(chart, block, @current, @next, edit settings) }
 
   settings
 }
 
-// Returns the settings that are in both frontiers.
+// Returns the settings that both floods have reached, if they hadn't met before the last advance.
 pub fn Flood.meeting(self, other: Flood, chart: Chart) -> List<Dials> {
   from_each_block(chart, (block, edit settings) => {
-    if @blocks[block].in_frontier == 0 or other.blocks[block].in_frontier == 0 { return }
-    chart.list_block(block, edit settings, row => {
-      both(both(@current[row], @next[row]), both(other.current[row], other.next[row]))
-    })
+    if @blocks[block].in_frontier > 0 and other.blocks[block].in_frontier > 0 {
+      list_common(chart, block, @current, other.current, edit settings)
+    }
   })
+}
+
+simd fn list_common(chart: Chart, block: Size, a: [Row], b: [Row], edit settings: List<Dials>) {
+  chart.list_block(block, edit settings, row => both(a[row], b[row]))
 }
 
 // A flood that has stopped, with each setting marked in just its own layer's plane.

@@ -5,7 +5,7 @@ import ./chart { Chart }
 import ./dials { Dials, State }
 import ./family { Family }
 import ./flood { Flood }
-import ./links { Dot, Links, tap }
+import ./links { Dot, Links }
 import ./listing
 import ./matching
 import ./puzzle { Puzzle }
@@ -99,8 +99,8 @@ fn advance(edit end: Flood, map: Chart) {
   if end.is_exhausted() { panic("the target has a setting, but no taps lead to it") }
 }
 
-// The target's end, whose frontier is layer `depth`. That's only listed if its size has to be known
-// exactly, so `listed` may be a layer behind.
+// The target's end, whose frontier is layer `depth`. Layers are only listed when bounds on their
+// sizes won't do, so `listed` may be behind.
 type Completions { puzzle: Puzzle, batch_size: BatchSize, listed: Family, depth: Size }
 
 fn Completions.new(puzzle: Puzzle, batch_size: BatchSize) -> Completions {
@@ -109,34 +109,39 @@ fn Completions.new(puzzle: Puzzle, batch_size: BatchSize) -> Completions {
 }
 
 fn Completions.is_smaller_than(edit self, size: Int) -> Bool {
-  if @listed.depth < @depth {
-    if @least_frontier_size() >= size { return false }
+  loop {
+    (least, most) = @frontier_bounds()
+    if most < size { return true }
+    if least >= size { return false }
     @listed.advance(@batch_size)
   }
-
-  @listed.frontier_size() < size
 }
 
-// Taps on kept dots turn the target's completions into all those of the graph that they make from
-// it.
-fn Completions.least_frontier_size(self) -> Int {
+// Returns the fewest and the most graphs that the frontier could have.
+fn Completions.frontier_bounds(self) -> (Int, Int) {
+  var most = @listed.frontier_size(), most_before = @listed.size() - most
+  if @listed.depth == @depth { return (most, most) }
+
+  for _ in @listed.depth..@depth {
+    most_before += most
+    most *= @puzzle.start.dots.count_ones()
+  }
+
+  // Taps on kept dots turn the target's completions into all those of the graph that they make from
+  // it.
   var nearby = Family(@puzzle.target.dots, [@puzzle.target.links])
   for _ in 0..@depth { nearby.advance() }
-  (nearby.size() << @puzzle.free_links().count()) - @listed.size()
+  ((nearby.size() << @puzzle.free_links().count()) - most_before, most)
 }
 
-// The frontier has to have been listed.
-fn Completions.first(self, graphs: [State]) -> State {
+// Returns the one of these graphs of the frontier that comes first in it.
+fn Completions.first(edit self, graphs: [State]) -> State {
+  while @listed.depth < @depth { @listed.advance(@batch_size) }
   by_links = Map.of(graphs, state => (state.links, state))
   found = @listed.find_in_frontier(graph => by_links.has(graph)) else panic("the ends don't meet")
   by_links[found]
 }
 
-fn Completions.taps_to_seed(self, from: Links) -> List<Dot> {
-  if @listed.depth == @depth { return @listed.taps_to_seed(from) }
-
-  dot = @listed.first_tap_into(from, @batch_size) else panic("the graph isn't in the next layer")
-  var taps = @listed.taps_to_seed(tap(from, dot))
-  taps.insert(0, dot)
-  taps
+fn Completions.taps_to_seed(take self, from: Links) -> List<Dot> {
+  (take @listed).taps_to_seed_from_beyond(from, @depth, @batch_size)
 }

@@ -33,12 +33,14 @@ test "with one removal, the ends meet where a listing's would" (seed: u32, dot_c
   check_against_listing(scrambled_puzzle(seed, dot_count, 1), 4)
 }
 
-test "the least size of the completions' frontier is never too high" (seed: u32) {
+test "the bounds on the completions' frontier hold, however much has been listed" (seed: u32) {
   var end = Completions(scrambled_puzzle(seed, 7, 1), 1024)
-  for _ in 0..4 {
-    end.depth += 1
-    least = end.least_frontier_size()
+  end.depth = 1 + Int(seed % 4)
+  var bounds = List<(Int, Int)>()
+  while end.listed.depth < end.depth {
+    bounds.push(end.frontier_bounds())
     end.listed.advance()
-    expect least <= end.listed.frontier_size()
   }
+
+  for (least, most) in bounds { expect least <= end.listed.frontier_size() <= most }
 }

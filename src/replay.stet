@@ -8,7 +8,7 @@
 import parallel
 import ./chart { Chart, Row }
 import ./dials { Dials, Frame, State }
-import ./family { default_batch_size, last_tap, shard_count, shard_of, worth_tapping }
+import ./family { Shards, default_batch_size, last_tap, shard_count, shard_of, worth_tapping }
 import ./flood { Layers, is_marked, prefetch }
 import ./graph_set { GraphSet }
 import ./links { Dot, Dots, Links, each_dot, tap }
@@ -18,9 +18,6 @@ const turns_at_once = 4
 
 // The front of a shard's part of a layer, which is all that came from the first `turns_read` turns.
 type Shard { set: GraphSet, frames: List<Frame>, turns_read: Size }
-
-// A set of shards, with a bit for each.
-type Shards = u64
 
 // A tap on the graph at this index of a batch.
 type Tap = u16
