@@ -2,7 +2,7 @@
 //
 // A setting is a number in base 3, with a digit for each dot. The first three digits choose one of
 // 27 bits in a cell, the next three one of 27 cells in a row, and the next three one of 27 rows in
-// a block. The rest choose the block. Cells and rows are padded to 32, to suit vector instructions.
+// a block. The rest choose the block. A block's 729 cells lie end to end, in 23 vectors of 32.
 import masks
 import ./dials { Dials, Frame, bits_of, first_frame }
 import ./links { Dot, Dots, max_dots }
@@ -11,11 +11,15 @@ import ./network { Network }
 // A smaller network wouldn't fill a block.
 pub const min_dots = 9
 
-pub type Row = [u32; 32]
-pub const empty_row: Row = [0; 32]
-pub const block_rows = 27
+pub type Vector = [u32; 32]
+pub const zeros: Vector = [0; 32]
+pub const block_vectors = 23
 
-// The index of a bit, counting through the rows.
+// A block, in a form that a row can be read from or written to.
+pub type Cells = [u32; 32 * block_vectors]
+pub const no_cells: Cells = [0; 32 * block_vectors]
+
+// The index of a bit, counting through the vectors.
 pub type Position = Int where 0 <= it < 1 << 26
 
 pub type Chart {
@@ -29,11 +33,12 @@ pub type Chart {
   // The sum of the steps for each set of low dots, and for each set of high ones.
   step_sums: [[i32; 256]; 2],
 
-  // The `turns` for each bit of a cell, cell of a row and row of a block.
-  group_turns: [[Dials; 27]; 3],
+  // The `turns` for each bit of a cell, and for each cell of a block.
+  bit_turns: List<Dials>,
+  cell_turns: List<Dials>,
 
-  // The reachable settings, in the rows whose digits are all 0 or 1. See `reachable_rows`.
-  basis: List<Row>,
+  // The reachable settings, in the rows whose digits are all 0 or 1. See `mark_reachable`.
+  basis: List<Vector>,
 }
 
 pub fn Chart.new(start: Network) -> Chart {
@@ -44,9 +49,7 @@ pub fn Chart.new(start: Network) -> Chart {
   // A listing skips fewer taps on higher dots, so those get the digits that stay in a cache line.
   for dot in reverse 0..max_dots {
     if not start.has_dot(dot) { continue }
-    digit = digit_dots.size
-    group = min(digit / 3, 2)
-    steps[dot] = i32(32.pow(group) * 3.pow(digit - 3 * group))
+    steps[dot] = i32(digit_step(digit_dots.size))
     digit_dots.push(dot)
   }
 
@@ -58,16 +61,22 @@ pub fn Chart.new(start: Network) -> Chart {
     }
   }
 
-  var group_turns = [[Dials(0); 27]; 3]
-  for group in 0..3 {
-    for index in 0..27 {
-      group_turns[group][index] = turns(digit_dots[3 * group..][..3], index)
-    }
+  Chart {
+    dots: start.dots,
+    block_count: 3.pow(digit_dots.size - min_dots),
+    bit_turns: List.filled_by(27, bit => turns(digit_dots[..3], bit)),
+    cell_turns: List.filled_by(729, cell => turns(digit_dots[3..min_dots], cell)),
+    basis: basis_rows(pairing_parities(start, digit_dots)),
+    digit_dots,
+    steps,
+    step_sums,
   }
+}
 
-  basis = basis_rows(pairing_parities(start, digit_dots))
-  block_count = 3.pow(digit_dots.size - min_dots)
-  Chart { dots: start.dots, block_count, digit_dots, steps, step_sums, group_turns, basis }
+fn digit_step(digit: Size) -> Int {
+  if digit < 3 { return 3.pow(digit) }
+  if digit < min_dots { return 32 * 3.pow(digit - 3) }
+  1024 * block_vectors * 3.pow(digit - min_dots)
 }
 
 pub inline fn Chart.position(self, setting: Dials) -> Position {
@@ -87,26 +96,25 @@ pub inline fn Chart.after_each_tap(self, frame: Frame, dots: Dots) -> [u32; max_
   positions
 }
 
-// Appends the setting of each bit that `cells` returns for the block's rows.
+// Appends the setting of each bit that `marks` returns for the block's vectors.
 pub inline fn Chart.list_block(
   self,
   block: Size,
   edit settings: List<Dials>,
-  cells: fn(Size) -> Row,
+  marks: fn(Size) -> Vector,
 ) {
   first = first_frame.dials ^ turns(@digit_dots[min_dots..], block)
-  for row in 0..block_rows {
-    bits = cells(block * block_rows + row)
-    var occupied = masks.bitmask_x32(cell => bits[cell] != 0)
+  for index in 0..block_vectors {
+    cells = marks(block * block_vectors + index)
+    var occupied = masks.bitmask_x32(cell => cells[cell] != 0)
     while occupied != 0 {
       cell = occupied.trailing_zeros()
       occupied &= occupied - 1
 
-      var rest = bits[cell]
+      var rest = cells[cell]
       while rest != 0 {
-        bit = rest.trailing_zeros()
+        settings.push(first ^ @cell_turns[32 * index + cell] ^ @bit_turns[rest.trailing_zeros()])
         rest &= rest - 1
-        settings.push(first ^ @group_turns[2][row] ^ @group_turns[1][cell] ^ @group_turns[0][bit])
       }
     }
   }
@@ -116,7 +124,8 @@ pub inline fn Chart.list_block(
 //
 // With the other dials fixed, a dial's three positions have either two reachable settings or none.
 // So the bits for a digit of 2 are the XOR of those for 0 and 1, and the basis gives all the rest.
-pub inline fn Chart.reachable_rows(self, block: Size, edit rows: [Row; block_rows]) {
+pub inline fn Chart.mark_reachable(self, block: Size, edit cells: Cells) {
+  var rows = [zeros; 27]
   var ones = 0, twos = 0, rest = block, bit = 1
   while rest > 0 {
     if rest % 3 == 1 { ones |= bit }
@@ -125,7 +134,7 @@ pub inline fn Chart.reachable_rows(self, block: Size, edit rows: [Row; block_row
   }
 
   for corner in 0..8 {
-    var sum = empty_row, choice = twos
+    var sum = zeros, choice = twos
     loop {
       sum = xor(sum, @basis[8 * (ones | choice) + corner])
       if choice == 0 { break }
@@ -136,10 +145,23 @@ pub inline fn Chart.reachable_rows(self, block: Size, edit rows: [Row; block_row
   }
 
   for (sum, a, b) in sums { rows[sum] = xor(rows[a], rows[b]) }
+
+  // Each row's spare cells are overwritten by the next row.
+  for row in 0..27 { store(edit cells, 27 * row, rows[row]) }
 }
 
-pub inline fn xor(a: Row, b: Row) -> Row {
-  var result = empty_row
+pub inline fn load(cells: Cells, first: Size) -> Vector {
+  var vector = zeros
+  for cell in 0..32 { vector[cell] = cells[first + cell] }
+  vector
+}
+
+pub inline fn store(edit cells: Cells, first: Size, vector: Vector) {
+  for cell in 0..32 { cells[first + cell] = vector[cell] }
+}
+
+inline fn xor(a: Vector, b: Vector) -> Vector {
+  var result = zeros
   for cell in 0..32 { result[cell] = a[cell] ^ b[cell] }
   result
 }
@@ -193,7 +215,7 @@ fn pairing_parities(start: Network, digit_dots: [Dot]) -> List<u8> {
   parities
 }
 
-fn basis_rows(parities: [u8]) -> List<Row> {
+fn basis_rows(parities: [u8]) -> List<Vector> {
   var cells = List<u32>()
   for pattern in 0..256 {
     var bits = [u32(0); 8], cell: u32 = 0
@@ -214,8 +236,8 @@ fn basis_rows(parities: [u8]) -> List<Row> {
   })
 }
 
-fn filled_in(at_corners: [u32; 8]) -> Row {
-  var row = empty_row
+fn filled_in(at_corners: [u32; 8]) -> Vector {
+  var row = zeros
   for corner in 0..8 { row[corners[corner]] = at_corners[corner] }
   for (sum, a, b) in sums { row[sum] = row[a] ^ row[b] }
   row

@@ -9,10 +9,10 @@ test "the reachable bits are the settings that taps make" (seed: u32, dot_count:
   start = plain.random_network(edit rng, plain.random_dots(edit rng, dot_count))
   chart = Chart(start)
 
-  var listed = List<Dials>(), rows = [empty_row; block_rows]
+  var listed = List<Dials>(), cells = no_cells
   for block in 0..chart.block_count {
-    chart.reachable_rows(block, edit rows)
-    chart.list_block(block, edit listed, row => rows[row % block_rows])
+    chart.mark_reachable(block, edit cells)
+    chart.list_block(block, edit listed, at => load(cells, 32 * (at % block_vectors)))
   }
 
   var expected = List<Dials>()
@@ -37,9 +37,14 @@ test "a tap shifts the position, and the position leads back to the dials" (
     expect position == chart.position(state.frame.dials)
   }
 
-  var found = List<Dials>(), marked = empty_row
+  var found = List<Dials>(), marked = zeros
   marked[position / 32 % 32] = u32(1) << (position % 32)
-  row = position / 1024
-  chart.list_block(row / block_rows, edit found, at => if at == row { marked } else { empty_row })
+  vector = position / 1024
+  chart.list_block(vector / block_vectors, edit found, at => if at == vector {
+    marked
+  } else {
+    zeros
+  })
+
   expect found == [state.frame.dials]
 }

@@ -3,7 +3,7 @@
 // A tap changes one digit of a setting, so a few masks and shifts tap a whole row of graphs at
 // once. A flood knows what's in each layer, but not in what order a listing would have found it.
 import parallel
-import ./chart { Chart, Position, Row, block_rows, empty_row }
+import ./chart { Cells, Chart, Position, Vector, block_vectors, load, no_cells, store, zeros }
 import ./dials { Dials }
 import ./family
 
@@ -20,9 +20,9 @@ data Block { in_frontier: u16 = 0, is_full: Bool = false }
 // it leads. The planes are named for how they stand to the frontier, and trade names as it
 // advances. Until the flood is sealed, the frontier is marked in `next` too, which sets it apart.
 pub type Flood {
-  previous: List<Row>,
-  current: List<Row>,
-  next: List<Row>,
+  previous: List<Vector>,
+  current: List<Vector>,
+  next: List<Vector>,
   blocks: List<Block>,
 
   // How many settings each graph has.
@@ -53,24 +53,24 @@ pub fn Flood.new(chart: Chart, seeds: [Dials]) -> Flood {
     position = chart.position(seed)
     mark(edit flood.current, position)
     mark(edit flood.next, position)
-    flood.blocks[position / 1024 / block_rows].in_frontier += 1
+    flood.blocks[position / 1024 / block_vectors].in_frontier += 1
   }
 
   flood
 }
 
 // Reading a new page before it's written would make the system stop every core to replace it.
-fn empty_plane(chart: Chart) -> List<Row> {
-  var plane = List.filled(chart.block_count * block_rows, empty_row)
-  plane.parallel_chunks(huge_page_rows, (_, edit rows) => {
-    for row in 0..rows.size by page_rows { rows[row][0] = 0 }
+fn empty_plane(chart: Chart) -> List<Vector> {
+  var plane = List.filled(chart.block_count * block_vectors, zeros)
+  plane.parallel_chunks(huge_page_vectors, (_, edit part) => {
+    for at in 0..part.size by page_vectors { part[at][0] = 0 }
   })
 
   plane
 }
 
-const page_rows = 32
-const huge_page_rows = 512 * page_rows
+const page_vectors = 32
+const huge_page_vectors = 512 * page_vectors
 
 // The number of the frontier's layer.
 pub fn Flood.depth(self) -> Size { @sizes.size - 1 }
@@ -92,8 +92,8 @@ pub fn Flood.advance(edit self, chart: Chart) {
       before,
       @current,
       edit blocks.chunk_up_to(job, job_blocks),
-      edit next.chunk_up_to(job, job_blocks * block_rows),
-      edit previous.chunk_up_to(job, job_blocks * block_rows),
+      edit next.chunk_up_to(job, job_blocks * block_vectors),
+      edit previous.chunk_up_to(job, job_blocks * block_vectors),
     )
   })
 
@@ -146,13 +146,19 @@ pub fn Flood.meeting(self, other: Flood, chart: Chart) -> List<Dials> {
   })
 }
 
-simd fn list_common(chart: Chart, block: Size, a: [Row], b: [Row], edit settings: List<Dials>) {
-  chart.list_block(block, edit settings, row => both(a[row], b[row]))
+simd fn list_common(
+  chart: Chart,
+  block: Size,
+  a: [Vector],
+  b: [Vector],
+  edit settings: List<Dials>,
+) {
+  chart.list_block(block, edit settings, at => both(a[at], b[at]))
 }
 
 // A flood that has stopped, with each setting marked in just its own layer's plane.
 pub type Layers {
-  planes: [List<Row>; 3],
+  planes: [List<Vector>; 3],
   pub readonly symmetry: Int,
   pub readonly sizes: List<Int>,
   pub readonly small_layers: Map<Int, List<Dials>>,
@@ -162,10 +168,10 @@ pub fn Flood.seal(take self) -> Layers {
   depth = @depth()
   Flood { previous, current, next, blocks, symmetry, sizes, small_layers } = take self
   var cleared = next
-  cleared.parallel_chunks(job_blocks * block_rows, (first, edit rows) => {
-    for i, edit row in rows {
-      if blocks[(first + i) / block_rows].in_frontier == 0 { continue }
-      for cell in 0..32 { row[cell] &= ~current[first + i][cell] }
+  cleared.parallel_chunks(job_blocks * block_vectors, (first, edit part) => {
+    for i, edit vector in part {
+      if blocks[(first + i) / block_vectors].in_frontier == 0 { continue }
+      for cell in 0..32 { vector[cell] &= ~current[first + i][cell] }
     }
   })
 
@@ -179,17 +185,17 @@ pub fn Flood.seal(take self) -> Layers {
 }
 
 // Returns the plane that has this layer, along with every third one before and after it.
-pub fn Layers.plane(self, depth: Size) -> [Row] { @planes[depth % 3] }
+pub fn Layers.plane(self, depth: Size) -> [Vector] { @planes[depth % 3] }
 
-pub inline fn is_marked(plane: [Row], position: Position) -> Bool {
+pub inline fn is_marked(plane: [Vector], position: Position) -> Bool {
   (plane[position >> 10][(position >> 5) & 31] >> (position & 31)) & 1 == 1
 }
 
-pub inline fn prefetch(plane: [Row], position: Position) {
+pub inline fn prefetch(plane: [Vector], position: Position) {
   plane[position >> 10].prefetch((position >> 5) & 31)
 }
 
-fn mark(edit plane: [Row], position: Position) {
+fn mark(edit plane: [Vector], position: Position) {
   plane[position >> 10][(position >> 5) & 31] |= u32(1) << (position & 31)
 }
 
@@ -211,12 +217,12 @@ simd fn advance_blocks(
   chart: Chart,
   first: Size,
   before: [Block],
-  current: [Row],
+  current: [Vector],
   edit blocks: [Block],
-  edit next: [Row],
-  edit previous: [Row],
+  edit next: [Vector],
+  edit previous: [Vector],
 ) {
-  var reachable = [empty_row; block_rows], sources = [0; 14]
+  var reachable = no_cells, marked = no_cells, within = no_cells, sources = [0; 14]
   for i, edit block in blocks {
     index = first + i
     is_source = block.in_frontier > 0
@@ -230,7 +236,7 @@ simd fn advance_blocks(
         index + ((digit + 1) % 3 - digit) * step,
         index + ((digit + 2) % 3 - digit) * step,
       ] {
-        sources[source_count] = other * block_rows
+        sources[source_count] = other * block_vectors
         source_count += Int(before[other].in_frontier > 0)
       }
 
@@ -239,19 +245,25 @@ simd fn advance_blocks(
 
     if source_count == 0 and not is_source { continue }
 
-    chart.reachable_rows(index, edit reachable)
-    own = current[index * block_rows..][..block_rows]
-    var counts = empty_row, missing = empty_row
-    for row in 0..block_rows {
-      var tapped = if is_source { tapped_within(own, row) } else { empty_row }
-      for source in sources[..source_count] { tapped = either(tapped, current[source + row]) }
+    chart.mark_reachable(index, edit reachable)
+    own = current[index * block_vectors..][..block_vectors]
+    if is_source {
+      for at in 0..block_vectors { store(edit marked, 32 * at, own[at]) }
+      for row in 0..27 { store(edit within, 27 * row, tapped_within(marked, row)) }
+    }
 
-      at = i * block_rows + row
+    var counts = zeros, missing = zeros
+    for part in 0..block_vectors {
+      var tapped = if is_source { load(within, 32 * part) } else { zeros }
+      for source in sources[..source_count] { tapped = either(tapped, current[source + part]) }
+
+      at = i * block_vectors + part
       var for_next = next[at], for_previous = previous[at]
       for cell in 0..32 {
-        unseen = reachable[row][cell] & ~(own[row][cell] | for_next[cell] | for_previous[cell])
+        seen = own[part][cell] | for_next[cell] | for_previous[cell]
+        unseen = reachable[32 * part + cell] & ~seen
         fresh = tapped[cell] & unseen
-        for_next[cell] = (for_next[cell] & ~own[row][cell]) | fresh
+        for_next[cell] = (for_next[cell] & ~own[part][cell]) | fresh
         for_previous[cell] |= fresh
         counts[cell] +%= u32.wrap(fresh.count_ones())
         missing[cell] |= unseen & ~fresh
@@ -272,9 +284,9 @@ simd fn advance_blocks(
 
 // Returns the bits of a row that are one digit away from a marked bit of the same block, along with
 // some that are marked themselves.
-inline fn tapped_within(block: [Row], row: Size) -> Row {
-  marked = block[row]
-  var result = empty_row
+inline fn tapped_within(block: Cells, row: Size) -> Vector {
+  marked = load(block, 27 * row)
+  var result = zeros
   for cell in 0..32 {
     bits = marked[cell]
     result[cell] = spread(bits, 1, 0x124_9249) | spread(bits, 3, 0x1c_0e07) | spread(bits, 9, 0x1ff)
@@ -282,7 +294,7 @@ inline fn tapped_within(block: [Row], row: Size) -> Row {
 
   for mate in 0..6 {
     for cell in 0..32 { result[cell] |= marked[mates[mate][cell]] }
-    result = either(result, block[mates[mate][row]])
+    result = either(result, load(block, 27 * Int(mates[mate][row])))
   }
 
   result
@@ -312,14 +324,14 @@ fn list_mates() -> [[u8; 32]; 6] {
   all
 }
 
-inline fn either(a: Row, b: Row) -> Row {
-  var result = empty_row
+inline fn either(a: Vector, b: Vector) -> Vector {
+  var result = zeros
   for cell in 0..32 { result[cell] = a[cell] | b[cell] }
   result
 }
 
-inline fn both(a: Row, b: Row) -> Row {
-  var result = empty_row
+inline fn both(a: Vector, b: Vector) -> Vector {
+  var result = zeros
   for cell in 0..32 { result[cell] = a[cell] & b[cell] }
   result
 }

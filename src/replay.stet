@@ -6,7 +6,7 @@
 // of a layer only depends on the front of the one before, once a flood has said which graphs are in
 // it. A replay takes just the turns that it needs, which is usually a fraction of the first round.
 import parallel
-import ./chart { Chart, Row }
+import ./chart { Chart, Vector }
 import ./dials { Dials, Frame, State }
 import ./family { Shards, default_batch_size, last_tap, shard_count, shard_of, worth_tapping }
 import ./flood { Layers, is_marked, prefetch }
@@ -216,7 +216,7 @@ fn Replay.take_turns(edit self, depth: Size) {
 }
 
 // `plane` has the next layer.
-simd fn Turn.new(chart: Chart, plane: [Row], graphs: [Links], frames: [Frame]) -> Turn {
+simd fn Turn.new(chart: Chart, plane: [Vector], graphs: [Links], frames: [Frame]) -> Turn {
   require graphs.size == frames.size, graphs.size <= default_batch_size
 
   // Most of these reads miss the cache, so they're kept apart from any branch that waits for them.
@@ -269,7 +269,7 @@ simd fn Turn.new(chart: Chart, plane: [Row], graphs: [Links], frames: [Frame]) -
 }
 
 // Returns the dots whose positions are marked.
-inline fn marked_dots(plane: [Row], positions: [u32; 16]) -> Dots {
+inline fn marked_dots(plane: [Vector], positions: [u32; 16]) -> Dots {
   var dots: Dots = 0
   for dot in 0..16 { dots |= u16(is_marked(plane, positions[dot])) << dot }
   dots
