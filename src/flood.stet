@@ -169,9 +169,9 @@ pub fn Flood.seal(take self) -> Layers {
   Flood { previous, current, next, blocks, symmetry, sizes, small_layers } = take self
   var cleared = next
   cleared.parallel_chunks(job_blocks * block_vectors, (first, edit part) => {
-    for i, edit vector in part {
-      if blocks[(first + i) / block_vectors].in_frontier == 0 { continue }
-      for cell in 0..32 { vector[cell] &= ~current[first + i][cell] }
+    for at in 0..part.size by block_vectors {
+      if blocks[(first + at) / block_vectors].in_frontier == 0 { continue }
+      unmark(edit part[at..at + block_vectors], current[first + at..])
     }
   })
 
@@ -226,7 +226,12 @@ simd fn advance_blocks(
   for i, edit block in blocks {
     index = first + i
     is_source = block.in_frontier > 0
-    if block.is_full and not is_source { continue }
+    own = current[index * block_vectors..][..block_vectors]
+    if block.is_full {
+      if is_source { unmark(edit next[i * block_vectors..][..block_vectors], own) }
+      block.in_frontier = 0
+      continue
+    }
 
     // The blocks that differ from this one in one digit, and have some of the frontier.
     var source_count = 0, step = 1, digits = index
@@ -246,7 +251,6 @@ simd fn advance_blocks(
     if source_count == 0 and not is_source { continue }
 
     chart.mark_reachable(index, edit reachable)
-    own = current[index * block_vectors..][..block_vectors]
     if is_source {
       for at in 0..block_vectors { store(edit marked, 32 * at, own[at]) }
       for row in 0..27 { store(edit within, 27 * row, tapped_within(marked, row)) }
@@ -279,6 +283,12 @@ simd fn advance_blocks(
     }
 
     block = Block { in_frontier: u16(count), is_full: any_missing == 0 }
+  }
+}
+
+inline fn unmark(edit vectors: [Vector], marks: [Vector]) {
+  for at, edit vector in vectors {
+    for cell in 0..32 { vector[cell] &= ~marks[at][cell] }
   }
 }
 
