@@ -37,12 +37,12 @@ pub inline fn Frame.turned(self, dot: Dot) -> Dials { @dials ^ (@blocked & bits_
 // Taps until the dials are at a setting that's known to be in the family.
 pub inline fn State.turn_to(edit self, wanted: Dials) {
   loop {
-    wrong = dots_in(@frame.dials ^ wanted)
+    wrong = differing(@frame.dials, wanted)
     if wrong == 0 { return }
 
     // If every wrong dial needs its blocked position, then each that's linked to another wrong one
     // can free it by a tap, and there has to be such a pair.
-    ready = wrong & dots_in(@frame.blocked ^ wanted)
+    ready = wrong & differing(@frame.blocked, wanted)
     self = @after_tap(if ready != 0 { ready.trailing_zeros() } else { first_linked(@links, wrong) })
   }
 }
@@ -86,8 +86,8 @@ pub inline fn position(setting: Dials, dot: Dot) -> i32 {
 // Returns both bits of each of these dots' dials.
 pub inline fn bits_of(dots: Dots) -> Dials { u32(dots) | (u32(dots) << 16) }
 
-// Returns the dots that have either bit set.
-inline fn dots_in(bits: u32) -> Dots { u16.wrap(bits | (bits >> 16)) }
+// Returns the dots whose dials the two have in different positions.
+pub inline fn differing(a: Dials, b: Dials) -> Dots { u16.wrap((a ^ b) | ((a ^ b) >> 16)) }
 
 fn first_linked(graph: Links, dots: Dots) -> Dot {
   for dot in 0..links.max_dots {

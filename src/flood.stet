@@ -6,9 +6,13 @@ import parallel
 import ./chart { Cells, Chart, Position, Vector, block_vectors, load, no_cells, store, zeros }
 import ./dials { Dials }
 import ./family
+import ./matching
+import ./network { Network }
 
 // How many blocks a thread takes at a time.
 const job_blocks = 81
+
+const max_symmetry = 8
 
 // A listing can't tap more graphs than this in one round.
 const max_small_layer = family.shard_count * family.default_batch_size
@@ -33,6 +37,15 @@ pub type Flood {
 
   // The settings of each small layer that came after a larger one, by its number.
   pub readonly small_layers: Map<Int, List<Dials>>,
+}
+
+// Returns all the settings of the start's graph, or none if its family is better listed. A flood
+// costs as much for a small family as for a large one, and each symmetry makes a family smaller.
+pub fn seeds_if_worthwhile(start: Network) -> List<Dials>? {
+  if start.dots.count_ones() < chart.min_dots { return none }
+
+  settings = matching.settings(start, start)
+  if settings.size <= max_symmetry { settings } else { none }
 }
 
 // The seeds have to be all the settings of one graph.

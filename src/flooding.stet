@@ -7,30 +7,24 @@ import ./family { Family }
 import ./flood { Flood }
 import ./links { Dot, Links }
 import ./listing
-import ./matching
 import ./puzzle { Puzzle }
 import ./replay { BatchSize, Replay }
 
-// The goals are all the settings that leave the target.
-pub fn fewest_taps(puzzle: Puzzle, goals: [Dials], batch_size: BatchSize) -> List<Dot> {
-  require not goals.is_empty()
+// All the settings of the start's graph, and all those that leave the target.
+pub data Ends { seeds: List<Dials>, goals: List<Dials> } where seeds.size > 0 and goals.size > 0
 
+pub fn fewest_taps(puzzle: Puzzle, ends: Ends, batch_size: BatchSize) -> List<Dot> {
   map = Chart(puzzle.start)
   if puzzle.start.dots == puzzle.target.dots {
-    without_removals(puzzle, map, goals, batch_size)
+    without_removals(puzzle, map, ends, batch_size)
   } else {
-    with_removals(puzzle, map, goals, batch_size)
+    with_removals(puzzle, map, ends, batch_size)
   }
 }
 
-fn without_removals(
-  puzzle: Puzzle,
-  map: Chart,
-  goals: [Dials],
-  batch_size: BatchSize,
-) -> List<Dot> {
-  var from_start = Flood(map, matching.settings(puzzle.start, puzzle.start))
-  var from_target = Flood(map, goals)
+fn without_removals(puzzle: Puzzle, map: Chart, ends: Ends, batch_size: BatchSize) -> List<Dot> {
+  var from_start = Flood(map, ends.seeds)
+  var from_target = Flood(map, ends.goals)
   var meeting = from_start.meeting(from_target, map)
   while meeting.is_empty() {
     is_targets_turn = from_target.frontier_size() < from_start.frontier_size()
@@ -43,7 +37,7 @@ fn without_removals(
   (start_depth, target_depth) = (from_start.depth(), from_target.depth())
   is_target_smaller = from_target.frontier_size() < from_start.frontier_size()
   var forward = Replay(map, from_start.seal(), start, batch_size)
-  var backward = Replay(map, from_target.seal(), start.at_each(goals[..1])[0], batch_size)
+  var backward = Replay(map, from_target.seal(), start.at_each(ends.goals[..1])[0], batch_size)
 
   graphs = start.at_each(meeting)
   middle = if is_target_smaller {
@@ -57,14 +51,14 @@ fn without_removals(
 
 // Nearly all of the target's completions are in other families, so no chart has them. The flood
 // goes all the way to the goals, and the target's end works back from those that it reached.
-fn with_removals(puzzle: Puzzle, map: Chart, goals: [Dials], batch_size: BatchSize) -> List<Dot> {
-  var from_start = Flood(map, matching.settings(puzzle.start, puzzle.start))
-  while not goals.any(goal => from_start.frontier_has(map.position(goal))) {
+fn with_removals(puzzle: Puzzle, map: Chart, ends: Ends, batch_size: BatchSize) -> List<Dot> {
+  var from_start = Flood(map, ends.seeds)
+  while not ends.goals.any(goal => from_start.frontier_has(map.position(goal))) {
     advance(edit from_start, map)
   }
 
   start = State(puzzle.start.links)
-  var graphs = start.at_each(goals.filter(goal => from_start.frontier_has(map.position(goal))))
+  var graphs = start.at_each(ends.goals.filter(goal => from_start.frontier_has(map.position(goal))))
   sizes = copy from_start.sizes
   distance = from_start.depth()
   var forward = Replay(map, from_start.seal(), start, batch_size)

@@ -1,4 +1,5 @@
 import random
+import ./matching
 import ./network { Network }
 import ./plain
 
@@ -7,7 +8,9 @@ type RemovalCount = Int where 0 <= it <= 4
 
 fn check_against_listing(given: Puzzle, batch_size: BatchSize) {
   var from_start = Family(given.start.dots, [given.start.links])
-  taps = fewest_taps(given, matching.settings(given.start, given.target), batch_size)
+  seeds = matching.settings(given.start, given.start)
+  goals = matching.settings(given.start, given.target)
+  taps = fewest_taps(given, Ends { seeds, goals }, batch_size)
   expect listing.fewest_taps(given, edit from_start, Int.max_value(), batch_size) == :met(taps)
 }
 

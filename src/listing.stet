@@ -6,6 +6,11 @@ import ./family { Family }
 import ./links { Dot, Links, among, has, max_dots }
 import ./puzzle { Puzzle }
 
+// Listing up to a frontier of the first size takes well under a millisecond, and up to the second
+// about as long as it takes to set up a flood.
+pub const costs_little = 1000
+pub const costs_a_flood = 30_000
+
 pub type Ending = met(taps: List<Dot>) | exhausted | too_large
 
 // Each pass adds one layer to one end, so the first meeting is on a shortest path. It stops before

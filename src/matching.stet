@@ -3,7 +3,7 @@
 // It works from both ends. The start's end tries every setting of some of the dials, the target's
 // end tries every setting of the others, and they match where the links among the kept dots agree.
 // That takes thousands of graphs at each end, where the family has millions.
-import ./dials { Dials, Frame, State, bits_of, first_frame }
+import ./dials { Dials, Frame, State, bits_of, differing, first_frame }
 import ./graph_set { GraphSet }
 import ./links { Dots, Links, among, lowest }
 import ./network { Network }
@@ -15,7 +15,8 @@ pub data Match { from: Frame, to: Frame }
 // Returns the setting that's paired with this one. Each dial's three positions are renamed, so that
 // those of `from` become those of `to`.
 pub inline fn Match.paired(self, setting: Dials) -> Dials {
-  (differing(setting, @from.blocked) & @to.dials) ^ (differing(setting, @from.dials) & @to.blocked)
+  (bits_of(differing(setting, @from.blocked)) & @to.dials)
+    ^ (bits_of(differing(setting, @from.dials)) & @to.blocked)
 }
 
 // Returns every setting of the start's family whose graph leaves the target on the target's dots.
@@ -77,10 +78,4 @@ fn targets_share(start: Dots, kept: Dots, target_count: Size) -> Dots {
   }
 
   lowest(kept, count)
-}
-
-// Returns both bits of each dial that the two have in different positions.
-inline fn differing(a: Dials, b: Dials) -> u32 {
-  unequal = a ^ b
-  bits_of(u16.wrap(unequal | (unequal >> 16)))
 }

@@ -13,8 +13,10 @@ import ./flood { Layers, is_marked, prefetch }
 import ./graph_set { GraphSet }
 import ./links { Dot, Dots, Links, each_dot, tap }
 
-// How many turns are taken side by side. It has to divide the number of shards.
-const turns_at_once = 4
+// How many turns are taken side by side. Each has to divide the number of shards. Most layers only
+// need a few turns, but one that gets past its first round usually needs many.
+const first_round_turns = 4
+const later_round_turns = 16
 
 // The front of a shard's part of a layer, which is all that came from the first `turns_read` turns.
 type Shard { set: GraphSet, frames: List<Frame>, turns_read: Size }
@@ -201,6 +203,7 @@ fn Replay.extend(edit self, depth: Size, shards: Shards, size: Size) {
 fn Replay.take_turns(edit self, depth: Size) {
   taken = @fronts[depth].turns.size
   (start, first) = (taken / shard_count * @batch_size, taken % shard_count)
+  turns_at_once = if start == 0 { first_round_turns } else { later_round_turns }
   @extend(depth, u64((1 << turns_at_once) - 1) << first, start + @batch_size)
 
   shards = @fronts[depth].shards[first..first + turns_at_once]

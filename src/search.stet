@@ -3,10 +3,10 @@
 // Removing a dot doesn't change what a later tap does to the others, so any solution can leave its
 // removals until last at no cost. That makes the search one over taps alone. Its goals are the
 // target's completions: the graphs on all of the start's dots that match the target on its own.
-import ./chart
-import ./dials { Dials }
+import ./dials { Dials, first_frame }
 import ./family { Family, default_batch_size }
-import ./flooding
+import ./flood
+import ./flooding { Ends }
 import ./links { Dot, max_dots }
 import ./listing
 import ./matching
@@ -30,7 +30,7 @@ pub fn solve(puzzle: Puzzle) -> Outcome {
 
   taps = match survey(puzzle, listing_limit(puzzle)) {
     :near(taps) => taps
-    :far(goals) => flooding.fewest_taps(puzzle, goals, default_batch_size)
+    :far(goals) => taps_to_goal(puzzle, goals)
     :unreachable(searched) => return :unreachable(searched)
   }
 
@@ -65,11 +65,28 @@ fn survey(puzzle: Puzzle, limit: Int) -> Survey {
   }
 }
 
+fn taps_to_goal(puzzle: Puzzle, take goals: List<Dials>) -> List<Dot> {
+  seeds = flood.seeds_if_worthwhile(puzzle.start)
+  if seeds is none or seems_near(puzzle, goals) {
+    var from_start = Family(puzzle.start.dots, [puzzle.start.links])
+    limit = if seeds is none { Int.max_value() } else { listing.costs_a_flood }
+    ending = listing.fewest_taps(puzzle, edit from_start, limit, default_batch_size)
+    if ending is :met(taps) { return taps }
+  }
+
+  found = seeds else panic("the target has a setting, but no taps lead to it")
+  flooding.fewest_taps(puzzle, Ends { seeds: found, goals }, default_batch_size)
+}
+
+// Each dial that's wrong takes a tap or two. A listing is cheap for about six layers at each end,
+// and with removals only the start's end moves.
+fn seems_near(puzzle: Puzzle, goals: [Dials]) -> Bool {
+  reach = if puzzle.start.dots == puzzle.target.dots { 10 } else { 6 }
+  goals.any(goal => dials.differing(goal, first_frame.dials).count_ones() <= reach)
+}
+
 // Listing goes on while a layer costs less than matching would. Tapping a graph and looking up the
 // results costs about as much as matching 8.
 fn listing_limit(puzzle: Puzzle) -> Int {
-  if puzzle.start.dots.count_ones() < chart.min_dots { return Int.max_value() }
-  max(small_frontier, matching.cost(puzzle.start.dots, puzzle.target.dots) / 8)
+  max(listing.costs_little, matching.cost(puzzle.start.dots, puzzle.target.dots) / 8)
 }
-
-const small_frontier = 1000

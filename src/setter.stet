@@ -9,7 +9,7 @@ import ./family { Family, default_batch_size, shard_count, shard_of }
 import ./flood { Flood }
 import ./graph_set { GraphSet }
 import ./links { Dots, Links, among }
-import ./matching
+import ./listing
 import ./network { Network }
 import ./puzzle { Puzzle }
 import ./replay { BatchSize, Replay }
@@ -19,8 +19,8 @@ import ./twins { Twins }
 const part_bits = 3
 const targets_at_once = 4096
 
-// A family is listed if no frontier has more graphs than this.
-const listing_limit = 1000
+// A layer as near as this is often quicker to list than to flood.
+const near_taps = 7
 
 pub type TapCount = Int where it >= 1
 
@@ -41,9 +41,16 @@ pub fn choose(start: Network, kept: Dots, wanted: TapCount?, seed: u64) -> Rated
   require kept & ~start.dots == 0
 
   request = Request { start, kept, wanted, seed, batch_size: default_batch_size }
-  if start.dots.count_ones() >= chart.min_dots {
-    if by_listing(request, listing_limit) is some(rated) { return rated }
-    if by_flooding(request) is some(rated) { return rated }
+  limit = if wanted is some(taps) and taps <= near_taps {
+    listing.costs_a_flood
+  } else {
+    listing.costs_little
+  }
+
+  if by_listing(request, limit) is some(rated) { return rated }
+  if flood.seeds_if_worthwhile(start) is some(seeds)
+      and by_flooding(request, seeds) is some(rated) {
+    return rated
   }
 
   by_listing(request, Int.max_value()) else panic("no frontier is that large")
@@ -65,6 +72,10 @@ fn by_listing(request: Request, limit: Int) -> Rated? {
       hardest = request.rated(target, family.depth)
       if request.wanted == family.depth { return hardest }
     }
+
+    // With few dots kept, every possible target may have turned up already.
+    seen = parts.sum(part => part.targets.graphs.size)
+    if seen.bit_width() > among(request.kept).count() { break }
 
     if family.frontier_size() > limit { return none }
     family.advance(request.batch_size)
@@ -105,31 +116,31 @@ inline fn part_of(target: Links) -> Int { Int(graph_set.hash(target) >> (64 - pa
 type Candidates { depth: TapCount, rng: random.Rng, settings: List<Dials>? }
 
 // Returns none if the request doesn't suit a flood.
-fn by_flooding(request: Request) -> Rated? {
-  twins = try Twins.find(request.start, request.kept)
+fn by_flooding(request: Request, seeds: [Dials]) -> Rated? {
+  twins = try Twins.find(request.start, request.kept, max_matches(request.start))
   map = Chart(request.start)
-  seeds = matching.settings(request.start, request.start)
-  (flooded, last) = try last_candidates(request, twins, map, Flood(map, seeds))
-
-  // It takes another flood to go back to a large layer.
+  var flooded = Flood(map, seeds)
+  var last = try last_candidates(request, twins, map, edit flooded)
   if last.settings is none {
-    return by_flooding(Request { ..request, wanted: last.depth })
+    // It was a large layer, and it takes another flood to go back to it.
+    flooded = Flood(map, seeds)
+    while flooded.depth() < last.depth { flooded.advance(map) }
+    last.settings = new_settings(twins, map, flooded)
   }
 
   start = State(request.start.links)
-  var order = Replay(map, flooded.seal(), start, request.batch_size), rng = copy last.rng
-  graphs = start.at_each(last.settings else [])
-  request.rated(pick_as_listed(graphs, last.depth, request.kept, edit order, edit rng), last.depth)
+  var order = Replay(map, flooded.seal(), start, request.batch_size)
+  graphs = start.at_each(last.settings else panic("the settings have just been collected"))
+  target = pick_as_listed(graphs, last.depth, request.kept, edit order, edit last.rng)
+  request.rated(target, last.depth)
 }
+
+// More than this would cost about as much as listing the family.
+fn max_matches(start: Network) -> Int { max(3.pow(start.dots.count_ones()) / 16, 20_000) }
 
 // Floods as far as the layer that's wanted, or else to the end, and returns the last with new
 // targets.
-fn last_candidates(
-  request: Request,
-  twins: Twins,
-  map: Chart,
-  take flooded: Flood,
-) -> (Flood, Candidates)? {
+fn last_candidates(request: Request, twins: Twins, map: Chart, edit flooded: Flood) -> Candidates? {
   var rng = random.new(request.seed), hardest: Candidates? = none
   loop {
     flooded.advance(map)
@@ -142,13 +153,13 @@ fn last_candidates(
     is_wanted = request.wanted == depth
     could_be_last = request.wanted is none and flooded.small_layers.has(depth)
     settings: List<Dials>? = if is_wanted or could_be_last {
-      flooded.frontier_where(map, setting => is_new(setting, twins, map, flooded))
+      new_settings(twins, map, flooded)
     } else {
       none
     }
 
     found = Candidates { depth, rng, settings }
-    if is_wanted { return (flooded, found) }
+    if is_wanted { return found }
     hardest = found
 
     // `pick_new` draws twice. How many targets it would have chosen among is unknown here.
@@ -158,7 +169,11 @@ fn last_candidates(
 
   last = hardest else fail NoPuzzle.taps_change_nothing
   if request.wanted is some(taps) { fail NoPuzzle.wrong_length(taps, last.depth) }
-  (flooded, last)
+  last
+}
+
+fn new_settings(twins: Twins, map: Chart, flooded: Flood) -> List<Dials> {
+  flooded.frontier_where(map, setting => is_new(setting, twins, map, flooded))
 }
 
 // Whether no earlier layer has the target that this setting leaves.

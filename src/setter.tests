@@ -1,3 +1,4 @@
+import ./matching
 import ./plain
 
 type KeptCount = Int where 1 <= it <= 6
@@ -51,8 +52,9 @@ test "flooding sets the same puzzle as listing" (
   start = plain.random_network(edit rng, plain.random_dots(edit rng, dot_count))
   kept = plain.random_dots(edit rng, dot_count - removal_count, pool: start.dots)
   request = Request { start, kept, wanted, seed, batch_size: [1, 3, 8, 1024][size_choice % 4] }
+  seeds = matching.settings(start, start)
   expected = by_listing(request, Int.max_value()) catch reason {
-    flooded = by_flooding(request) catch same_reason {
+    flooded = by_flooding(request, seeds) catch same_reason {
       expect same_reason == reason
       return
     }
@@ -62,7 +64,8 @@ test "flooding sets the same puzzle as listing" (
   }
 
   // Only a family with a great many twins is declined.
-  expect by_flooding(request) == expected or Twins.find(start, kept) is none
+  expect by_flooding(request, seeds) == expected
+    or Twins.find(start, kept, max_matches(start)) is none
 }
 
 test "a pick draws twice" (seed: u64, sizes: List<u16>, count: u32) {

@@ -7,16 +7,16 @@ import ./links { Dots }
 import ./matching { Match }
 import ./network { Network }
 
-// Past these, the matches cost more time and memory than listing the targets would.
+// With more slices than this gives, even looking for their matches takes too long.
 const max_removed = 8
-const max_matches = 1 << 22
 
 // The matches of each slice, by the dials of the removed dots.
 pub type Twins { removed: Dots, by_slice: Map<Dials, List<Match>> }
 
 type TooMany {}
 
-pub fn Twins.find(start: Network, kept: Dots) -> Twins? {
+// Returns none if there are more than `max_matches`.
+pub fn Twins.find(start: Network, kept: Dots, max_matches: Int) -> Twins? {
   removed = start.dots & ~kept
   if removed.count_ones() > max_removed { return none }
 

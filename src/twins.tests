@@ -8,7 +8,7 @@ test "a setting's twins are all those with its target" (seed: u32, kept_count: K
   var rng = random.new(seed)
   start = plain.random_network(edit rng, plain.random_dots(edit rng, 6))
   kept = plain.random_dots(edit rng, kept_count, pool: start.dots)
-  twins = Twins.find(start, kept) else panic("six dots have few matches")
+  twins = Twins.find(start, kept, Int.max_value()) else panic("six dots have few matches")
 
   var by_target = Map<Links, List<Dials>>()
   State(start.links).each_setting(start.dots, 0, state => {
@@ -26,6 +26,8 @@ test "a setting's twins are all those with its target" (seed: u32, kept_count: K
   }
 }
 
-test "it declines to remove most of a large network" {
-  expect Twins.find(Network(0xffff), 0b111) is none
+test "it gives up on too many slices or too many matches" {
+  expect Twins.find(Network(0xffff), 0b111, Int.max_value()) is none
+  expect Twins.find(Network(0b111), 0b111, 7) is none
+  expect Twins.find(Network(0b111), 0b111, 8) is not none
 }
