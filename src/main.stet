@@ -1,5 +1,6 @@
 // The rewire command. This is the only module that reads or prints anything.
 import cli
+import cores
 import io
 import system
 import ./hint
@@ -87,6 +88,9 @@ fn run(command: Command) -> Answer {
 }
 
 fn main() -> u8 {
+  // A replay fills thousands of short lists, and faulting their pages in took 5% of its time.
+  cores.use_huge_pages()
+
   command = cli.read<Command>("rewire") catch e { return cli.report(e) }
   answer = run(command) catch bad {
     return io.report(2, "rewire: {system.unquoted_line(bad.message)}")
