@@ -21,7 +21,7 @@ pub fn fewest_taps(
   limit: Int,
   batch_size: Size,
 ) -> Ending {
-  tested claim if result is :exhausted { from_start.is_exhausted() }
+  claim if result is :exhausted { from_start.is_exhausted() }
 
   // While the completions outnumber the frontier, it's cheaper to recognize them by a mask than to
   // list them.

@@ -21,8 +21,8 @@ pub type Outcome = solved(List<Move>) | unreachable(searched: Int)
 type Survey = near(taps: List<Dot>) | far(goals: List<Dials>) | unreachable(searched: Int)
 
 pub fn solve(puzzle: Puzzle) -> Outcome {
-  tested claim if result is :solved(moves) { puzzle.start.after_all(moves) == puzzle.target }
-  tested claim if result is :solved(moves) {
+  claim if result is :solved(moves) { puzzle.start.after_all(moves) == puzzle.target }
+  claim if result is :solved(moves) {
     every move in moves {
       if move is :remove(dot) { not puzzle.target.has_dot(dot) }
     }
