@@ -32,6 +32,8 @@ pub fn GraphSet.position(self, graph: Links) -> Size? {
   if slot == empty { none } else { position_in(slot) }
 }
 
+pub inline fn GraphSet.prefetch(self, graph: Links) { @slots.prefetch(home(@slots, hash(graph))) }
+
 // Appends the graph if it's new, and returns its position.
 pub inline fn GraphSet.add(edit self, graph: Links) -> Size {
   @make_slots(1)

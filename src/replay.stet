@@ -18,6 +18,8 @@ import ./links { Dot, Dots, Links, each_dot, tap }
 const first_round_turns = 4
 const later_round_turns = 16
 
+const prefetch_distance = 8
+
 // The front of a shard's part of a layer, which is all that came from the first `turns_read` turns.
 type Shard { set: GraphSet, frames: List<Frame>, turns_read: Size }
 
@@ -298,7 +300,11 @@ fn Shard.read_turns(edit self, index: Size, before: Front, batch_size: BatchSize
 
     @set.reserve(parents.size)
     @frames.reserve(parents.size)
-    for (parent, dot) in parents { @add(child(parent, dot)) }
+    children = parents.map(((parent, dot)) => child(parent, dot))
+    for i, state in children {
+      if children.get(i + prefetch_distance) is some(later) { @set.prefetch(later.links) }
+      @add(state)
+    }
   }
 }
 
