@@ -1,0 +1,44 @@
+#!/bin/sh
+# Prepares an open day's puzzles with the built program, $PROGRAM, from three networks of 16 dots.
+# Each checksum is of what was printed when every search was a listing, so this fails if a seed sets
+# another puzzle or a tie is broken another way. It's also the load to time the program on.
+set -eu
+
+# Runs the program, and checks its exit code.
+run() {
+  expected_code=$1
+  shift
+  code=0
+  "$PROGRAM" "$@" || code=$?
+  [ "$code" = "$expected_code" ] || { echo "$*: exit code $code" >&2; exit 1; }
+}
+
+prepare() {
+  start=$(echo $1) seed=$2 four_dots=$3 expected_sum=$4
+  {
+    for removed in '' F 'F K' "$four_dots"; do
+      run 0 set "$start" --seed "$seed" --remove "$removed" > puzzle
+      cat puzzle
+      run 0 solve puzzle
+      run 0 hint puzzle tap B tap G tap L
+      [ -z "$removed" ] || run 1 hint puzzle tap B "$(printf 'remove %s ' $removed)"
+    done
+
+    printf 'start: %s\ntarget: A-B-C-D-E-F-G-H-I-J-K-L-M-N-O-P\n' "$start" > puzzle
+    run 1 solve puzzle
+  } > printed
+
+  sum=$(cksum < printed | cut -d ' ' -f 1)
+  [ "$sum" = "$expected_sum" ] || { echo "the answers for $start changed:"; cat printed; exit 1; }
+}
+
+grid='A-B-C-D E-F-G-H I-J-K-L M-N-O-P A-E-I-M B-F-J-N C-G-K-O D-H-L-P'
+ring=A-B-C-D-E-F-G-H-I-J-K-L-M-N-O-P-A
+random='
+B-A D-A D-B D-C E-C E-D F-B F-D F-E G-B G-E G-F H-C H-D H-E H-F H-G I-A I-B I-C I-D I-E I-F I-G
+I-H J-D J-G J-H K-C K-F L-B L-C L-E L-F L-J L-K M-D M-E M-F M-G M-K M-L N-F N-J N-K O-A O-I O-J
+O-M P-A P-B P-C P-G P-H P-I P-J'
+
+prepare "$grid" 1 'A F K P' 2634940749
+prepare "$ring" 2 'C F I N' 1858376536
+prepare "$random" 3 'A F K P' 2672847671
