@@ -90,7 +90,7 @@ pub inline fn Chart.after_each_tap(self, frame: Frame, dots: Dots) -> [u32; max_
   var positions = [u32(0); max_dots]
   for dot in 0..max_dots {
     turn = dials.position(tapped, dot) - dials.position(frame.dials, dot)
-    positions[dot] = u32.wrap(here +% turn *% @steps[dot])
+    positions[dot] = u32(here + turn * @steps[dot])
   }
 
   positions

@@ -12,6 +12,11 @@ import ./network { Network }
 // How many blocks a thread takes at a time.
 const job_blocks = 81
 
+// How many vectors fill a page of memory, and a huge one.
+const page_vectors = 32
+const huge_page_vectors = 512 * page_vectors
+
+// With more settings than this for each graph, listing is quicker.
 const max_symmetry = 8
 
 // A listing can't tap more graphs than this in one round.
@@ -81,9 +86,6 @@ fn empty_plane(chart: Chart) -> List<Vector> {
 
   plane
 }
-
-const page_vectors = 32
-const huge_page_vectors = 512 * page_vectors
 
 // The number of the frontier's layer.
 pub fn Flood.depth(self) -> Size { @sizes.size - 1 }
@@ -282,7 +284,7 @@ simd fn advance_blocks(
         fresh = tapped[cell] & unseen
         for_next[cell] = (for_next[cell] & ~own[part][cell]) | fresh
         for_previous[cell] |= fresh
-        counts[cell] +%= u32.wrap(fresh.count_ones())
+        counts[cell] += u32(fresh.count_ones())
         missing[cell] |= unseen & ~fresh
       }
 
@@ -291,7 +293,7 @@ simd fn advance_blocks(
 
     var count: u32 = 0, any_missing: u32 = 0
     for cell in 0..32 {
-      count +%= counts[cell]
+      count += counts[cell]
       any_missing |= missing[cell]
     }
 
@@ -327,7 +329,7 @@ inline fn tapped_within(block: Cells, row: Size) -> Vector {
 // each.
 inline fn spread(bits: u32, step: Int, firsts: u32) -> u32 {
   any = (bits | (bits >> step) | (bits >> (2 * step))) & firsts
-  any | (any <<% step) | (any <<% (2 * step))
+  any | (any << step) | (any << (2 * step))
 }
 
 // For each number below 27, the six that differ from it in one digit. The padding has itself.

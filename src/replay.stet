@@ -18,6 +18,7 @@ import ./links { Dot, Dots, Links, each_dot, tap }
 const first_round_turns = 4
 const later_round_turns = 16
 
+// How many graphs ahead a shard fetches its slots.
 const prefetch_distance = 8
 
 // The front of a shard's part of a layer, which is all that came from the first `turns_read` turns.
@@ -224,34 +225,10 @@ fn Replay.take_turns(edit self, depth: Size) {
 simd fn Turn.new(chart: Chart, plane: [Vector], graphs: [Links], frames: [Frame]) -> Turn {
   require graphs.size == frames.size, graphs.size <= default_batch_size
 
-  // Most of these reads miss the cache, so they're kept apart from any branch that waits for them.
-  var onward = [Dots(0); default_batch_size], positions = [[u32(0); 16]; 32]
-  for first in 0..graphs.size by 32 {
-    group = min(graphs.size - first, 32)
-    for i in 0..group {
-      positions[i] = chart.after_each_tap(frames[first + i], worth_tapping(graphs[first + i]))
-      for position in positions[i] { prefetch(plane, position) }
-    }
-
-    for i in 0..group { onward[first + i] = marked_dots(plane, positions[i]) }
-  }
-
-  var taps = [Tap(0); 16 * default_batch_size + 16], count = 0
-  for index in 0..graphs.size {
-    var rest = onward[index]
-    for i in 0..8 {
-      taps[count + i] = Tap.wrap(16 * index + rest.trailing_zeros())
-      rest &= rest -% 1
-    }
-
-    if rest != 0 {
-      for i in 8..16 {
-        taps[count + i] = Tap.wrap(16 * index + rest.trailing_zeros())
-        rest &= rest -% 1
-      }
-    }
-
-    count += onward[index].count_ones()
+  var taps = [Tap(0); 16 * default_batch_size], count = 0
+  for index, dots in onward_dots(chart, plane, graphs, frames)[..graphs.size] {
+    list_taps(index, dots, edit taps[count..count + 16])
+    count += dots.count_ones()
   }
 
   // This is a counting sort, which keeps each shard's taps in order.
@@ -271,6 +248,42 @@ simd fn Turn.new(chart: Chart, plane: [Vector], graphs: [Links], frames: [Frame]
   }
 
   Turn { taps: sorted, starts }
+}
+
+// Returns the dots that a listing would tap in each graph, and that lead into the plane. Most of
+// these reads miss the cache, so they're kept apart from any branch that would wait for them.
+inline fn onward_dots(
+  chart: Chart,
+  plane: [Vector],
+  graphs: [Links],
+  frames: [Frame],
+) -> [Dots; default_batch_size] {
+  var onward = [Dots(0); default_batch_size], positions = [[u32(0); 16]; 32]
+  for first in 0..graphs.size by 32 {
+    group = min(graphs.size - first, 32)
+    for i in 0..group {
+      positions[i] = chart.after_each_tap(frames[first + i], worth_tapping(graphs[first + i]))
+      for position in positions[i] { prefetch(plane, position) }
+    }
+
+    for i in 0..group { onward[first + i] = marked_dots(plane, positions[i]) }
+  }
+
+  onward
+}
+
+// Writes a tap for each of the dots, followed by junk. Writing eight at a time saves a branch that
+// can't be predicted.
+inline fn list_taps(index: Size, dots: Dots, edit taps: [Tap]) {
+  var rest = dots
+  for first in [0, 8] {
+    for i in first..first + 8 {
+      taps[i] = Tap(16 * index + rest.trailing_zeros())
+      rest &= rest -% 1
+    }
+
+    if rest == 0 { return }
+  }
 }
 
 // Returns the dots whose positions are marked.

@@ -1,6 +1,7 @@
 // Makes every graph of a family by taps, and compares each with a target.
 //
-// It goes through the dials' settings in turn, so it never makes one twice and stores none.
+// It goes through the dials' settings in turn, so it needs no record of the graphs that it has
+// made.
 import parallel
 import ./dials { State }
 import ./links { Dot, Dots, Links, among, lowest, neighbors, tap }
@@ -17,7 +18,7 @@ const lanes = 8
 pub data Tally { graphs: Int, has_target: Bool }
 
 // What a job saw, in settings.
-data Counts { all: u64, starts: u64, targets: u64 }
+data Counts { all: Int, starts: Int, targets: Int }
 
 pub fn exhaust(start: Network, target: Network) -> Tally {
   require start.dots.count_ones() >= 2
@@ -31,7 +32,7 @@ pub fn exhaust(start: Network, target: Network) -> Tally {
 
   // Each graph has as many settings as the start does.
   Tally {
-    graphs: Int(counts.sum(job => job.all) / counts.sum(job => job.starts)),
+    graphs: counts.sum(job => job.all) / counts.sum(job => job.starts),
     has_target: counts.any(job => job.targets > 0),
   }
 }
@@ -101,8 +102,9 @@ inline fn Batch.count(self, pair: Dots, start: Links, target: Network, edit coun
   second: Dot = pair.bit_width() - 1
   kept_links = among(target.dots)
 
-  var all = [u64(0); lanes], starts = [u64(0); lanes], targets = [u64(0); lanes]
   for at in 0..@size by lanes {
+    // Each of these has a bit for each step at which a lane's graph is one to count.
+    var all = [u64(0); lanes], starts = [u64(0); lanes], targets = [u64(0); lanes]
     graphs = @lanes_at(at)
     for lane in 0..lanes {
       // A tap on either dot only changes the other's neighbors, so they needn't be read again.
@@ -110,21 +112,26 @@ inline fn Batch.count(self, pair: Dots, start: Links, target: Network, edit coun
       var tapping = neighbors(graph, first), waiting = neighbors(graph, second)
       is_linked = tapping & pair != 0
       passed_on = if is_linked { ~pair } else { 0 }
-      steps: u64 = if lane >= @size - at { 0 } else if is_linked { 6 } else { 4 }
-      all[lane] +%= steps
+      all[lane] = if lane >= @size - at { 0 } else if is_linked { 0b11_1111 } else { 0b1111 }
       for step in 0..6 {
-        weight: u64 = if u64(step) < steps { 1 } else { 0 }
-        starts[lane] +%= if are_same(graph, start) { weight } else { 0 }
-        targets[lane] +%= if are_same(graph.masked(kept_links), target.links) { weight } else { 0 }
+        bit = all[lane] & (u64(1) << step)
+        starts[lane] |= if are_same(graph, start) { bit } else { 0 }
+        targets[lane] |= if are_same(graph.masked(kept_links), target.links) { bit } else { 0 }
         graph = graph.xor(among(tapping))
         (tapping, waiting) = (waiting ^ (tapping & passed_on), tapping)
       }
     }
-  }
 
-  counts.all += all.sum()
-  counts.starts += starts.sum()
-  counts.targets += targets.sum()
+    counts.all += count_steps(all)
+    counts.starts += count_steps(starts)
+    counts.targets += count_steps(targets)
+  }
+}
+
+inline fn count_steps(steps: [u64; lanes]) -> Int {
+  var joined: u64 = 0
+  for lane in 0..lanes { joined |= (steps[lane] & 0xff) << (8 * lane) }
+  joined.count_ones()
 }
 
 inline fn Batch.lanes_at(self, at: Size) -> Lanes {
