@@ -6,7 +6,12 @@
   16 dots, and a larger network is refused.
 - **Which graphs have to be exhausted?** Taps can be undone, so running out of graphs at the
   target's end would also settle a puzzle. The spec says "the reachable graphs", so the search goes
-  on until the start's end has run out too, though that can take longer.
+  on until the start's end has run out too, though that can take longer. For the same reason, a large
+  family is swept in full even though matching has already shown that it lacks the target.
+- **Does every graph of a search have to be a word?** The spec has links packed into a word, taps as
+  masked XORs, and millions of graphs held compactly. Graphs are words wherever they're compared with
+  the target or a solution is chosen. But a large layer is held as bits, by address, and is advanced
+  by masks and shifts on those bits. That's taken to be the compact form that the spec asks for.
 - **Do names matter?** They do here: the target A-B-C isn't met by A-C-B, since each dot stands for
   a particular quantum bit.
 - **What's a move?** A tap and a removal count as one move each. Removing a dot takes its links away
@@ -30,4 +35,5 @@
   same one is printed every time.
 - `hint` accepts taps and removals in any order, but refuses a move on a dot that's gone, and the
   removal of a dot that the target keeps.
+- A seed sets the same puzzle in every version of the program.
 - `set` never sets a puzzle that needs no taps.

@@ -49,19 +49,32 @@ The exit code is 0 for an answer, 1 for an unreachable target or a dead end, 2 f
 puzzle that can't be set, and 3 if the output couldn't be written.
 
 ## How it works
-A graph is one 128-bit word, and a tap XORs it with a mask (src/links.stet). The search adds a layer
-of graphs at a time on all cores (src/family.stet), at whichever end has the smaller frontier
-(src/search.stet). If dots have to be removed, the target's end starts from every way of linking them
-back in. Where those are too many to list, only the start's end moves.
+A graph is one 128-bit word, and a tap XORs it with a mask (src/links.stet). Every command begins
+with a **listing**, which adds a layer of words at a time (src/family.stet), at whichever end has the
+smaller frontier (src/listing.stet). If dots have to be removed, the target's end starts from every way
+of linking them back in. Where those are too many to list, only the start's end moves. The order of a
+listing decides which shortest solution is printed, and which puzzle a seed sets.
 
-| On four cores, with 16 dots and a family of 18 million graphs | Time | Memory |
+Once the layers are large, the same answer is found without listing them:
+1. Each graph of a family gets an address, as a setting of one three-way **dial** for each dot
+   (src/dials.stet). The target's settings are found from both ends (src/matching.stet).
+2. If it has none, a **sweep** taps its way to every graph of the family, and compares each with the
+   target, before that's called unreachable (src/sweep.stet).
+3. Otherwise a **flood** finds the layers, at three bits for each setting (src/chart.stet and
+   src/flood.stet).
+4. A **replay** then taps just enough words to break ties as the listing would (src/replay.stet).
+   src/flooding.stet solves a puzzle with these, and src/setter.stet sets one.
+
+| On four cores with AVX-512, for 16 dots and 10 to 18 million graphs | Time | Memory |
 |-|-:|-:|
-| Solving the hardest puzzle with no removals (16 taps) | 0.3 s | 140 MB |
-| Solving the hardest with one removal | 3 s | 600 MB |
-| Showing that a target is unreachable | 3 to 4.5 s | 450 to 720 MB |
-| Setting the hardest puzzle | 3 s | 900 MB |
+| Setting the hardest puzzle, with up to four removals | 50 to 85 ms | 65 MB |
+| Solving it | 40 to 75 ms | 65 MB |
+| A hint after a few taps | usually 30 to 75 ms | about 50 MB |
+| Finding a dead end, or that a target is unreachable | 10 to 25 ms | 3 MB |
 
-Each dot fewer makes a family about a third of the size.
+test/open_day.sh runs that load. A tie that's decided late in a layer takes longer: one hint took
+0.4 s and 210 MB. Setting a puzzle lists the whole family, for up to 4 s and 600 MB, if it removes
+more than eight dots, and sometimes if it removes nearly that many.
 
 ## What's proved, checked and tested
 **Proved, for every network:**
@@ -70,12 +83,14 @@ Each dot fewer makes a family about a third of the size.
 - Tapping the same dot twice restores the network exactly.
 - No dot links to itself, or to a dot that isn't in the network.
 - The solver's moves never remove a dot that the target keeps.
-- The solver only gives up once the newest layer from the start is empty. That the layers miss no
-  graph is only tested.
+- A listing only gives up once the newest layer from the start is empty. That the layers miss no
+  graph is only tested. A large family is exhausted by a sweep instead, which is only tested.
 
 **Checked on every call:** the solver replays its moves, and panics unless they give the target.
+It also panics if a sweep meets a target for which no setting was found.
 
 **Only tested:** that solutions are shortest, that an unreachable target really is, that hints are
 right and that a new puzzle takes the taps that it says. These are compared with a plain search on up
-to 8 dots, and test/largest.sh runs each command on 16. Reading puzzles and printing moves are only
-tested too.
+to 8 dots. Sweeps, floods and replays are compared with a listing on up to 11, tie for tie.
+test/largest.sh runs each command on 16, and test/open_day.sh checks that 48 answers on 16 are still
+what a listing printed. Reading puzzles and printing moves are only tested too.
