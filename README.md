@@ -73,7 +73,8 @@ Once the layers are large, the same answer is found without listing them:
 | Finding a dead end, or that a target is unreachable | 10 to 25 ms | 3 MB |
 
 test/open_day.sh runs that load. A tie that's decided late in a layer takes longer: one hint took
-0.4 s and 210 MB. Setting a puzzle lists the whole family, for up to 4 s and 600 MB, if it removes
+0.4 s and 210 MB, and setting with `--taps 10` can take as long.
+Setting a puzzle lists the whole family, for up to 4 s and 600 MB, if it removes
 more than eight dots, and sometimes if it removes nearly that many.
 
 ## What's proved, checked and tested
