@@ -19,8 +19,30 @@ const group_size = 32
 // At least a quarter of the slots are empty, so a search soon reaches one.
 pub type GraphSet { pub readonly graphs: List<Links>, slots: List<u32> }
   where slots.size.is_power_of_two()
+  claim has_no_repeats(@graphs)
+  claim is_table_of(@slots, @graphs, @graphs.size)
+
+// Whether the list has this graph, with any tag.
+pub spec fn holds(graphs: [Links], graph: Links) -> Bool {
+  any at in 0..graphs.size { graphs[at].untagged() == graph.untagged() }
+}
+
+pub spec fn has_no_repeats(graphs: [Links]) -> Bool {
+  every a in 0..graphs.size, b in 0..graphs.size {
+    if graphs[a].untagged() == graphs[b].untagged() { a == b }
+  }
+}
+
+// Whether `after` is `before` with some of the candidates appended, tags and all.
+pub spec fn grew_from(before: [Links], after: [Links], candidates: [Links]) -> Bool {
+  before.size <= after.size
+    and (every at in 0..before.size { after[at] == before[at] })
+    and (every at in before.size..after.size { candidates.has(after[at]) })
+}
 
 pub fn GraphSet.new() -> GraphSet {
+  claim result.graphs.is_empty()
+
   GraphSet { graphs: [], slots: List.filled(initial_slots, empty) }
 }
 
@@ -28,6 +50,11 @@ pub fn GraphSet.new() -> GraphSet {
 pub inline fn hash(graph: Links) -> u64 { mix(mix(graph.across) ^ graph.untagged().within) }
 
 pub fn GraphSet.position(self, graph: Links) -> Size? {
+  claim (result is not none) == holds(@graphs, graph)
+  claim if result is some(at) {
+    at < @graphs.size and @graphs[at].untagged() == graph.untagged()
+  }
+
   slot = @slots[find_slot(@slots, @graphs, graph, hash(graph))]
   if slot == empty { none } else { position_in(slot) }
 }
@@ -36,19 +63,31 @@ pub inline fn GraphSet.prefetch(self, graph: Links) { @slots.prefetch(home(@slot
 
 // Appends the graph if it's new, and returns its position.
 pub inline fn GraphSet.add(edit self, graph: Links) -> Size {
+  claim @graphs == if holds(old @graphs, graph) { old @graphs } else { old @graphs + [graph] }
+  claim result < @graphs.size and @graphs[result].untagged() == graph.untagged()
+
   @make_slots(1)
   @put(graph, hash(graph))
 }
 
 // Appends those of the graphs that are new.
 pub fn GraphSet.add_all(edit self, candidates: [Links]) {
+  claim grew_from(old @graphs, @graphs, candidates)
+  claim every graph in candidates { holds(@graphs, graph) }
+
   // A lookup reads a slot and then a graph, and in a large set neither is in the cache. Taking each
   // step for a whole group lets those reads overlap.
   var hashes = [u64(0); group_size]
-  for group in candidates.chunks(group_size) {
+  for first in 0..candidates.size by group_size {
+    invariant grew_from(old @graphs, @graphs, candidates)
+    invariant every at in 0..min(first, candidates.size) { holds(@graphs, candidates[at]) }
+
+    group = candidates[first..].first_items(group_size)
     @make_slots(group.size)
 
     for i, graph in group {
+      invariant every at in 0..i { hashes[at] == hash(group[at]) }
+
       hashes[i] = hash(graph)
       @slots.prefetch(home(@slots, hashes[i]))
     }
@@ -57,11 +96,20 @@ pub fn GraphSet.add_all(edit self, candidates: [Links]) {
       @graphs.prefetch(Int(@slots[home(@slots, hashes[i])] & position_mask) - 1)
     }
 
-    for i, graph in group { _ = @put(graph, hashes[i]) }
+    for i, graph in group {
+      invariant grew_from(old @graphs, @graphs, candidates)
+      invariant every at in 0..first + i { holds(@graphs, candidates[at]) }
+
+      _ = @put(graph, hashes[i])
+    }
   }
 }
 
 inline fn GraphSet.put(edit self, graph: Links, hashed: u64) -> Size {
+  proved require hashed == hash(graph)
+  claim @graphs == if holds(old @graphs, graph) { old @graphs } else { old @graphs + [graph] }
+  claim result < @graphs.size and @graphs[result].untagged() == graph.untagged()
+
   at = find_slot(@slots, @graphs, graph, hashed)
   if @slots[at] == empty {
     @slots[at] = slot_for(@graphs.size, hashed)
@@ -73,6 +121,8 @@ inline fn GraphSet.put(edit self, graph: Links, hashed: u64) -> Size {
 
 // Makes room for this many more graphs.
 pub fn GraphSet.reserve(edit self, count: Size) {
+  claim @graphs == old @graphs
+
   @make_slots(count)
   @graphs.reserve(count)
 }
@@ -87,6 +137,8 @@ fn GraphSet.grow(edit self, graph_count: Size) {
 
   var larger = List.filled(size, empty)
   for position, graph in @graphs {
+    invariant larger.size == size and is_table_of(larger, @graphs, position)
+
     hashed = hash(graph)
     larger[find_slot(larger, @graphs, graph, hashed)] = slot_for(position, hashed)
   }
@@ -96,8 +148,24 @@ fn GraphSet.grow(edit self, graph_count: Size) {
 
 // Returns the index of the graph's slot, or else of the empty one where it belongs.
 inline fn find_slot(slots: [u32], graphs: [Links], graph: Links, hashed: u64) -> Int {
+  proved require slots.size.is_power_of_two()
+  claim 0 <= result < slots.size
+  claim slots[result] == empty or is_slot_of(slots[result], graphs, graph, hashed)
+  claim every other in 0..slots.size {
+    if is_passed(home(slots, hashed), other, result) {
+      slots[other] != empty and not is_slot_of(slots[other], graphs, graph, hashed)
+    }
+  }
+
   var at = home(slots, hashed)
   loop {
+    invariant 0 <= at < slots.size
+    invariant every other in 0..slots.size {
+      if is_passed(home(slots, hashed), other, at) {
+        slots[other] != empty and not is_slot_of(slots[other], graphs, graph, hashed)
+      }
+    }
+
     slot = slots[at]
     if slot == empty { return at }
     if slot & ~position_mask == fingerprint(hashed)
@@ -109,7 +177,12 @@ inline fn find_slot(slots: [u32], graphs: [Links], graph: Links, hashed: u64) ->
   }
 }
 
-inline fn home(slots: [u32], hashed: u64) -> Int { Int(hashed & u64(slots.size - 1)) }
+inline fn home(slots: [u32], hashed: u64) -> Int {
+  proved require 0 < slots.size
+  claim never panics
+
+  Int(hashed & u64(slots.size - 1))
+}
 
 inline fn fingerprint(hashed: u64) -> u32 { u32.wrap(hashed >> 8) & ~position_mask }
 
@@ -117,6 +190,7 @@ inline fn position_in(slot: u32) -> Size { Int(slot & position_mask) - 1 }
 
 inline fn slot_for(position: Size, hashed: u64) -> u32 {
   require position < position_mask
+  claim result != empty and points_to(result, position, hashed)
 
   fingerprint(hashed) | u32(position + 1)
 }
@@ -125,4 +199,39 @@ inline fn slot_for(position: Size, hashed: u64) -> u32 {
 inline fn mix(bits: u64) -> u64 {
   factor = u64(0x9e37_79b9_7f4a_7c15)
   (bits *% factor) ^ bits.mul_high(factor)
+}
+
+// Whether the slots index the first `count` graphs, so that a search finds each of them.
+spec fn is_table_of(slots: [u32], graphs: [Links], count: Int) -> Bool {
+  0 < slots.size
+    and count <= graphs.size
+    and (every at in 0..slots.size { Int(slots[at] & position_mask) <= count })
+    and (every position in 0..count { is_found(slots, position, hash(graphs[position])) })
+}
+
+// Whether a search from this hash's home meets the position's slot before any empty one.
+spec fn is_found(slots: [u32], position: Int, hashed: u64) -> Bool {
+  require 0 < slots.size
+
+  any at in 0..slots.size {
+    points_to(slots[at], position, hashed) and every other in 0..slots.size {
+      if is_passed(home(slots, hashed), other, at) { slots[other] != empty }
+    }
+  }
+}
+
+// Whether a search that goes from `first` to `last`, perhaps round the end, passes over `at`.
+spec fn is_passed(first: Int, at: Int, last: Int) -> Bool {
+  if first <= last { first <= at < last } else { first <= at or at < last }
+}
+
+spec fn points_to(slot: u32, position: Int, hashed: u64) -> Bool {
+  slot & ~position_mask == fingerprint(hashed) and Int(slot & position_mask) == position + 1
+}
+
+spec fn is_slot_of(slot: u32, graphs: [Links], graph: Links, hashed: u64) -> Bool {
+  position = Int(slot & position_mask) - 1
+  points_to(slot, position, hashed)
+    and 0 <= position < graphs.size
+    and graphs[position].untagged() == graph.untagged()
 }
