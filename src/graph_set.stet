@@ -55,6 +55,9 @@ pub fn GraphSet.position(self, graph: Links) -> Size? {
     at < @graphs.size and @graphs[at].untagged() == graph.untagged()
   }
 
+  claim never panics
+  claim terminates
+
   slot = @slots[find_slot(@slots, @graphs, graph, hash(graph))]
   if slot == empty { none } else { position_in(slot) }
 }
@@ -98,6 +101,7 @@ pub fn GraphSet.add_all(edit self, candidates: [Links]) {
 
     for i, graph in group {
       invariant grew_from(old @graphs, @graphs, candidates)
+      invariant @graphs.size + group.size - i < @slots.size
       invariant every at in 0..first + i { holds(@graphs, candidates[at]) }
 
       _ = @put(graph, hashes[i])
@@ -106,7 +110,8 @@ pub fn GraphSet.add_all(edit self, candidates: [Links]) {
 }
 
 inline fn GraphSet.put(edit self, graph: Links, hashed: u64) -> Size {
-  proved require hashed == hash(graph)
+  proved require hashed == hash(graph), @graphs.size + 1 < @slots.size
+  claim @slots.size == old @slots.size
   claim @graphs == if holds(old @graphs, graph) { old @graphs } else { old @graphs + [graph] }
   claim result < @graphs.size and @graphs[result].untagged() == graph.untagged()
 
@@ -128,10 +133,14 @@ pub fn GraphSet.reserve(edit self, count: Size) {
 }
 
 inline fn GraphSet.make_slots(edit self, count: Size) {
+  claim @graphs == old @graphs and @graphs.size + count < @slots.size
+
   if 4 * (@graphs.size + count) > 3 * @slots.size { @grow(@graphs.size + count) }
 }
 
 fn GraphSet.grow(edit self, graph_count: Size) {
+  claim @graphs == old @graphs and graph_count < @slots.size
+
   var size = @slots.size
   while 4 * graph_count > 3 * size { size *= 2 }
 
@@ -140,7 +149,12 @@ fn GraphSet.grow(edit self, graph_count: Size) {
     invariant larger.size == size and is_table_of(larger, @graphs, position)
 
     hashed = hash(graph)
-    larger[find_slot(larger, @graphs, graph, hashed)] = slot_for(position, hashed)
+    at = find_slot(larger, @graphs, graph, hashed)
+
+    // No graph is repeated, so none takes another's slot.
+    prove larger[at] == empty
+    larger[at] = slot_for(position, hashed)
+    prove is_found(larger, position, hashed)
   }
 
   @slots = larger
@@ -148,7 +162,10 @@ fn GraphSet.grow(edit self, graph_count: Size) {
 
 // Returns the index of the graph's slot, or else of the empty one where it belongs.
 inline fn find_slot(slots: [u32], graphs: [Links], graph: Links, hashed: u64) -> Int {
-  proved require slots.size.is_power_of_two()
+  proved require slots.size.is_power_of_two(), slots.has(empty)
+  proved require every slot in slots { is_in_range(slot, graphs.size) }
+  claim never panics
+  claim terminates
   claim 0 <= result < slots.size
   claim slots[result] == empty or is_slot_of(slots[result], graphs, graph, hashed)
   claim every other in 0..slots.size {
@@ -157,8 +174,10 @@ inline fn find_slot(slots: [u32], graphs: [Links], graph: Links, hashed: u64) ->
     }
   }
 
+  spec gap = slots.find(empty) else 0
   var at = home(slots, hashed)
   loop {
+    decreases if at <= gap { gap - at } else { gap + slots.size - at }
     invariant 0 <= at < slots.size
     invariant every other in 0..slots.size {
       if is_passed(home(slots, hashed), other, at) {
@@ -203,9 +222,10 @@ inline fn mix(bits: u64) -> u64 {
 
 // Whether the slots index the first `count` graphs, so that a search finds each of them.
 spec fn is_table_of(slots: [u32], graphs: [Links], count: Int) -> Bool {
-  0 < slots.size
+  0 <= count < slots.size
     and count <= graphs.size
-    and (every at in 0..slots.size { Int(slots[at] & position_mask) <= count })
+    and slots.count(slot => slot == empty) == slots.size - count
+    and (every slot in slots { is_in_range(slot, count) })
     and (every position in 0..count { is_found(slots, position, hash(graphs[position])) })
 }
 
@@ -223,6 +243,10 @@ spec fn is_found(slots: [u32], position: Int, hashed: u64) -> Bool {
 // Whether a search that goes from `first` to `last`, perhaps round the end, passes over `at`.
 spec fn is_passed(first: Int, at: Int, last: Int) -> Bool {
   if first <= last { first <= at < last } else { first <= at or at < last }
+}
+
+spec fn is_in_range(slot: u32, count: Int) -> Bool {
+  slot == empty or 1 <= Int(slot & position_mask) <= count
 }
 
 spec fn points_to(slot: u32, position: Int, hashed: u64) -> Bool {

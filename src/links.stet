@@ -39,7 +39,12 @@ pub proof fn tapping_twice_restores_the_word(links: Links, dot: Dot) {
   claim tap(tap(links, dot), dot) == links by bits
 }
 
-// The search relies on this to try such a pair of taps in only one order.
+pub proof fn taps_ignore_tags(links: Links, dot: Dot) {
+  claim tap(links, dot).untagged() == tap(links.untagged(), dot) by bits
+  claim neighbors(links.untagged(), dot) == neighbors(links, dot) by bits
+}
+
+// A listing relies on this to try such a pair of taps in only one order.
 pub proof fn unlinked_taps_commute(links: Links, a: Dot, b: Dot) {
   require not is_linked(links, a, b)
   claim tap(tap(links, a), b) == tap(tap(links, b), a)
@@ -75,6 +80,43 @@ pub inline fn among(dots: Dots) -> Links {
   high = u8(dots >> 8)
   within = (grid(low, low) & above_diagonal) | (grid(high, high) & below_diagonal)
   Links { across: grid(low, high), within }
+}
+
+// Whether the word has no tag, and no link but those between two of these dots.
+pub spec fn is_among(links: Links, dots: Dots) -> Bool { links.masked(among(dots)) == links }
+
+pub proof fn among_means_linked_only_there(links: Links, dots: Dots) {
+  spec stays_there = every a in 0..16, b in 0..16 {
+    if is_linked(links, a, b) { has(dots, a) and has(dots, b) }
+  }
+
+  claim is_among(links, dots) == (stays_there and links.untagged() == links)
+
+  masks_keep_common_links(links, dots)
+  links_decide_the_word(links.masked(among(dots)), links)
+}
+
+pub proof fn masks_keep_common_links(links: Links, dots: Dots) {
+  claim links.masked(among(dots)).untagged() == links.masked(among(dots)) by bits
+  claim every a in 0..16, b in 0..16 {
+    is_linked(links.masked(among(dots)), a, b)
+      == (is_linked(links, a, b) and has(dots, a) and has(dots, b))
+  } by bits
+}
+
+pub proof fn links_decide_the_word(x: Links, y: Links) {
+  claim if every a in 0..16, b in 0..16 { is_linked(x, a, b) == is_linked(y, a, b) } {
+    x.untagged() == y.untagged()
+  } by bits
+}
+
+pub proof fn taps_stay_among(links: Links, dots: Dots, dot: Dot) {
+  require is_among(links, dots)
+  claim is_among(tap(links, dot), dots)
+
+  among_means_linked_only_there(links, dots)
+  among_means_linked_only_there(tap(links, dot), dots)
+  taps_ignore_tags(links, dot)
 }
 
 pub inline fn Links.xor(self, other: Links) -> Links {
@@ -116,6 +158,17 @@ pub fn lowest(dots: Dots, count: Int) -> Dots {
   var rest = dots
   for _ in 0..min(count, dots.count_ones()) { rest &= rest - 1 }
   dots ^ rest
+}
+
+// Removes the lowest of the dots, and returns it.
+pub inline fn take_lowest(edit dots: Dots) -> Dot {
+  require dots != 0
+  claim has(old dots, result) by bits
+  claim every dot in 0..16 { has(dots, dot) == (has(old dots, dot) and dot != result) } by bits
+
+  dot = dots.trailing_zeros()
+  dots &= dots - 1
+  dot
 }
 
 // Calls `visit` with each of the dots, in rising order.

@@ -69,6 +69,8 @@ fn meeting(a: Family, b: Family) -> Links? {
 
 // Returns the target with each possible choice of the free links.
 pub fn completions(target: Links, free_links: Links) -> List<Links> {
+  claim every graph in result { graph.tag() == target.tag() }
+
   var all: List<Links> = [target]
   for a in 0..max_dots {
     for b in 0..a {

@@ -1,5 +1,5 @@
 // A network of dots and links, and the moves that change it.
-import ./links { Dot, Dots, Links, among, has, is_linked, neighbors, no_links, only }
+import ./links { Dot, Dots, Links, among, has, is_among, is_linked, neighbors, no_links, only }
 
 pub type Move = tap(Dot) | remove(Dot)
 
@@ -14,6 +14,8 @@ pub type Network { pub readonly dots: Dots, pub readonly links: Links }
   claim every a in 0..16, b in 0..16 {
     if is_linked(@links, a, b) { a != b and has(@dots, a) and has(@dots, b) }
   }
+  // The word has nothing else in it, so equal networks have equal words.
+  claim is_among(@links, @dots) and @links.untagged() == @links
 
 // Returns the network of these dots, with those of the links that join two of them.
 pub fn Network.new(dots: Dots, all_links: Links = no_links) -> Network {
@@ -49,6 +51,8 @@ pub fn Network.after(self, move: Move) -> Network {
     }
   }
 
+  proof links.taps_stay_among(@links, @dots, move.dot())
+  proof links.taps_ignore_tags(@links, move.dot())
   match move {
     :tap(dot) => Network { dots: @dots, links: links.tap(@links, dot) }
     :remove(dot) => Network.new(links.without(@dots, dot), @links)
