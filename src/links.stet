@@ -110,6 +110,28 @@ pub proof fn links_decide_the_word(x: Links, y: Links) {
   } by bits
 }
 
+pub proof fn links_go_both_ways(links: Links) {
+  claim every a in 0..16, b in 0..16 { is_linked(links, a, b) == is_linked(links, b, a) }
+}
+
+pub proof fn xor_toggles_links(x: Links, y: Links) {
+  claim every a in 0..16, b in 0..16 {
+    is_linked(x.xor(y), a, b) == (is_linked(x, a, b) != is_linked(y, a, b))
+  } by bits
+}
+
+pub proof fn xor_toggles_one_link(links: Links, a: Dot, b: Dot) {
+  require b < a
+
+  spec toggled = links.xor(link(a, b))
+  claim (toggled.untagged() == toggled) == (links.untagged() == links) by bits
+  claim every x in 0..16, y in 0..16 {
+    if y < x {
+      is_linked(toggled, x, y) == (is_linked(links, x, y) != (x == a and y == b))
+    }
+  } by bits
+}
+
 pub proof fn taps_stay_among(links: Links, dots: Dots, dot: Dot) {
   require is_among(links, dots)
   claim is_among(tap(links, dot), dots)

@@ -2,9 +2,12 @@
 //
 // It's the quickest search while the layers are small, and it defines which of several equally
 // short solutions is printed.
+part proofs/listing
+
 import ./family { Family }
-import ./links { Dot, Links, among, has, max_dots }
+import ./links { Dot, Links, among, has, is_among, is_linked, max_dots }
 import ./puzzle { Puzzle }
+import ./reach { Origin, Taps, is_within, leaves }
 
 // Listing up to a frontier of the first size takes well under a millisecond, and up to the second
 // about as long as it takes to set up a flood.
@@ -21,14 +24,27 @@ pub fn fewest_taps(
   limit: Int,
   batch_size: Size,
 ) -> Ending {
-  claim if result is :exhausted { from_start.is_exhausted() }
+  proved require from_start.origin == start_of(puzzle), from_start.depth == 0
+  claim if result is :exhausted { from_start.is_exhausted() and puzzle.is_out_of_reach() }
+  claim if result is :met(taps) {
+    not puzzle.is_out_of_reach() and not puzzle.takes_at_most(taps.size - 1)
+  }
 
   // While the completions outnumber the frontier, it's cheaper to recognize them by a mask than to
   // list them.
   kept_links = among(puzzle.target.dots)
   loop {
+    invariant from_start.origin == start_of(puzzle)
+      and not puzzle.takes_at_most(from_start.depth - 1)
+
     goal = from_start.find_in_frontier(graph => graph.masked(kept_links) == puzzle.target.links)
-    if goal is some(graph) { return :met(from_start.taps_to_seed(graph).reversed()) }
+    proof a_goal_is_in_the_frontier(puzzle, from_start.depth)
+    if goal is some(graph) {
+      proof no_fewer_taps_will_do(puzzle, from_start.depth)
+      return :met(from_start.taps_to_seed(graph).reversed())
+    }
+
+    proof an_exhausted_family_has_it_all(puzzle, from_start.depth, from_start.depth)
     if from_start.is_exhausted() { return :exhausted }
     if from_start.frontier_size() > limit { return :too_large }
     if outnumbers_completions(from_start.frontier_size(), puzzle) { break }
@@ -36,7 +52,11 @@ pub fn fewest_taps(
   }
 
   var from_target = Family(puzzle.start.dots, completions(puzzle.target.links, puzzle.free_links()))
+  proof completions_leave_the_target(puzzle, from_target.origin)
   while not from_start.is_exhausted() {
+    invariant from_start.origin == start_of(puzzle) and is_goal_of(from_target.origin, puzzle)
+    invariant not puzzle.takes_at_most(from_start.depth + from_target.depth)
+
     // The smaller frontier is the cheaper one to advance. If the target's end runs out, the start's
     // still goes on, since only that can show that the reachable graphs have been exhausted.
     edit smaller = if 0 < from_target.frontier_size() < from_start.frontier_size() {
@@ -48,12 +68,26 @@ pub fn fewest_taps(
     if smaller.frontier_size() > limit { return :too_large }
     smaller.advance(batch_size)
 
+    proof the_ends_meet_in_their_frontiers(
+      puzzle, from_target.origin, from_start.depth, from_target.depth,
+    )
     if meeting(from_start, from_target) is some(graph) {
+      proof no_fewer_taps_will_do(puzzle, from_start.depth + from_target.depth)
       return :met(from_start.taps_to_seed(graph).reversed() + from_target.taps_to_seed(graph))
     }
   }
 
+  proof an_exhausted_family_has_it_all(
+    puzzle,
+    from_start.depth,
+    from_start.depth + from_target.depth,
+  )
   :exhausted
+}
+
+// Where the start's end of a listing begins.
+pub spec fn start_of(puzzle: Puzzle) -> Origin {
+  Origin { seeds: [puzzle.start.links], dots: puzzle.start.dots }
 }
 
 // Each link that touches a removed dot doubles the number of completions.
@@ -63,21 +97,52 @@ pub fn outnumbers_completions(size: Int, puzzle: Puzzle) -> Bool {
 
 // Returns a graph that both ends have reached. They hadn't met before, so it's in both frontiers.
 fn meeting(a: Family, b: Family) -> Links? {
-  if a.frontier_size() > b.frontier_size() { return meeting(b, a) }
+  claim if result is some(graph) {
+    a.origin.is_near(graph, a.depth) and b.origin.is_near(graph, b.depth)
+  }
+
+  claim if result is none {
+    every graph: Links {
+      not (a.origin.is_in_layer(graph, a.depth) and b.origin.is_in_layer(graph, b.depth))
+    }
+  }
+
+  if a.frontier_size() > b.frontier_size() { return b.find_in_frontier(graph => a.has(graph)) }
   a.find_in_frontier(graph => b.has(graph))
 }
 
 // Returns the target with each possible choice of the free links.
 pub fn completions(target: Links, free_links: Links) -> List<Links> {
-  claim every graph in result { graph.tag() == target.tag() }
+  proved require target.untagged() == target
+  claim every graph: Links {
+    result.has(graph) == is_completion(graph, target, free_links, 16, 0)
+  }
 
   var all: List<Links> = [target]
+  proof the_target_is_the_first_completion(target, free_links)
   for a in 0..max_dots {
-    for b in 0..a {
-      if not has(links.neighbors(free_links, a), b) { continue }
-      all.append(all.map(graph => graph.xor(links.link(a, b))))
+    invariant every graph: Links {
+      all.has(graph) == is_completion(graph, target, free_links, a, 0)
     }
+
+    for b in 0..a {
+      invariant every graph: Links {
+        all.has(graph) == is_completion(graph, target, free_links, a, b)
+      }
+
+      proof a_free_link_doubles_the_completions(target, free_links, a, b)
+      if not has(links.neighbors(free_links, a), b) { continue }
+      all.append(toggled(all, links.link(a, b)))
+    }
+
+    proof a_row_ends_where_the_next_begins(target, free_links, a)
   }
 
   all
+}
+
+fn toggled(graphs: [Links], link: Links) -> List<Links> {
+  claim every graph: Links { result.has(graph) == graphs.has(graph.xor(link)) }
+
+  graphs.map(graph => graph.xor(link))
 }

@@ -6,9 +6,20 @@
 import ./links { Links, among }
 import ./network { Network }
 import ./notation { Names }
+import ./reach { can_leave, never_leaves }
 
 // The target has no dot that the start lacks.
 pub data Puzzle { start: Network, target: Network } where target.dots & ~start.dots == 0
+
+// Whether this many taps or fewer, and then the removals, can solve it.
+pub spec fn Puzzle.takes_at_most(self, taps: Int) -> Bool {
+  can_leave(@start.links, @start.dots, @target, taps)
+}
+
+// Whether no taps, however many, can be followed by the removals to solve it.
+pub spec fn Puzzle.is_out_of_reach(self) -> Bool {
+  never_leaves(@start.links, @start.dots, @target)
+}
 
 pub data BadFile { message: Text }
 

@@ -1,5 +1,6 @@
 // What taps can make of a graph, in the terms that the searches' claims use. None of this runs.
-import ./links { Dot, Dots, Links, has, tap }
+import ./links { Dot, Dots, Links, among, has, tap }
+import ./network { Network }
 
 // Whether this many taps on these dots, or fewer, can turn one graph into the other.
 pub spec fn is_within(from: Links, to: Links, dots: Dots, taps: Int) -> Bool {
@@ -9,6 +10,24 @@ pub spec fn is_within(from: Links, to: Links, dots: Dots, taps: Int) -> Bool {
   from == to or any dot in 0..16 {
     has(dots, dot) and is_within(tap(from, dot), to, dots, taps - 1)
   }
+}
+
+// Whether removing the dots that the target lacks would leave just the target.
+pub spec fn leaves(graph: Links, target: Network) -> Bool {
+  graph.masked(among(target.dots)) == target.links
+}
+
+// Whether this many taps on these dots, or fewer, can make a graph that leaves the target.
+pub spec fn can_leave(from: Links, dots: Dots, target: Network, taps: Int) -> Bool {
+  any end: Links { is_within(from, end, dots, taps) and leaves(end, target) }
+}
+
+// A number of taps, which unlike an Int has no limit.
+pub spec data Taps { count: Int }
+
+// Whether no number of taps on these dots makes a graph that leaves the target.
+pub spec fn never_leaves(from: Links, dots: Dots, target: Network) -> Bool {
+  every taps: Taps { not can_leave(from, dots, target, taps.count) }
 }
 
 // Where a search begins, and which dots it taps.
@@ -135,5 +154,69 @@ pub proof fn routes_split(from: Links, to: Links, dots: Dots, first: Int, second
     } by {
       routes_split(tap(from, dot), to, dots, first - 1, second)
     }
+  }
+}
+
+pub proof fn routes_stay_among(from: Links, to: Links, dots: Dots, taps: Int) {
+  require is_within(from, to, dots, taps), links.is_among(from, dots)
+  claim links.is_among(to, dots)
+  decreases taps
+
+  prove every dot in 0..16 {
+    if has(dots, dot) and is_within(tap(from, dot), to, dots, taps - 1) { links.is_among(to, dots) }
+  } by {
+    links.taps_stay_among(from, dots, dot)
+    routes_stay_among(tap(from, dot), to, dots, taps - 1)
+  }
+}
+
+pub proof fn more_taps_leave_as_much(
+  from: Links,
+  dots: Dots,
+  target: Network,
+  taps: Int,
+  more: Int,
+) {
+  claim if can_leave(from, dots, target, taps) and taps <= more {
+    can_leave(from, dots, target, more)
+  }
+
+  prove every end: Links {
+    if is_within(from, end, dots, taps) and taps <= more { is_within(from, end, dots, more) }
+  } by {
+    more_taps_reach_as_far(from, end, dots, taps, more)
+  }
+}
+
+pub proof fn one_seed_is_near(start: Links, dots: Dots, taps: Int) {
+  claim every graph: Links {
+    Origin { seeds: [start], dots }.is_near(graph, taps) == is_within(start, graph, dots, taps)
+  } by {
+    if is_within(start, graph, dots, taps) { routes_reverse(start, graph, dots, taps) }
+    if is_within(graph, start, dots, taps) { routes_reverse(graph, start, dots, taps) }
+  }
+}
+
+pub proof fn an_empty_layer_is_the_last(origin: Origin, depth: Int, graph: Links, taps: Int) {
+  require depth >= 0, every other: Links { not origin.is_in_layer(other, depth) }
+  require origin.is_near(graph, taps)
+  claim origin.is_near(graph, depth - 1)
+  decreases taps
+
+  near_stays_near(origin, graph, taps, depth)
+  if taps <= depth { return }
+  if origin.is_near(graph, taps - 1) {
+    an_empty_layer_is_the_last(origin, depth, graph, taps - 1)
+    return
+  }
+
+  a_tap_leads_nearer(origin, graph, taps - 1)
+  prove every dot in 0..16 {
+    if has(origin.dots, dot) and origin.is_near(tap(graph, dot), taps - 1) {
+      origin.is_near(graph, depth)
+    }
+  } by {
+    an_empty_layer_is_the_last(origin, depth, tap(graph, dot), taps - 1)
+    a_tap_moves_one_layer(origin, graph, dot, depth - 1)
   }
 }
