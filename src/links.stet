@@ -32,6 +32,8 @@ pub inline fn tap(links: Links, dot: Dot) -> Links {
         != (a != b and is_linked(links, dot, a) and is_linked(links, dot, b)))
   } by bits
 
+  claim result.tag() == links.tag() by bits
+
   links.xor(among(neighbors(links, dot)))
 }
 
@@ -108,6 +110,8 @@ pub proof fn links_decide_the_word(x: Links, y: Links) {
   claim if every a in 0..16, b in 0..16 { is_linked(x, a, b) == is_linked(y, a, b) } {
     x.untagged() == y.untagged()
   } by bits
+
+  claim if x.untagged() == y.untagged() and x.tag() == y.tag() { x == y } by bits
 }
 
 pub proof fn links_go_both_ways(links: Links) {

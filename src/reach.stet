@@ -220,3 +220,26 @@ pub proof fn an_empty_layer_is_the_last(origin: Origin, depth: Int, graph: Links
     a_tap_moves_one_layer(origin, graph, dot, depth - 1)
   }
 }
+
+pub proof fn a_tap_keeps_the_target_out_of_reach(
+  graph: Links,
+  dots: Dots,
+  target: Network,
+  dot: Dot,
+) {
+  require has(dots, dot)
+  claim never_leaves(tap(graph, dot), dots, target) == never_leaves(graph, dots, target)
+
+  links.tapping_twice_restores_the_word(graph, dot)
+  prove every taps: Taps {
+    if can_leave(tap(graph, dot), dots, target, taps.count) {
+      can_leave(graph, dots, target, Taps { count: taps.count + 1 }.count)
+    }
+  }
+
+  prove every taps: Taps {
+    if can_leave(graph, dots, target, taps.count) {
+      can_leave(tap(graph, dot), dots, target, Taps { count: taps.count + 1 }.count)
+    }
+  }
+}
