@@ -191,6 +191,7 @@ pub inline fn take_lowest(edit dots: Dots) -> Dot {
   require dots != 0
   claim has(old dots, result) by bits
   claim every dot in 0..16 { has(dots, dot) == (has(old dots, dot) and dot != result) } by bits
+  claim dots.count_ones() == (old dots).count_ones() - 1 by bits
 
   dot = dots.trailing_zeros()
   dots &= dots - 1

@@ -194,7 +194,7 @@ proof fn any_partner_will_do(
 
 // Runs of taps that give the same word.
 
-proof fn linked_taps_pivot(graph: Links, a: Dot, b: Dot) {
+pub proof fn linked_taps_pivot(graph: Links, a: Dot, b: Dot) {
   require is_linked(graph, a, b)
   claim tap(tap(tap(graph, a), b), a) == tap(tap(tap(graph, b), a), b)
 
