@@ -8,6 +8,7 @@
 //
 // A family with symmetries has several settings for each graph, and the same number for them all.
 import ./links { Dot, Dots, Links, neighbors, only, tap }
+import ./reach
 
 // A position from 1 to 3 for each dot, with the low bits in the low half and the high bits in the
 // high half. The XOR of two different positions is the third.
@@ -36,14 +37,23 @@ pub inline fn Frame.turned(self, dot: Dot) -> Dials { @dials ^ (@blocked & bits_
 
 // Taps until the dials are at a setting that's known to be in the family.
 pub inline fn State.turn_to(edit self, wanted: Dials) {
+  claim reach.is_reachable(old @links, @links, 0xffff)
+
+  spec var taps = 0
   loop {
+    invariant reach.is_within(old @links, @links, 0xffff, taps)
+
     wrong = differing(@frame.dials, wanted)
+    prove reach.is_within(old @links, @links, 0xffff, reach.Taps { count: taps }.count)
     if wrong == 0 { return }
 
     // If every wrong dial needs its blocked position, then each that's linked to another wrong one
     // can free it by a tap, and there has to be such a pair.
     ready = wrong & differing(@frame.blocked, wanted)
-    self = @after_tap(if ready != 0 { ready.trailing_zeros() } else { first_linked(@links, wrong) })
+    dot: Dot = if ready != 0 { ready.trailing_zeros() } else { first_linked(@links, wrong) }
+    proof reach.routes_go_on(old @links, @links, 0xffff, taps, dot)
+    spec taps += 1
+    self = @after_tap(dot)
   }
 }
 

@@ -136,6 +136,24 @@ pub proof fn xor_toggles_one_link(links: Links, a: Dot, b: Dot) {
   } by bits
 }
 
+pub proof fn tapping_an_absent_dot_does_nothing(links: Links, dots: Dots, dot: Dot) {
+  require is_among(links, dots), not has(dots, dot)
+  claim tap(links, dot) == links
+
+  among_means_linked_only_there(links, dots)
+  links_decide_the_word(tap(links, dot), links)
+}
+
+// Removing other dots first doesn't change what a tap does to those that are kept.
+pub proof fn taps_commute_with_masks(links: Links, kept: Dots, dot: Dot) {
+  require has(kept, dot)
+  claim tap(links, dot).masked(among(kept)) == tap(links.masked(among(kept)), dot)
+
+  masks_keep_common_links(links, kept)
+  masks_keep_common_links(tap(links, dot), kept)
+  links_decide_the_word(tap(links, dot).masked(among(kept)), tap(links.masked(among(kept)), dot))
+}
+
 pub proof fn taps_stay_among(links: Links, dots: Dots, dot: Dot) {
   require is_among(links, dots)
   claim is_among(tap(links, dot), dots)

@@ -19,7 +19,7 @@ pub type Network { pub readonly dots: Dots, pub readonly links: Links }
 
 // Returns the network of these dots, with those of the links that join two of them.
 pub fn Network.new(dots: Dots, all_links: Links = no_links) -> Network {
-  claim result.dots == dots
+  claim result.dots == dots and result.links == all_links.masked(among(dots))
   claim every a in 0..16, b in 0..16 {
     is_linked(result.links, a, b) == (is_linked(all_links, a, b) and has(dots, a) and has(dots, b))
   } by bits
@@ -51,6 +51,8 @@ pub fn Network.after(self, move: Move) -> Network {
     }
   }
 
+  claim never panics
+
   proof links.taps_stay_among(@links, @dots, move.dot())
   proof links.taps_ignore_tags(@links, move.dot())
   match move {
@@ -60,9 +62,21 @@ pub fn Network.after(self, move: Move) -> Network {
 }
 
 pub fn Network.after_all(self, moves: [Move]) -> Network {
+  claim result == @after_playing(moves)
+
   var network = self
-  for move in moves { network = network.after(move) }
+  for at, move in moves {
+    invariant network == @after_playing(moves[..at])
+
+    network = network.after(move)
+  }
+
   network
+}
+
+pub spec fn Network.after_playing(self, moves: [Move]) -> Network {
+  last = moves.last() else return self
+  @after_playing(moves[..moves.size - 1]).after(last)
 }
 
 pub proof fn tapping_twice_restores_the_network(network: Network, dot: Dot) {

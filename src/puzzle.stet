@@ -3,13 +3,35 @@
 //     # Link the two ends, and measure the middle.
 //     start:  A-B-C
 //     target: A-C
-import ./links { Links, among }
-import ./network { Network }
+part proofs/puzzle
+
+import ./links { Dot, Dots, Links, among, has, is_linked, tap }
+import ./network { Move, Network }
 import ./notation { Names }
-import ./reach { can_leave, never_leaves }
+import ./reach { Taps, can_leave, is_within, never_leaves }
 
 // The target has no dot that the start lacks.
 pub data Puzzle { start: Network, target: Network } where target.dots & ~start.dots == 0
+
+pub spec fn Puzzle.is_solved_by(self, moves: [Move]) -> Bool {
+  @start.after_playing(moves) == @target
+}
+
+// Whether no moves at all can solve it, with taps and removals in any order.
+pub spec fn Puzzle.has_no_solution(self) -> Bool {
+  every moves: List<Move> { not @is_solved_by(moves) }
+}
+
+// Whether no solution has fewer moves than this, with taps and removals in any order.
+pub spec fn Puzzle.needs_moves(self, count: Int) -> Bool {
+  every moves: List<Move> {
+    if @is_solved_by(moves) { count <= moves.size }
+  }
+}
+
+pub spec fn Puzzle.removal_count(self) -> Int {
+  @start.dots.count_ones() - @target.dots.count_ones()
+}
 
 // Whether this many taps or fewer, and then the removals, can solve it.
 pub spec fn Puzzle.takes_at_most(self, taps: Int) -> Bool {

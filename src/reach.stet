@@ -25,6 +25,10 @@ pub spec fn can_leave(from: Links, dots: Dots, target: Network, taps: Int) -> Bo
 // A number of taps, which unlike an Int has no limit.
 pub spec data Taps { count: Int }
 
+pub spec fn is_reachable(from: Links, to: Links, dots: Dots) -> Bool {
+  any taps: Taps { is_within(from, to, dots, taps.count) }
+}
+
 // Whether no number of taps on these dots makes a graph that leaves the target.
 pub spec fn never_leaves(from: Links, dots: Dots, target: Network) -> Bool {
   every taps: Taps { not can_leave(from, dots, target, taps.count) }
@@ -240,6 +244,45 @@ pub proof fn a_tap_keeps_the_target_out_of_reach(
   prove every taps: Taps {
     if can_leave(graph, dots, target, taps.count) {
       can_leave(tap(graph, dot), dots, target, Taps { count: taps.count + 1 }.count)
+    }
+  }
+}
+
+pub proof fn routes_go_on(from: Links, to: Links, dots: Dots, taps: Int, dot: Dot) {
+  require is_within(from, to, dots, taps), has(dots, dot)
+  claim is_within(from, tap(to, dot), dots, taps + 1)
+
+  prove is_within(tap(to, dot), tap(to, dot), dots, 0)
+
+  routes_join(from, to, tap(to, dot), dots, taps, 1)
+}
+
+pub proof fn absent_dots_add_nothing(start: Network, end: Links) {
+  require is_reachable(start.links, end, 0xffff)
+  claim is_reachable(start.links, end, start.dots)
+
+  prove every taps: Taps {
+    if is_within(start.links, end, 0xffff, taps.count) {
+      is_within(start.links, end, start.dots, taps.count)
+    }
+  } by {
+    routes_skip_absent_dots(start.links, end, start.dots, taps.count)
+  }
+}
+
+proof fn routes_skip_absent_dots(from: Links, to: Links, dots: Dots, taps: Int) {
+  require is_within(from, to, 0xffff, taps), links.is_among(from, dots)
+  claim is_within(from, to, dots, taps)
+  decreases taps
+
+  prove every dot in 0..16 {
+    if is_within(tap(from, dot), to, 0xffff, taps - 1) { is_within(from, to, dots, taps) }
+  } by {
+    links.taps_stay_among(from, dots, dot)
+    routes_skip_absent_dots(tap(from, dot), to, dots, taps - 1)
+    if not has(dots, dot) {
+      links.tapping_an_absent_dot_does_nothing(from, dots, dot)
+      more_taps_reach_as_far(from, to, dots, taps - 1, taps)
     }
   }
 }

@@ -3,15 +3,16 @@
 // Removing a dot doesn't change what a later tap does to the others, so any solution can leave its
 // removals until last at no cost. That makes the search one over taps alone. Its goals are the
 // target's completions: the graphs on all of the start's dots that match the target on its own.
-import ./dials { Dials, first_frame }
+import ./dials { Dials, State, first_frame }
 import ./family { Family, default_batch_size }
 import ./flood
 import ./flooding { Ends }
 import ./links { Dot, max_dots }
 import ./listing
 import ./matching
-import ./network { Move }
-import ./puzzle { Puzzle }
+import ./network { Move, Network }
+import ./puzzle as puzzles { Puzzle }
+import ./reach
 import ./sweep
 
 // `searched` is the number of graphs that taps can make from the start.
@@ -28,6 +29,18 @@ pub fn solve(puzzle: Puzzle) -> Outcome {
     }
   }
 
+  // A target is only called unreachable if it is, whether a listing or a sweep says so.
+  claim if result is :unreachable(_) { puzzle.is_out_of_reach() and puzzle.has_no_solution() }
+
+  // No solution is shorter than a listed one. That a flood's is shortest too is only tested.
+  claim if result is :solved(moves) and flooding.fewest_taps never called {
+    puzzle.needs_moves(moves.size)
+  }
+
+  claim if puzzle.start.dots.count_ones() < 9 { flooding.fewest_taps never called }
+
+  proof puzzles.removals_can_come_last(puzzle)
+
   taps = match survey(puzzle, listing_limit(puzzle)) {
     :near(taps) => taps
     :far(goals) => taps_to_goal(puzzle, goals)
@@ -36,6 +49,9 @@ pub fn solve(puzzle: Puzzle) -> Outcome {
 
   var moves = taps.map(dot => Move.tap(dot))
   for dot in 0..max_dots {
+    invariant moves.size + (u32(puzzle.start.dots & ~puzzle.target.dots) >> dot).count_ones()
+      == taps.size + puzzle.removal_count()
+
     if puzzle.start.has_dot(dot) and not puzzle.target.has_dot(dot) { moves.push(:remove(dot)) }
   }
 
@@ -45,17 +61,25 @@ pub fn solve(puzzle: Puzzle) -> Outcome {
 
 // If the target is unreachable, returns the number of graphs that taps can make from the start.
 pub fn exhausted_without_target(puzzle: Puzzle) -> Int? {
+  claim (result is not none) == puzzle.is_out_of_reach()
+
   if survey(puzzle, listing_limit(puzzle)) is :unreachable(searched) { searched } else { none }
 }
 
 fn survey(puzzle: Puzzle, limit: Int) -> Survey {
+  claim (result is :unreachable(_)) == puzzle.is_out_of_reach()
+  claim if result is :near(taps) { not puzzle.takes_at_most(taps.size - 1) }
+
   var from_start = Family(puzzle.start.dots, [puzzle.start.links])
   match listing.fewest_taps(puzzle, edit from_start, limit, default_batch_size) {
     :met(taps) => :near(taps)
     :exhausted => :unreachable(from_start.size())
     :too_large => {
       goals = matching.settings(puzzle.start, puzzle.target)
-      if not goals.is_empty() { return :far(goals) }
+      if goals.first() is some(goal) {
+        check_goal(puzzle, goal)
+        return :far(goals)
+      }
 
       // That's already an answer, but the spec asks for every reachable graph to be tried.
       tally = sweep.exhaust(puzzle.start, puzzle.target)
@@ -65,7 +89,23 @@ fn survey(puzzle: Puzzle, limit: Int) -> Survey {
   }
 }
 
+// Matching isn't proved, and a hint may rely on it without a search, so this taps its way there.
+fn check_goal(puzzle: Puzzle, goal: Dials) {
+  claim not puzzle.is_out_of_reach()
+
+  var state = State(puzzle.start.links)
+  state.turn_to(goal)
+  if Network(puzzle.target.dots, state.links) != puzzle.target {
+    panic("a setting misses the target")
+  }
+
+  proof reach.absent_dots_add_nothing(puzzle.start, state.links)
+}
+
 fn taps_to_goal(puzzle: Puzzle, take goals: List<Dials>) -> List<Dot> {
+  claim if flooding.fewest_taps never called { not puzzle.takes_at_most(result.size - 1) }
+  claim if puzzle.start.dots.count_ones() < 9 { flooding.fewest_taps never called }
+
   seeds = flood.seeds_if_worthwhile(puzzle.start)
   if seeds is none or seems_near(puzzle, goals) {
     var from_start = Family(puzzle.start.dots, [puzzle.start.links])
