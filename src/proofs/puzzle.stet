@@ -28,6 +28,19 @@ pub proof fn removals_can_come_last(puzzle: Puzzle) {
   }
 }
 
+pub proof fn no_moves_reach_what_taps_cannot(start: Network, target: Network) {
+  require never_leaves(start.links, start.dots, target)
+  claim every moves: List<Move> { start.after_playing(moves) != target } by {
+    the_taps_alone_leave_the_same(start, moves)
+    taps = Taps { count: moves.size - start.dots.count_ones() + target.dots.count_ones() }
+    prove not can_leave(start.links, start.dots, target, taps.count)
+  }
+}
+
+pub proof fn moves_add_no_dots(start: Network, moves: [Move]) {
+  claim start.after_playing(moves).dots.count_ones() <= start.dots.count_ones()
+}
+
 proof fn the_taps_alone_leave_the_same(start: Network, moves: [Move]) {
   spec end = start.after_playing(moves)
   claim every dot in 0..16 {
