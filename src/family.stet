@@ -146,10 +146,17 @@ pub fn Family.has(self, graph: Links) -> Bool {
   @shards[shard_of(graph)].set.position(graph) is not none
 }
 
-pub inline fn Family.each_in_frontier(self, visit: fn(Links)) {
-  for shard in @shards {
-    for graph in shard.frontier() { visit(graph.untagged()) }
+// Returns a shard's part of the frontier, with the graphs' tags.
+pub fn Family.frontier_in(self, shard: Size) -> [Links] {
+  require shard < shard_count
+  claim every entry in result { @origin.is_in_layer(entry.untagged(), @depth) }
+  claim every graph: Links {
+    if @origin.is_in_layer(graph, @depth) and shard_of(graph) == shard {
+      any entry in result { entry.untagged() == graph }
+    }
   }
+
+  @shards[shard].frontier()
 }
 
 // Returns the first graph of the frontier that passes the test.

@@ -62,9 +62,9 @@ test "a family that's behind finds the same way back" (
   var rng = random.new(seed)
   start = plain.random_network(edit rng, 0xffff)
   behind = Family(start.dots, [start.links])
-  var family = copy behind, frontier = List<Links>()
+  var family = copy behind
   for _ in 0..depth { family.advance(batch_size) }
-  family.each_in_frontier(graph => frontier.push(graph))
+  frontier = plain.frontier(family)
 
   graph = rng.choice(frontier) else panic("a random family of 16 dots ran out early")
   expect behind.taps_to_seed_from_beyond(graph, depth, batch_size) == family.taps_to_seed(graph)

@@ -16,7 +16,7 @@ test "each layer is what a listing finds" (seed: u32, dot_count: DotCount) {
     frontier = flood.frontier(chart)
     graphs = Set.of(State(start.links).at_each(frontier).map(state => state.links))
     expect flood.frontier_size() == family.frontier_size() and graphs.size == flood.frontier_size()
-    family.each_in_frontier(graph => { expect graphs.has(graph) })
+    for graph in plain.frontier(family) { expect graphs.has(graph) }
     expect not frontier.any(setting => flood.has_passed(chart.position(setting)))
     for earlier in frontiers {
       position = chart.position(earlier[0])

@@ -1,6 +1,7 @@
 // The game as SPEC.md words it, a link at a time, for the tests to compare the packed code with.
 import random
-import ./links { Dots, link, no_links, only }
+import ./family { Family, shard_count }
+import ./links { Dots, Links, link, no_links, only }
 import ./network { Move, Network }
 
 // rows[a] has bit b set if a is linked to b.
@@ -115,4 +116,14 @@ pub fn scrambled(edit rng: random.Rng, start: Network) -> Network {
   var network = start
   for _ in 0..100 { network = network.after(:tap(rng.below(16))) }
   network
+}
+
+// Returns the graphs of a family's frontier, in order and without their tags.
+pub fn frontier(family: Family) -> List<Links> {
+  var graphs = List<Links>()
+  for shard in 0..shard_count {
+    graphs.append(family.frontier_in(shard).map(graph => graph.untagged()))
+  }
+
+  graphs
 }

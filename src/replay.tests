@@ -27,8 +27,7 @@ test "a replay has a listing's order and taps" (
     if flood.is_exhausted() { break }
 
     (settings, depth) = (flood.frontier(chart), depth + 1)
-    listed.clear()
-    family.each_in_frontier(graph => listed.push(graph))
+    listed = plain.frontier(family)
   }
 
   states = State(start.links).at_each(settings)

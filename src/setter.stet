@@ -2,16 +2,19 @@
 //
 // A seed has to keep setting the same puzzle, and `by_listing` defines which. `by_flooding` makes
 // the same choice in a large family, without listing it.
+part proofs/setter
+
 import random
 import ./chart { Chart }
 import ./dials { Dials, State }
 import ./family { Family, default_batch_size, shard_count, shard_of }
 import ./flood { Flood }
-import ./graph_set { GraphSet }
+import ./graph_set { GraphSet, holds }
 import ./links { Dots, Links, among }
 import ./listing
 import ./network { Network }
-import ./puzzle { Puzzle }
+import ./puzzle as puzzles { Puzzle }
+import ./reach { Origin }
 import ./replay { BatchSize, Replay }
 import ./twins { Twins }
 
@@ -27,6 +30,11 @@ pub type TapCount = Int where it >= 1
 // A shortest solution to the puzzle has this many taps.
 pub data Rated { puzzle: Puzzle, taps: TapCount }
 
+// Whether that many taps and the removals solve it, and no solution has fewer moves.
+pub spec fn Rated.is_right(self) -> Bool {
+  @puzzle.takes_at_most(@taps) and @puzzle.needs_moves(@taps + @puzzle.removal_count())
+}
+
 pub type NoPuzzle = taps_change_nothing | wrong_length(wanted: TapCount, most: TapCount)
 
 data Request { start: Network, kept: Dots, wanted: TapCount?, seed: u64, batch_size: BatchSize }
@@ -39,6 +47,15 @@ type Part { targets: GraphSet, first_new: Size }
 // none, among those that take the most.
 pub fn choose(start: Network, kept: Dots, wanted: TapCount?, seed: u64) -> Rated {
   require kept & ~start.dots == 0
+  claim if succeeds {
+    result.puzzle.start == start and result.puzzle.target.dots == kept
+  }
+
+  claim if succeeds and wanted is some(taps) { result.taps == taps }
+
+  // A listed puzzle takes the taps that it says. That a flooded one does too is only tested.
+  claim if succeeds and by_flooding never called { result.is_right() }
+  claim if start.dots.count_ones() < 9 { by_flooding never called }
 
   request = Request { start, kept, wanted, seed, batch_size: default_batch_size }
   limit = if wanted is some(taps) and taps <= near_taps {
@@ -62,13 +79,33 @@ fn Request.rated(self, target: Links, taps: TapCount) -> Rated {
 
 // Returns none before it would tap a frontier of more than `limit` graphs.
 fn by_listing(request: Request, limit: Int) -> Rated? {
+  claim if succeeds and result is some(rated) { request.is_met_by(rated) and rated.is_right() }
+
   var rng = random.new(request.seed), hardest: Rated? = none
   var family = Family(request.start.dots, [request.start.links])
   var parts = List.filled_by(1 << part_bits, _ => Part { targets: GraphSet(), first_new: 0 })
+  spec origin = family.origin
+  proof no_target_is_nearer_than_a_seed(parts, origin, request.kept)
   while not family.is_exhausted() {
+    invariant family.origin == origin and have_seen(parts, origin, request.kept, family.depth - 1)
+    invariant if hardest is some(rated) { request.has_dots_of(rated) and rated.is_right() }
+
     // Many graphs can leave the same target, and the first layer that has one is its difficulty.
-    parts.parallel_each((index, edit part) => part.add_frontier(index, family, among(request.kept)))
+    spec before = parts
+    parts.parallel_each((index, edit part) => {
+      invariant parts.size == before.size
+      invariant every done in 0..index {
+        parts[done].has_added(before[done], done, origin, request.kept, family.depth)
+      }
+
+      invariant every later in index..parts.size { identical(parts[later], before[later]) }
+
+      part.add_frontier(index, family, request.kept)
+    })
+
+    proof each_target_is_seen_in_its_first_layer(before, parts, origin, request.kept, family.depth)
     if family.depth > 0 and pick_new(parts, edit rng) is some(target) {
+      proof a_new_target_takes_that_many_taps(request, target, family.depth)
       hardest = request.rated(target, family.depth)
       if request.wanted == family.depth { return hardest }
     }
@@ -86,18 +123,42 @@ fn by_listing(request: Request, limit: Int) -> Rated? {
   rated
 }
 
-fn Part.add_frontier(edit self, index: Int, family: Family, kept_links: Links) {
+fn Part.add_frontier(edit self, index: Int, family: Family, kept: Dots) {
+  claim @has_added(old self, index, family.origin, kept, family.depth)
+
   @first_new = @targets.graphs.size
 
   var batch = List<Links>()
-  family.each_in_frontier(graph => {
-    target = graph.masked(kept_links)
-    if part_of(target) == index { batch.push(target) }
-    if batch.size == targets_at_once {
-      @targets.add_all(batch)
-      batch.clear()
+  kept_links = among(kept)
+  for shard in 0..shard_count {
+    invariant @is_adding(old self, batch, index, family.origin, kept, family.depth)
+    invariant every graph: Links {
+      if family.origin.is_in_layer(graph, family.depth) and shard_of(graph) < shard {
+        @covers(batch, index, graph.masked(kept_links))
+      }
     }
-  })
+
+    graphs = family.frontier_in(shard)
+    for at, graph in graphs {
+      invariant @is_adding(old self, batch, index, family.origin, kept, family.depth)
+      invariant every other: Links {
+        if family.origin.is_in_layer(other, family.depth) and shard_of(other) < shard {
+          @covers(batch, index, other.masked(kept_links))
+        }
+      }
+
+      invariant every done in 0..at {
+        @covers(batch, index, graphs[done].untagged().masked(kept_links))
+      }
+
+      target = graph.untagged().masked(kept_links)
+      if part_of(target) == index { batch.push(target) }
+      if batch.size == targets_at_once {
+        @targets.add_all(batch)
+        batch.clear()
+      }
+    }
+  }
 
   @targets.add_all(batch)
 }
@@ -105,11 +166,21 @@ fn Part.add_frontier(edit self, index: Int, family: Family, kept_links: Links) {
 fn Part.new_targets(self) -> [Links] { @targets.graphs[@first_new..] }
 
 fn pick_new(parts: [Part], edit rng: random.Rng) -> Links? {
+  claim if result is some(target) {
+    any part in parts {
+      any at in part.first_new..part.targets.graphs.size { part.targets.graphs[at] == target }
+    }
+  }
+
   index = try rng.weighted(parts.map(part => F64(part.new_targets().size)))
   rng.choice(parts[index].new_targets())
 }
 
-inline fn part_of(target: Links) -> Int { Int(graph_set.hash(target) >> (64 - part_bits)) }
+inline fn part_of(target: Links) -> Int {
+  claim 0 <= result < 1 << part_bits
+
+  Int(graph_set.hash(target) >> (64 - part_bits))
+}
 
 // A layer that has new targets, the generator as a listing would have it there, and if they've been
 // collected, the settings that leave those targets.
@@ -117,6 +188,8 @@ type Candidates { depth: TapCount, rng: random.Rng, settings: List<Dials>? }
 
 // Returns none if the request doesn't suit a flood.
 fn by_flooding(request: Request, seeds: [Dials]) -> Rated? {
+  claim if succeeds and result is some(rated) { request.is_met_by(rated) }
+
   twins = try Twins.find(request.start, request.kept, max_matches(request.start))
   map = Chart(request.start)
   var flooded = Flood(map, seeds)
@@ -141,6 +214,8 @@ fn max_matches(start: Network) -> Int { max(3.pow(start.dots.count_ones()) / 16,
 // Floods as far as the layer that's wanted, or else to the end, and returns the last with new
 // targets.
 fn last_candidates(request: Request, twins: Twins, map: Chart, edit flooded: Flood) -> Candidates? {
+  claim if succeeds and result is some(last) and request.wanted is some(taps) { last.depth == taps }
+
   var rng = random.new(request.seed), hardest: Candidates? = none
   loop {
     flooded.advance(map)

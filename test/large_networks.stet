@@ -116,10 +116,12 @@ fn most_taps(start: Network, kept: Dots) -> Int {
   var targets = List.filled_by(shard_count, _ => GraphSet())
   while not family.is_exhausted() {
     var left = List.filled_by(shard_count, _ => List<Links>())
-    family.each_in_frontier(graph => {
-      target = Network(kept, graph).links
-      left[shard_of(target)].push(target)
-    })
+    for shard in 0..shard_count {
+      for graph in family.frontier_in(shard) {
+        target = Network(kept, graph).links
+        left[shard_of(target)].push(target)
+      }
+    }
 
     known = targets.sum(set => set.graphs.size)
     targets.parallel_each((shard, edit set) => set.add_all(left[shard]))
