@@ -28,6 +28,10 @@ table Shape           | lone_dots: Size | pieces: Size | density: F64 | quick_do
   three_pieces        | 0               | 3            | 0.0          | 16
 }
 
+// The ends meet in another way with none, with one and with more, and `set` only floods up to
+// eight.
+const removal_counts = [0, 1, 2, 4, 0, 1, 3, 7]
+
 data Mismatch { what: Text }
 
 fn check(is_right: Bool, what: Str) {
@@ -159,7 +163,7 @@ fn check_network(round: Size, shape: Shape, dot_count: Size) {
   seed = u64(1000 * round + 20 * Int(shape) + dot_count)
   var rng = random.new(seed)
   start = random_network(edit rng, random_dots(edit rng, dot_count, 0xffff), shape)
-  removals = (round + Int(shape) + dot_count) % 4
+  removals = removal_counts[(round + 3 * Int(shape) + dot_count) % removal_counts.size]
   kept = random_dots(edit rng, dot_count - removals, start.dots)
 
   hardest = check_set(start, kept, none, seed)
