@@ -1,5 +1,5 @@
 #!/bin/sh
-# Prepares an open day's puzzles with the built program, $PROGRAM, from three networks of 16 dots.
+# Prepares an open day's puzzles with the built program, $PROGRAM, from six networks of 16 dots.
 # Each checksum is of what was printed when every search was a listing, so this fails if a seed sets
 # another puzzle or a tie is broken another way. It's also the load to time the program on.
 set -eu
@@ -38,7 +38,13 @@ random='
 B-A D-A D-B D-C E-C E-D F-B F-D F-E G-B G-E G-F H-C H-D H-E H-F H-G I-A I-B I-C I-D I-E I-F I-G
 I-H J-D J-G J-H K-C K-F L-B L-C L-E L-F L-J L-K M-D M-E M-F M-G M-K M-L N-F N-J N-K O-A O-I O-J
 O-M P-A P-B P-C P-G P-H P-I P-J'
+lone_dot='A-B-C-D E-F-G-H I-J-K-L M-N-O A-E-I-M B-F-J-N C-G-K-O D-H-L P'
+two_pieces='A-C-E-F-H-J-L-N-P-A A-F C-J B-D-G-I-K-M-O-B D-K'
+pieces_and_lone_dot='A-B-C-D-F-A G-H-I-J-K-G L-M-N-O-P-L E'
 
 prepare "$grid" 1 'A F K P' 2634940749
 prepare "$ring" 2 'C F I N' 1858376536
 prepare "$random" 3 'A F K P' 2672847671
+prepare "$lone_dot" 4 'A F K P' 3964004561
+prepare "$two_pieces" 5 'C F I N' 3734513670
+prepare "$pieces_and_lone_dot" 6 'A F K P' 4120840886
