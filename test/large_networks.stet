@@ -3,7 +3,9 @@
 // The unit tests aren't optimized, so they stop at 11. By itself this runs round 0, which leaves
 // out the slowest sizes. slow/large_networks.sh gives it later rounds, which have every size.
 import random
+import /src/chart { Chart }
 import /src/family { Family, default_batch_size, shard_count, shard_of }
+import /src/flood { Flood }
 import /src/flooding { Ends }
 import /src/graph_set { GraphSet }
 import /src/hint
@@ -115,10 +117,16 @@ fn check_set(start: Network, kept: Dots, wanted: setter.TapCount?, seed: u64) ->
 }
 
 // Returns the last layer of the start's family that leaves a target which no earlier one does.
-fn most_taps(start: Network, kept: Dots) -> Int {
+// A flood goes alongside, since a solution only shows the few settings that it passes through.
+fn check_layers(start: Network, kept: Dots) -> Int {
   var family = Family(start.dots, [start.links]), most = 0
   var targets = List.filled_by(shard_count, _ => GraphSet())
+  (map, seeds) = (Chart(start), matching.settings(start, start))
+  var flooded = Flood(map, seeds)
   while not family.is_exhausted() {
+    check(flooded.frontier_size() == family.frontier_size(), "the size of a flood's layer")
+    check(flooded.frontier(map).size == seeds.size * family.frontier_size(), "a layer's settings")
+
     var left = List.filled_by(shard_count, _ => List<Links>())
     for shard in 0..shard_count {
       for graph in family.frontier_in(shard) {
@@ -131,8 +139,10 @@ fn most_taps(start: Network, kept: Dots) -> Int {
     targets.parallel_each((shard, edit set) => set.add_all(left[shard]))
     if targets.sum(set => set.graphs.size) > known { most = family.depth }
     family.advance()
+    flooded.advance(map)
   }
 
+  check(flooded.is_exhausted(), "the end of a flood")
   most
 }
 
@@ -166,8 +176,9 @@ fn check_network(round: Size, shape: Shape, dot_count: Size) {
   removals = removal_counts[(round + 3 * Int(shape) + dot_count) % removal_counts.size]
   kept = random_dots(edit rng, dot_count - removals, start.dots)
 
+  most_taps = check_layers(start, kept)
   hardest = check_set(start, kept, none, seed)
-  check(hardest.taps == most_taps(start, kept), "the taps of the hardest puzzle")
+  check(hardest.taps == most_taps, "the taps of the hardest puzzle")
   check_hint(edit rng, hardest.puzzle)
   _ = check_set(start, kept, max(hardest.taps - 3, 1), seed)
 
