@@ -279,7 +279,6 @@ fn Shard.batch(self, done: Size, size: Size) -> [Links] {
 }
 
 fn Shard.collect(edit self, outboxes: [Outbox], index: Size) {
-  proved require every outbox in outboxes { index < outbox.by_shard.size }
   claim @has_collected(old self, outboxes, index)
 
   for at, outbox in outboxes {
