@@ -7,7 +7,7 @@
 // settings are the Eulerian vectors of Bouchet's isotropic system.)
 //
 // A family with symmetries has several settings for each graph, and the same number for them all.
-import ./links { Dot, Dots, Links, neighbors, only, tap }
+import ./links { Dot, Dots, Links, has, neighbors, only, tap }
 import ./reach
 
 // A position from 1 to 3 for each dot, with the low bits in the low half and the high bits in the
@@ -19,17 +19,59 @@ pub data Frame { dials: Dials, blocked: Dials }
 // Every dial is at 1, with 2 blocked.
 pub const first_frame = Frame { dials: 0x0000_ffff, blocked: 0xffff_0000 }
 
+// Whether the dot's dial is in one of its three positions, with another one blocked.
+pub spec fn Frame.is_sound_at(self, dot: Dot) -> Bool {
+  (now, blocked) = (position(@dials, dot), position(@blocked, dot))
+  now != 0 and blocked != 0 and now != blocked
+}
+
+pub spec fn Frame.open_at(self, dot: Dot) -> i32 { position(@dials, dot) ^ position(@blocked, dot) }
+
 // A graph, and where the taps that made it left the dials.
 pub data State { links: Links, frame: Frame }
 
-pub fn State.new(start: Links) -> State { State { links: start, frame: first_frame } }
+pub fn State.new(start: Links) -> State {
+  claim every dot in 0..16 { result.frame.is_sound_at(dot) } by bits
+
+  State { links: start, frame: first_frame }
+}
 
 pub inline fn State.after_tap(self, dot: Dot) -> State {
   State { links: tap(@links, dot), frame: @frame.after_tap(dot, neighbors(@links, dot)) }
 }
 
 pub inline fn Frame.after_tap(self, dot: Dot, linked: Dots) -> Frame {
+  // A flood relies on a tap turning that dot's dial and no other.
+  claim every other in 0..16 {
+    position(result.dials, other)
+      == if other == dot { @open_at(other) } else { position(@dials, other) }
+  } by bits
+
+  claim every other in 0..16 {
+    position(result.blocked, other)
+      == if has(linked, other) { @open_at(other) } else { position(@blocked, other) }
+  } by bits
+
+  claim every other in 0..16 {
+    if @is_sound_at(other) and not has(linked, dot) { result.is_sound_at(other) }
+  } by bits
+
   Frame { dials: @turned(dot), blocked: @blocked ^ (@dials & bits_of(linked)) }
+}
+
+// So a flood from the target's end retraces the steps of one from the start's.
+pub proof fn tapping_twice_restores_the_dials(state: State, dot: Dot) {
+  claim state.after_tap(dot).after_tap(dot) == state
+
+  linked = neighbors(state.links, dot)
+  links.tapping_twice_restores_the_word(state.links, dot)
+  prove neighbors(tap(state.links, dot), dot) == linked by bits
+  turning_twice_restores_the_frame(state.frame, dot, linked)
+}
+
+proof fn turning_twice_restores_the_frame(frame: Frame, dot: Dot, linked: Dots) {
+  require not has(linked, dot)
+  claim frame.after_tap(dot, linked).after_tap(dot, linked) == frame by bits
 }
 
 // Returns the dials as a tap would leave them.
@@ -37,6 +79,7 @@ pub inline fn Frame.turned(self, dot: Dot) -> Dials { @dials ^ (@blocked & bits_
 
 // Taps until the dials are at a setting that's known to be in the family.
 pub inline fn State.turn_to(edit self, wanted: Dials) {
+  claim @frame.dials == wanted
   claim reach.is_reachable(old @links, @links, 0xffff)
 
   spec var taps = 0
@@ -101,7 +144,7 @@ pub inline fn differing(a: Dials, b: Dials) -> Dots { u16.wrap((a ^ b) | ((a ^ b
 
 fn first_linked(graph: Links, dots: Dots) -> Dot {
   for dot in 0..links.max_dots {
-    if links.has(dots, dot) and neighbors(graph, dot) & dots != 0 { return dot }
+    if has(dots, dot) and neighbors(graph, dot) & dots != 0 { return dot }
   }
 
   panic("no taps lead to that setting of the dials")

@@ -5,7 +5,7 @@
 // That takes thousands of graphs at each end, where the family has millions.
 import ./dials { Dials, Frame, State, bits_of, differing, first_frame }
 import ./graph_set { GraphSet }
-import ./links { Dots, Links, among, lowest }
+import ./links { Dot, Dots, Links, among, has, lowest }
 import ./network { Network }
 
 // Two states whose links among the kept dots agree. They still do after the same taps on kept dots,
@@ -15,8 +15,39 @@ pub data Match { from: Frame, to: Frame }
 // Returns the setting that's paired with this one. Each dial's three positions are renamed, so that
 // those of `from` become those of `to`.
 pub inline fn Match.paired(self, setting: Dials) -> Dials {
+  claim every dot in 0..16 {
+    if @from.is_sound_at(dot) and dials.position(setting, dot) == dials.position(@from.dials, dot) {
+      dials.position(result, dot) == dials.position(@to.dials, dot)
+    }
+  } by bits
+
   (bits_of(differing(setting, @from.blocked)) & @to.dials)
     ^ (bits_of(differing(setting, @from.dials)) & @to.blocked)
+}
+
+// A tap at both ends doesn't change how a dial is paired, if its dot is a neighbor at both or at
+// neither. That's why one match will do for all the settings that taps on kept dots reach.
+pub proof fn a_tap_keeps_the_pairing(
+  pair: Match,
+  tapped: Dot,
+  from_linked: Dots,
+  to_linked: Dots,
+  setting: Dials,
+) {
+  require not has(from_linked, tapped), not has(to_linked, tapped)
+
+  spec after = Match {
+    from: pair.from.after_tap(tapped, from_linked),
+    to: pair.to.after_tap(tapped, to_linked),
+  }
+
+  claim every dot in 0..16 {
+    if pair.from.is_sound_at(dot)
+        and dials.position(setting, dot) != 0
+        and has(from_linked, dot) == has(to_linked, dot) {
+      dials.position(after.paired(setting), dot) == dials.position(pair.paired(setting), dot)
+    }
+  } by bits
 }
 
 // Returns every setting of the start's family whose graph leaves the target on the target's dots.
