@@ -62,16 +62,6 @@ pub inline fn Frame.after_tap(self, dot: Dot, linked: Dots) -> Frame {
 // So a flood from the target's end retraces the steps of one from the start's.
 pub proof fn tapping_twice_restores_the_dials(state: State, dot: Dot) {
   claim state.after_tap(dot).after_tap(dot) == state
-
-  linked = neighbors(state.links, dot)
-  links.tapping_twice_restores_the_word(state.links, dot)
-  prove neighbors(tap(state.links, dot), dot) == linked by bits
-  turning_twice_restores_the_frame(state.frame, dot, linked)
-}
-
-proof fn turning_twice_restores_the_frame(frame: Frame, dot: Dot, linked: Dots) {
-  require not has(linked, dot)
-  claim frame.after_tap(dot, linked).after_tap(dot, linked) == frame by bits
 }
 
 // Returns the dials as a tap would leave them.
@@ -84,10 +74,7 @@ pub inline fn State.turn_to(edit self, wanted: Dials) {
 
   spec var taps = 0
   loop {
-    invariant reach.is_within(old @links, @links, 0xffff, taps)
-
     wrong = differing(@frame.dials, wanted)
-    prove reach.is_within(old @links, @links, 0xffff, reach.Taps { count: taps }.count)
     if wrong == 0 { return }
 
     // If every wrong dial needs its blocked position, then each that's linked to another wrong one

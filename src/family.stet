@@ -94,46 +94,23 @@ fn add_layer(edit shards: [Shard], dots: Dots, wanted: Shards, batch_size: Size)
 
   var outboxes = List.filled_by(shard_count, _ => Outbox()), done = 0
   while shards.any(shard => shard.frontier().size > done) {
-    invariant done >= 0 and outboxes.size == shard_count
-    invariant every outbox in outboxes { outbox.by_shard.size == shard_count }
+    // The shards have gained nothing but the frontier's taps, and have all those of its first
+    // graphs.
     invariant are_growing(old shards, shards, dots)
     invariant if wanted == all_shards { have_tapped(old shards, shards, dots, done) }
 
     outboxes.parallel_each((index, edit outbox) => {
-      invariant every other in outboxes { other.by_shard.size == shard_count }
-      invariant every earlier in 0..index {
-        outboxes[earlier].has_taps_of(shards[earlier].batch(done, batch_size), dots, wanted)
-      }
-
       outbox.fill(dots, wanted, shards[index].batch(done, batch_size))
     })
 
     spec before = shards
-    shards.parallel_each((index, edit shard) => {
-      invariant shards.size == shard_count
-      invariant every earlier in 0..index {
-        shards[earlier].has_collected(before[earlier], outboxes, earlier)
-      }
-
-      invariant every later in index..shard_count { identical(shards[later], before[later]) }
-
-      shard.collect(outboxes, index)
-    })
+    shards.parallel_each((index, edit shard) => shard.collect(outboxes, index))
 
     proof a_round_taps_a_batch(old shards, before, shards, outboxes, dots, wanted, done, batch_size)
     done += batch_size
   }
 
-  spec grown = shards
-  for at, edit shard in shards {
-    invariant shards.size == shard_count
-    invariant every index in 0..shard_count { identical(shards[index].set, grown[index].set) }
-    invariant every index in 0..at {
-      shards[index].first == grown[index].end and shards[index].end == grown[index].set.graphs.size
-    }
-
-    invariant every index in at..shard_count { shards[index].end == grown[index].end }
-
+  for edit shard in shards {
     (shard.first, shard.end) = (shard.end, shard.set.graphs.size)
   }
 }
@@ -204,14 +181,6 @@ fn follow_tags(shards: [Shard], from: Links) -> List<Dot> {
     }
 
     dot = last_tap(set.graphs[position]) else return taps
-    prove every origin: Origin, depth: Size {
-      if has_layers(shards, origin, depth) and origin.is_near(from, depth) {
-        taps.size < depth and origin.is_near(tap(graph, dot), depth - taps.size - 1)
-      }
-    } by {
-      a_tag_leads_back(set.graphs[position], origin, depth - taps.size)
-    }
-
     taps.push(dot)
     graph = tap(graph, dot)
   }
@@ -281,11 +250,7 @@ fn Shard.batch(self, done: Size, size: Size) -> [Links] {
 fn Shard.collect(edit self, outboxes: [Outbox], index: Size) {
   claim @has_collected(old self, outboxes, index)
 
-  for at, outbox in outboxes {
-    invariant @has_collected(old self, outboxes[..at], index)
-
-    @set.add_all(outbox.by_shard[index])
-  }
+  for outbox in outboxes { @set.add_all(outbox.by_shard[index]) }
 }
 
 fn Shard.find(self, test: pure fn(Links) -> Bool) -> Links? {
@@ -315,10 +280,6 @@ fn Outbox.fill(edit self, dots: Dots, wanted: Shards, graphs: [Links]) {
       invariant @has_only_taps_of(graphs, dots)
       invariant every dot in 0..16 {
         if has(rest, dot) { has(dots, dot) }
-      }
-
-      invariant if wanted == all_shards {
-        every earlier in 0..at { @has_each_tap(graphs[earlier], dots, 0) }
       }
 
       invariant if wanted == all_shards { @has_each_tap(graph, dots, rest) }

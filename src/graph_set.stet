@@ -82,15 +82,10 @@ pub fn GraphSet.add_all(edit self, candidates: [Links]) {
   // step for a whole group lets those reads overlap.
   var hashes = [u64(0); group_size]
   for first in 0..candidates.size by group_size {
-    invariant grew_from(old @graphs, @graphs, candidates)
-    invariant every at in 0..min(first, candidates.size) { holds(@graphs, candidates[at]) }
-
     group = candidates[first..].first_items(group_size)
     @make_slots(group.size)
 
     for i, graph in group {
-      invariant every at in 0..i { hashes[at] == hash(group[at]) }
-
       hashes[i] = hash(graph)
       @slots.prefetch(home(@slots, hashes[i]))
     }
@@ -153,8 +148,8 @@ fn GraphSet.grow(edit self, graph_count: Size) {
 
     // No graph is repeated, so none takes another's slot.
     prove larger[at] == empty
+    proof a_filled_slot_hides_no_other(larger, @graphs, position, at)
     larger[at] = slot_for(position, hashed)
-    prove is_found(larger, position, hashed)
   }
 
   @slots = larger
@@ -178,12 +173,6 @@ inline fn find_slot(slots: [u32], graphs: [Links], graph: Links, hashed: u64) ->
   var at = home(slots, hashed)
   loop {
     decreases if at <= gap { gap - at } else { gap + slots.size - at }
-    invariant 0 <= at < slots.size
-    invariant every other in 0..slots.size {
-      if is_passed(home(slots, hashed), other, at) {
-        slots[other] != empty and not is_slot_of(slots[other], graphs, graph, hashed)
-      }
-    }
 
     slot = slots[at]
     if slot == empty { return at }
@@ -258,4 +247,15 @@ spec fn is_slot_of(slot: u32, graphs: [Links], graph: Links, hashed: u64) -> Boo
   points_to(slot, position, hashed)
     and 0 <= position < graphs.size
     and graphs[position].untagged() == graph.untagged()
+}
+
+proof fn a_filled_slot_hides_no_other(slots: [u32], graphs: [Links], count: Size, at: Size) {
+  require is_table_of(slots, graphs, count), at < slots.size, slots[at] == empty
+  claim every slot: u32 {
+    if slot != empty {
+      every position in 0..count {
+        is_found(slots.with_item_at(at, slot), position, hash(graphs[position]))
+      }
+    }
+  }
 }

@@ -63,7 +63,6 @@ pub fn advise(puzzle: Puzzle, played: [Move]) -> Hint {
     invariant not is_in_reach(puzzle, played[..index])
 
     proof the_last_move_spoils_it_only_by_a_removal(puzzle, played[..index + 1])
-    prove played[..index + 1][..index] == played[..index]
     if move is not :remove(_) { continue }
     earlier = after(puzzle, played[..index])
     searched = search.exhausted_without_target(earlier) else return :take_back(index)

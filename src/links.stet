@@ -158,7 +158,6 @@ pub proof fn taps_stay_among(links: Links, dots: Dots, dot: Dot) {
   require is_among(links, dots)
   claim is_among(tap(links, dot), dots)
 
-  among_means_linked_only_there(links, dots)
   among_means_linked_only_there(tap(links, dot), dots)
   taps_ignore_tags(links, dot)
 }

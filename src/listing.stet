@@ -34,15 +34,12 @@ pub fn fewest_taps(
   // list them.
   kept_links = among(puzzle.target.dots)
   loop {
-    invariant from_start.origin == start_of(puzzle)
-      and not puzzle.takes_at_most(from_start.depth - 1)
+    // No earlier layer has a goal.
+    invariant not puzzle.takes_at_most(from_start.depth - 1)
 
     goal = from_start.find_in_frontier(graph => graph.masked(kept_links) == puzzle.target.links)
     proof a_goal_is_in_the_frontier(puzzle, from_start.depth)
-    if goal is some(graph) {
-      proof no_fewer_taps_will_do(puzzle, from_start.depth)
-      return :met(from_start.taps_to_seed(graph).reversed())
-    }
+    if goal is some(graph) { return :met(from_start.taps_to_seed(graph).reversed()) }
 
     proof an_exhausted_family_has_it_all(puzzle, from_start.depth, from_start.depth)
     if from_start.is_exhausted() { return :exhausted }
@@ -54,7 +51,7 @@ pub fn fewest_taps(
   var from_target = Family(puzzle.start.dots, completions(puzzle.target.links, puzzle.free_links()))
   proof completions_leave_the_target(puzzle, from_target.origin)
   while not from_start.is_exhausted() {
-    invariant from_start.origin == start_of(puzzle) and is_goal_of(from_target.origin, puzzle)
+    // The ends haven't met, so a solution takes more taps than they have between them.
     invariant not puzzle.takes_at_most(from_start.depth + from_target.depth)
 
     // The smaller frontier is the cheaper one to advance. If the target's end runs out, the start's
@@ -72,7 +69,6 @@ pub fn fewest_taps(
       puzzle, from_target.origin, from_start.depth, from_target.depth,
     )
     if meeting(from_start, from_target) is some(graph) {
-      proof no_fewer_taps_will_do(puzzle, from_start.depth + from_target.depth)
       return :met(from_start.taps_to_seed(graph).reversed() + from_target.taps_to_seed(graph))
     }
   }
@@ -121,10 +117,6 @@ pub fn completions(target: Links, free_links: Links) -> List<Links> {
   var all: List<Links> = [target]
   proof the_target_is_the_first_completion(target, free_links)
   for a in 0..max_dots {
-    invariant every graph: Links {
-      all.has(graph) == is_completion(graph, target, free_links, a, 0)
-    }
-
     for b in 0..a {
       invariant every graph: Links {
         all.has(graph) == is_completion(graph, target, free_links, a, b)
@@ -134,8 +126,6 @@ pub fn completions(target: Links, free_links: Links) -> List<Links> {
       if not has(links.neighbors(free_links, a), b) { continue }
       all.append(toggled(all, links.link(a, b)))
     }
-
-    proof a_row_ends_where_the_next_begins(target, free_links, a)
   }
 
   all

@@ -65,11 +65,7 @@ pub fn Network.after_all(self, moves: [Move]) -> Network {
   claim result == @after_playing(moves)
 
   var network = self
-  for at, move in moves {
-    invariant network == @after_playing(moves[..at])
-
-    network = network.after(move)
-  }
+  for move in moves { network = network.after(move) }
 
   network
 }

@@ -132,7 +132,6 @@ pub proof fn routes_reverse(from: Links, to: Links, dots: Dots, taps: Int) {
   } by {
     routes_reverse(tap(from, dot), to, dots, taps - 1)
     links.tapping_twice_restores_the_word(from, dot)
-    prove is_within(from, from, dots, 0)
     routes_join(to, tap(from, dot), from, dots, taps - 1, 1)
   }
 }
@@ -144,9 +143,6 @@ pub proof fn routes_split(from: Links, to: Links, dots: Dots, first: Int, second
   }
 
   decreases first
-
-  prove is_within(from, from, dots, first)
-  prove is_within(to, to, dots, second)
 
   if first > 0 {
     prove every dot in 0..16 {
@@ -197,7 +193,6 @@ pub proof fn one_seed_is_near(start: Links, dots: Dots, taps: Int) {
     Origin { seeds: [start], dots }.is_near(graph, taps) == is_within(start, graph, dots, taps)
   } by {
     if is_within(start, graph, dots, taps) { routes_reverse(start, graph, dots, taps) }
-    if is_within(graph, start, dots, taps) { routes_reverse(graph, start, dots, taps) }
   }
 }
 
@@ -251,8 +246,6 @@ pub proof fn a_tap_keeps_the_target_out_of_reach(
 pub proof fn routes_go_on(from: Links, to: Links, dots: Dots, taps: Int, dot: Dot) {
   require is_within(from, to, dots, taps), has(dots, dot)
   claim is_within(from, tap(to, dot), dots, taps + 1)
-
-  prove is_within(tap(to, dot), tap(to, dot), dots, 0)
 
   routes_join(from, to, tap(to, dot), dots, taps, 1)
 }

@@ -121,8 +121,8 @@ fn taps_to_goal(puzzle: Puzzle, take goals: List<Dials>) -> List<Dot> {
 // Each dial that's wrong takes a tap or two. A listing is cheap for about six layers at each end,
 // and with removals only the start's end moves.
 fn seems_near(puzzle: Puzzle, goals: [Dials]) -> Bool {
-  reach = if puzzle.start.dots == puzzle.target.dots { 10 } else { 6 }
-  goals.any(goal => dials.differing(goal, first_frame.dials).count_ones() <= reach)
+  most_wrong = if puzzle.start.dots == puzzle.target.dots { 10 } else { 6 }
+  goals.any(goal => dials.differing(goal, first_frame.dials).count_ones() <= most_wrong)
 }
 
 // Listing goes on while a layer costs less than matching would. Tapping a graph and looking up the

@@ -87,17 +87,13 @@ fn by_listing(request: Request, limit: Int) -> Rated? {
   spec origin = family.origin
   proof no_target_is_nearer_than_a_seed(parts, origin, request.kept)
   while not family.is_exhausted() {
-    invariant family.origin == origin and have_seen(parts, origin, request.kept, family.depth - 1)
+    // The parts have every target that takes fewer taps, so one that's new takes just this many.
+    invariant have_seen(parts, origin, request.kept, family.depth - 1)
     invariant if hardest is some(rated) { request.has_dots_of(rated) and rated.is_right() }
 
     // Many graphs can leave the same target, and the first layer that has one is its difficulty.
     spec before = parts
     parts.parallel_each((index, edit part) => {
-      invariant parts.size == before.size
-      invariant every done in 0..index {
-        parts[done].has_added(before[done], done, origin, request.kept, family.depth)
-      }
-
       invariant every later in index..parts.size { identical(parts[later], before[later]) }
 
       part.add_frontier(index, family, request.kept)

@@ -40,7 +40,6 @@ pub proof fn three_graphs_cover_a_dot(
     any_partner_will_do(graph, dot, helpers, target, one, other)
   }
 
-  prove all_three_miss(graph, dot, helpers, target)
   prove every taps: Taps, end: Links {
     if is_within(graph, end, dots, taps.count) { not leaves(end, target) }
   } by {
@@ -129,7 +128,6 @@ proof fn tapping_a_partner_keeps_the_three(
 
   reach.a_tap_keeps_the_target_out_of_reach(graph, helpers, target, partner)
   links.tapping_twice_restores_the_word(graph, partner)
-  prove is_partner(tap(graph, partner), dot, helpers, partner)
   prove every helper in 0..16 {
     if is_partner(tap(graph, partner), dot, helpers, helper) {
       never_leaves(tap(tap(tap(graph, partner), helper), dot), helpers, target)
@@ -150,8 +148,6 @@ proof fn tapping_another_helper_keeps_the_three(
   require has(helpers, other), other != dot, not is_linked(graph, dot, other)
   claim all_three_miss(tap(graph, other), dot, helpers, target)
 
-  links.links_go_both_ways(graph)
-  reach.a_tap_keeps_the_target_out_of_reach(graph, helpers, target, other)
   reach.a_tap_keeps_the_target_out_of_reach(tap(graph, dot), helpers, target, other)
   links.unlinked_taps_commute(graph, dot, other)
   prove every helper in 0..16 {

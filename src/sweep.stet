@@ -73,10 +73,6 @@ simd fn run(
 
   var batch = Batch(inner, 2), spare = copy batch, counts = Counts { all: 0, starts: 0, targets: 0 }
   for job in first..end {
-    invariant if counts.targets == 0 {
-      every at in first..job { never_leaves(jobs.graph(at), inner, target) }
-    }
-
     origin = Links { across: jobs.across[job], within: jobs.within[job] }
     pair = batch.turn_dials(origin, inner, 2, edit spare)
     batch.count(pair, start, target, edit counts)
@@ -107,11 +103,10 @@ inline fn Batch.turn_dials(
 
   @put(0, origin)
   @size = 1
-  prove @graph(0) == origin
 
   var rest = dots
   while rest.count_ones() > left {
-    invariant min(dots.count_ones(), left) <= rest.count_ones() <= dots.count_ones()
+    // Taps on the rest of the dots can make from the batch all that taps can make from the origin.
     invariant every target: Network {
       if @misses(rest, target) { never_leaves(origin, dots, target) }
     }
@@ -188,8 +183,6 @@ inline fn Batch.turn_dial(edit self, from: Batch, dot: Dot, helpers: Dots) {
     prove every next in at..at + used { @has_turned(end, from.graph(next), dot, helpers) } by {
       lane = next - at
       prove from.graph(next) == graphs.graph(lane)
-      prove @graph(first + lane) == graphs.graph(lane)
-        and @graph(first + used + lane) == open.graph(lane)
     }
   }
 
@@ -229,10 +222,8 @@ inline fn Batch.count(self, pair: Dots, start: Links, target: Network, edit coun
       passed_on = if are_linked { ~pair } else { 0 }
       all[lane] = if lane >= @size - at { 0 } else if are_linked { 0b11_1111 } else { 0b1111 }
       spec origin = graph
-      spec earlier_targets = targets
       proof a_pair_is_linked(origin, pair, first, second)
       for step in 0..6 {
-        invariant every done in 0..lane { targets[done] == earlier_targets[done] }
         invariant graph == alternated(origin, first, second, step)
         invariant tapping == neighbors(graph, whose_turn(first, second, step))
         invariant waiting == neighbors(graph, whose_turn(second, first, step))

@@ -187,12 +187,6 @@ proof fn a_round_taps_a_batch(
     if is_stored(before, graph) { is_stored(after, graph) }
   }
 
-  prove every outbox in outboxes {
-    every graph: Links {
-      if outbox.has(graph) { is_stored(after, graph) }
-    }
-  }
-
   prove every index in 0..shard_count {
     every at in first[index].first..first[index].set.graphs.size {
       if wanted == all_shards and at < first[index].first + done + batch_size {
@@ -204,8 +198,6 @@ proof fn a_round_taps_a_batch(
     if at >= first[index].first + done {
       prove before[index].batch(done, batch_size)[at - first[index].first - done] == graph
       prove outboxes[index].has_each_tap(graph, dots, 0)
-    } else {
-      prove is_tapped(graph, before, dots)
     }
   }
 }
@@ -215,10 +207,6 @@ proof fn batch_is_in_frontier(first: Shard, now: Shard, done: Size, batch_size: 
   require every at in 0..first.end { now.set.graphs[at] == first.set.graphs[at] }
   claim every graph in now.batch(done, batch_size) {
     any at in first.first..first.set.graphs.size { first.set.graphs[at] == graph }
-  }
-
-  prove every i, graph in now.batch(done, batch_size) {
-    first.set.graphs[first.first + done + i] == graph
   }
 }
 
@@ -236,28 +224,16 @@ proof fn seeds_are_the_first_layer(shards: [Shard], origin: Origin) {
 
   prove every graph: Links {
     origin.is_near(graph, 0) == origin.seeds.has(graph) and not origin.is_near(graph, -1)
-  } by {
-    reach.only_seeds_take_no_taps(origin, graph)
   }
-}
-
-proof fn a_tag_leads_back(entry: Links, origin: Origin, taps: Size) {
-  require leads_back(entry, origin), origin.is_near(entry.untagged(), taps), entry.tag() != 0
-  claim entry.tag() <= 16 and taps > 0 and has(origin.dots, Int(entry.tag()) - 1)
-  claim origin.is_near(tap(entry.untagged(), Int(entry.tag()) - 1), taps - 1)
 }
 
 proof fn a_child_is_a_tap(entry: Links, dot: Dot) {
   claim child(entry, dot).untagged() == tap(entry.untagged(), dot)
   claim child(entry, dot).tag() == dot + 1
-
-  links.taps_ignore_tags(entry, dot)
 }
 
 proof fn tags_are_not_stored(shards: [Shard], graph: Links) {
   claim is_stored(shards, graph.untagged()) == is_stored(shards, graph)
-
-  prove shard_of(graph.untagged()) == shard_of(graph)
 }
 
 proof fn no_graph_is_missed(before: [Shard], after: [Shard], origin: Origin, depth: Size) {
@@ -284,10 +260,7 @@ proof fn no_graph_is_missed(before: [Shard], after: [Shard], origin: Origin, dep
   prove every graph: Links {
     if origin.is_near(graph, depth + 1) { graph.untagged() == graph and is_stored(after, graph) }
   } by {
-    if origin.is_near(graph, depth) {
-      older_graphs_are_kept(before, after, origin, depth, graph)
-    } else {
-      reach.a_tap_leads_nearer(origin, graph, depth)
+    if not origin.is_near(graph, depth) {
       prove every dot in 0..16 {
         if has(origin.dots, dot) and origin.is_near(tap(graph, dot), depth) {
           graph.untagged() == graph and is_stored(after, graph)
@@ -330,15 +303,11 @@ proof fn a_new_entry_is_not_older(
 
   entry = after[index].set.graphs[at]
   tags_are_not_stored(before, entry)
-  prove shard_of(entry) == index
-  prove graph_set.has_no_repeats(after[index].set.graphs)
   prove every earlier in 0..before[index].set.graphs.size {
     before[index].set.graphs[earlier].untagged() != entry.untagged()
   } by {
     prove before[index].set.graphs[earlier] == after[index].set.graphs[earlier]
   }
-
-  prove not is_stored(before, entry)
 }
 
 proof fn a_new_entry_is_in_the_next_layer(
@@ -401,21 +370,17 @@ proof fn skipped_taps_are_made_anyway(
   }
 
   reach.a_tap_moves_one_layer(origin, graph, dot, depth - 1)
-  prove graph.untagged() == graph and is_stored(before, graph)
   shard = before[shard_of(graph)]
   prove every at, entry in shard.set.graphs {
     if entry.untagged() == graph { is_stored(after, tap(graph, dot)) }
   } by {
     prove at >= shard.first and leads_back(entry, origin)
     if not is_skipped(entry, dot) {
-      prove is_tapped(entry, after, origin.dots)
       a_child_is_a_tap(entry, dot)
       tags_are_not_stored(after, child(entry, dot))
     } else {
-      a_tag_leads_back(entry, origin, depth)
       last = Int(entry.tag()) - 1
       reach.near_stays_near(origin, tap(graph, last), depth - 1, depth)
-      prove dot < last and not links.is_linked(graph, last, dot)
       other = tap(tap(graph, last), dot)
       reach.a_tap_moves_one_layer(origin, tap(graph, last), dot, depth - 1)
       skipped_taps_are_made_anyway(before, after, origin, depth, other, last)

@@ -18,8 +18,6 @@ proof fn the_target_is_the_first_completion(target: Links, free_links: Links) {
     is_completion(graph, target, free_links, 0, 0) == (graph == target)
   } by {
     links.links_decide_the_word(graph, target)
-    links.links_go_both_ways(graph)
-    links.links_go_both_ways(target)
   }
 }
 
@@ -32,14 +30,6 @@ proof fn a_free_link_doubles_the_completions(target: Links, free_links: Links, a
           and is_completion(graph.xor(links.link(a, b)), target, free_links, a, b)))
   } by {
     links.xor_toggles_one_link(graph, a, b)
-    cases is_linked(graph, a, b) == is_linked(target, a, b)
-  }
-}
-
-proof fn a_row_ends_where_the_next_begins(target: Links, free_links: Links, a: Int) {
-  claim every graph: Links {
-    is_completion(graph, target, free_links, a, a)
-      == is_completion(graph, target, free_links, a + 1, 0)
   }
 }
 
@@ -82,31 +72,12 @@ proof fn a_completion_leaves_the_target(puzzle: Puzzle, graph: Links) {
   links.xor_toggles_links(among(dots), among(kept))
 }
 
-proof fn no_fewer_taps_will_do(puzzle: Puzzle, taps: Int) {
-  require puzzle.takes_at_most(taps), not puzzle.takes_at_most(taps - 1)
-  claim not puzzle.is_out_of_reach()
-  claim every fewer: Int {
-    if fewer < taps { not puzzle.takes_at_most(fewer) }
-  } by {
-    reach.more_taps_leave_as_much(
-      puzzle.start.links,
-      puzzle.start.dots,
-      puzzle.target,
-      fewer,
-      taps - 1,
-    )
-  }
-
-  prove puzzle.takes_at_most(Taps { count: taps }.count)
-}
-
 proof fn a_goal_is_in_the_frontier(puzzle: Puzzle, depth: Int) {
   require not puzzle.takes_at_most(depth - 1)
   claim puzzle.takes_at_most(depth) == any graph: Links {
     start_of(puzzle).is_in_layer(graph, depth) and leaves(graph, puzzle.target)
   }
 
-  reach.one_seed_is_near(puzzle.start.links, puzzle.start.dots, depth)
   reach.one_seed_is_near(puzzle.start.links, puzzle.start.dots, depth - 1)
 }
 
@@ -121,7 +92,6 @@ proof fn an_exhausted_family_has_it_all(puzzle: Puzzle, depth: Size, taps: Int) 
     prove every many: Taps, end: Links {
       if is_within(start, end, dots, many.count) { is_within(start, end, dots, depth - 1) }
     } by {
-      reach.one_seed_is_near(start, dots, many.count)
       reach.an_empty_layer_is_the_last(start_of(puzzle), depth, end, many.count)
     }
   }
@@ -134,8 +104,6 @@ proof fn the_ends_meet_in_their_frontiers(puzzle: Puzzle, goal: Origin, first: S
     if start_of(puzzle).is_near(graph, first) and goal.is_near(graph, second) {
       puzzle.takes_at_most(first + second)
     }
-  } by {
-    a_meeting_is_a_solution(puzzle, goal, graph, first, second)
   }
 
   claim if puzzle.takes_at_most(first + second) {
@@ -154,10 +122,6 @@ proof fn the_ends_meet_in_their_frontiers(puzzle: Puzzle, goal: Origin, first: S
     } by {
       reach.routes_stay_among(start, end, dots, first + second)
       reach.routes_split(start, end, dots, first, second)
-      prove goal.seeds.has(end)
-      prove every middle: Links {
-        if is_within(middle, end, dots, second) { goal.is_near(middle, second) }
-      }
     }
 
     prove every graph: Links {
@@ -166,7 +130,6 @@ proof fn the_ends_meet_in_their_frontiers(puzzle: Puzzle, goal: Origin, first: S
       }
     } by {
       a_meeting_is_a_solution(puzzle, goal, graph, first - 1, second)
-      a_meeting_is_a_solution(puzzle, goal, graph, first, second - 1)
     }
   }
 }

@@ -5,18 +5,6 @@ pub proof fn removals_can_come_last(puzzle: Puzzle) {
   claim if puzzle.is_out_of_reach() { puzzle.has_no_solution() }
   claim every taps: Size {
     if not puzzle.takes_at_most(taps - 1) { puzzle.needs_moves(taps + puzzle.removal_count()) }
-  } by {
-    prove every moves: List<Move> {
-      if puzzle.is_solved_by(moves) { taps + puzzle.removal_count() <= moves.size }
-    } by {
-      reach.more_taps_leave_as_much(
-        puzzle.start.links,
-        puzzle.start.dots,
-        puzzle.target,
-        moves.size - puzzle.removal_count(),
-        taps - 1,
-      )
-    }
   }
 
   prove every moves: List<Move> {
@@ -32,8 +20,6 @@ pub proof fn no_moves_reach_what_taps_cannot(start: Network, target: Network) {
   require never_leaves(start.links, start.dots, target)
   claim every moves: List<Move> { start.after_playing(moves) != target } by {
     the_taps_alone_leave_the_same(start, moves)
-    taps = Taps { count: moves.size - start.dots.count_ones() + target.dots.count_ones() }
-    prove not can_leave(start.links, start.dots, target, taps.count)
   }
 }
 

@@ -66,9 +66,7 @@ proof fn no_target_is_nearer_than_a_seed(parts: [Part], origin: Origin, kept: Do
   require parts.size == 1 << part_bits
   claim have_seen(parts, origin, kept, -1)
 
-  prove every graph: Links { not origin.is_near(graph, -1) } by {
-    reach.only_seeds_take_no_taps(origin, graph)
-  }
+  prove every graph: Links { not origin.is_near(graph, -1) }
 }
 
 proof fn each_target_is_seen_in_its_first_layer(
@@ -87,7 +85,6 @@ proof fn each_target_is_seen_in_its_first_layer(
         and not is_left(part.targets.graphs[at], origin, kept, depth - 1)
     }
   } by {
-    prove graph_set.has_no_repeats(part.targets.graphs)
     prove not holds(before[index].targets.graphs, part.targets.graphs[at])
   }
 
@@ -98,11 +95,7 @@ proof fn each_target_is_seen_in_its_first_layer(
   } by {
     target = graph.masked(among(kept))
     index = part_of(target)
-    prove after[index].has_added(before[index], index, origin, kept, depth)
-    if origin.is_near(graph, depth - 1) {
-      prove is_left(target, origin, kept, depth - 1)
-      prove holds(before[index].targets.graphs, target)
-    }
+    if origin.is_near(graph, depth - 1) { prove holds(before[index].targets.graphs, target) }
   }
 }
 

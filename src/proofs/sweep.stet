@@ -50,7 +50,6 @@ proof fn the_highest_partner_unblocks(graph: Links, dot: Dot, helpers: Dots, par
   claim if partners == 0 { has_no_partner(graph, dot, helpers) }
 
   common_dots(neighbors(graph, dot), helpers, partner)
-  prove if partners != 0 { is_partner(graph, dot, helpers, partner) }
 }
 
 proof fn common_dots(a: Dots, b: Dots, highest: Dot) {
@@ -67,12 +66,7 @@ proof fn a_turn_misses_nothing(from: Batch, to: Batch, dots: Dots, dot: Dot, hel
   claim every target: Network {
     if to.misses(helpers, target) { from.misses(dots, target) }
   } by {
-    prove every graph: Links {
-      if to.has(to.size, graph) { never_leaves(graph, helpers, target) }
-    }
-
     prove every at in 0..from.size { never_leaves(from.graph(at), dots, target) } by {
-      prove to.has_turned(to.size, from.graph(at), dot, helpers)
       splitting.three_graphs_cover_a_dot(from.graph(at), dots, dot, helpers, target)
     }
   }
@@ -121,7 +115,6 @@ proof fn a_tap_passes_neighbors_on(graph: Links, pair: Dots, a: Dot, b: Dot) {
   claim neighbors(tap(graph, a), a) == neighbors(graph, a)
   claim neighbors(tap(graph, a), b) == neighbors(graph, b) ^ (neighbors(graph, a) & passed_on)
 
-  links.links_go_both_ways(graph)
   prove every dot in 0..16 {
     has(passed_on, dot) == (is_linked(graph, a, b) and dot != a and dot != b)
   }
@@ -149,14 +142,11 @@ proof fn alternating_taps_cover_a_pair(graph: Links, pair: Dots, a: Dot, b: Dot,
     after_b = tap(graph, b)
     after_ba = tap(after_b, a)
     prove alternated(graph, a, b, 0) == graph
-    prove alternated(graph, a, b, 1) == after_a
     prove alternated(graph, a, b, 2) == tap(after_a, b)
-    prove alternated(graph, a, b, 3) == tap(tap(after_a, b), a)
     links.tapping_twice_restores_the_word(after_b, a)
     if is_linked(graph, a, b) {
       splitting.linked_taps_pivot(graph, a, b)
       links.tapping_twice_restores_the_word(after_ba, b)
-      prove alternated(graph, a, b, 4) == after_ba
       prove alternated(graph, a, b, 5) == after_b
       two_graphs_cover_one_dot(after_ba, b, target)
     } else {
@@ -167,7 +157,6 @@ proof fn alternating_taps_cover_a_pair(graph: Links, pair: Dots, a: Dot, b: Dot,
     two_graphs_cover_one_dot(after_a, b, target)
     prove is_split(pair, a, links.only(b)) by bits
     prove every dot in 0..16 { has(links.only(b), dot) == (dot == b) } by bits
-    prove is_partner(graph, a, links.only(b), b) == is_linked(graph, a, b)
     splitting.three_graphs_cover_a_dot(graph, pair, a, links.only(b), target)
   }
 }
@@ -176,8 +165,5 @@ proof fn two_graphs_cover_one_dot(graph: Links, dot: Dot, target: Network) {
   require not leaves(graph, target), not leaves(tap(graph, dot), target)
   claim never_leaves(graph, links.only(dot), target)
 
-  splitting.no_taps_leave_the_graph(graph, 0, target)
-  splitting.no_taps_leave_the_graph(tap(graph, dot), 0, target)
-  prove is_split(links.only(dot), dot, 0) by bits
   splitting.three_graphs_cover_a_dot(graph, links.only(dot), dot, 0, target)
 }
