@@ -139,6 +139,8 @@ fn GraphSet.grow(edit self, graph_count: Size) {
   var size = @slots.size
   while 4 * graph_count > 3 * size { size *= 2 }
 
+  // This step and those in the loop keep the proof's search short.
+  prove @graphs.size < size
   var larger = List.filled(size, empty)
   for position, graph in @graphs {
     invariant larger.size == size and is_table_of(larger, @graphs, position)
@@ -150,6 +152,10 @@ fn GraphSet.grow(edit self, graph_count: Size) {
     prove larger[at] == empty
     proof a_filled_slot_hides_no_other(larger, @graphs, position, at)
     larger[at] = slot_for(position, hashed)
+    prove larger.count(slot => slot == empty) == size - position - 1
+    prove every slot in larger { is_in_range(slot, position + 1) }
+    prove is_found(larger, position, hashed)
+    prove every earlier in 0..position { is_found(larger, earlier, hash(@graphs[earlier])) }
   }
 
   @slots = larger
@@ -250,7 +256,10 @@ spec fn is_slot_of(slot: u32, graphs: [Links], graph: Links, hashed: u64) -> Boo
 }
 
 proof fn a_filled_slot_hides_no_other(slots: [u32], graphs: [Links], count: Size, at: Size) {
-  require is_table_of(slots, graphs, count), at < slots.size, slots[at] == empty
+  require slots.size <= 1 << 48,
+    is_table_of(slots, graphs, count),
+    at < slots.size,
+    slots[at] == empty
   claim every slot: u32 {
     if slot != empty {
       every position in 0..count {

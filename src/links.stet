@@ -51,9 +51,9 @@ pub proof fn unlinked_taps_commute(links: Links, a: Dot, b: Dot) {
   require not is_linked(links, a, b)
   claim tap(tap(links, a), b) == tap(tap(links, b), a)
 
-  // Neither tap changes the other dot's neighbors, so the same two masks are applied.
-  prove neighbors(tap(links, a), b) == neighbors(links, b) by bits
-  prove neighbors(tap(links, b), a) == neighbors(links, a) by bits
+  // Neither tap changes the other dot's neighbors, so the same links are toggled.
+  links_go_both_ways(links)
+  links_decide_the_word(tap(tap(links, a), b), tap(tap(links, b), a))
 }
 
 pub inline fn neighbors(links: Links, dot: Dot) -> Dots {
