@@ -78,20 +78,53 @@ Setting a puzzle lists the whole family, for up to 4 s and 600 MB, if it removes
 more than eight dots, and sometimes if it removes nearly that many.
 
 ## What's proved, checked and tested
+The proofs cover every answer that a command works out. They don't show that it finishes without a
+panic. The claims are on `solve`, `advise` and `choose`, in the terms of src/puzzle.stet and
+src/reach.stet, and the longer arguments are in src/proofs/ and src/splitting.stet.
+
 **Proved, for every network:**
 - A tap toggles every link among the dot's neighbors, and no other. A removal takes away just that
   dot and its links.
 - Tapping the same dot twice restores the network exactly.
 - No dot links to itself, or to a dot that isn't in the network.
-- The solver's moves never remove a dot that the target keeps.
-- A listing only gives up once the newest layer from the start is empty. That the layers miss no
-  graph is only tested. A large family is exhausted by a sweep instead, which is only tested.
+- A solution or a hint never removes a dot that the target keeps.
+- If a target is called unreachable, no taps and removals in any order can make it. A listing's
+  layers miss no graph, and it only gives up at an empty one. A sweep only finds no target if no
+  reachable graph has it.
+- `hint` only reports a dead end if no moves can finish the puzzle. The move that it names is a
+  removal, and no moves could finish it just after that one either.
+- `hint` refuses a play just if it has a move on a dot that's gone, or removes one that's kept.
+- A new puzzle has the start and the kept dots that it was given.
 
-**Checked on every call:** the solver replays its moves, and panics unless they give the target.
-It also panics if a sweep meets a target for which no setting was found.
+**Proved, if the answer came from a listing.** It always does with up to 8 dots. With more, it does
+for a short puzzle or a very symmetric network, and most others are flooded.
+- No solution has fewer moves than the one that's found, with taps and removals in any order. The
+  same goes for the way to finish that a hint is taken from.
+- A new puzzle can be solved with the taps that it says, and not with fewer. That's the number that
+  was asked for, if any.
 
-**Only tested:** that solutions are shortest, that an unreachable target really is, that hints are
-right and that a new puzzle takes the taps that it says. These are compared with a plain search on up
-to 8 dots. Sweeps, floods and replays are compared with a listing on up to 11, tie for tie.
-test/largest.sh runs each command on 16, and test/open_day.sh checks that 48 answers on 16 are still
-what a listing printed. Reading puzzles and printing moves are only tested too.
+**Checked on every call,** with a panic if it's false:
+- A solution's moves give the target, and so do those that a hint is taken from.
+- If matching says that a target is in reach, taps to its first setting really leave it. With the
+  proofs, that shows that a puzzle could still be solved just before the move that a dead end names.
+- A sweep doesn't meet a target for which matching found no setting.
+
+**Only tested:**
+- That a flooded solution or hint is shortest, and that a flooded puzzle takes the taps that it
+  says. Of the code that this rests on, it's only proved how a tap turns the dials, and that it keeps
+  a match's pairing. That the dials determine the graph isn't, and nor are matching's search, the
+  twins, the chart, the flood or the replay.
+- That `set` finds the hardest puzzle, and only refuses when there's none to set.
+- How many networks a refusal says were tried, how ties are broken, and which puzzle a seed sets.
+- Reading puzzles and moves, and printing the answers.
+
+| Test | Dots | Compared with |
+|-|-|-|
+| Solving, hints and setting | up to 8 | a plain search, a link at a time |
+| Sweeps, floods and replays | up to 11 | a listing, tie for tie |
+| test/large_networks.stet | 12 to 16 | a listing, for solutions, hints, new puzzles' taps and each layer's size |
+| test/open_day.sh | 16 | 96 answers that were printed when every search was a listing |
+| test/largest.sh | 16 | a family's size and depth, from a search in C |
+
+The networks of 12 to 16 dots are dense or sparse, with lone dots or in pieces. The slowest are left
+to slow/large_networks.sh, which takes about four minutes, so run that after a change to the search.

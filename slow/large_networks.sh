@@ -1,5 +1,5 @@
 #!/bin/sh
-# Runs more rounds of test/large_networks.stet, at about a minute and a half each. Run it from the
+# Runs more rounds of test/large_networks.stet, at about a minute each. Run it from the
 # project's top after any change to the search, with the first and last round if you want others.
 set -eu
 
