@@ -1,4 +1,5 @@
 import ./matching
+import ./notation
 import ./plain
 
 type KeptCount = Int where 1 <= it <= 6
@@ -66,6 +67,24 @@ test "flooding sets the same puzzle as listing" (
   // Only a family with a great many twins is declined.
   expect by_flooding(request, seeds) == expected
     or Twins.find(start, kept, max_matches(start)) is none
+}
+
+// A plain search finds targets that take 2, 3, 4 and 6 taps here, but none that takes 1 or 5.
+// `choose` would list a family with so many twins, so this lifts the limit on them.
+test "a flood goes on past a layer that has no new target" {
+  (names, start) = notation.read_start("A-B-C-D-E-F-G-H-I-A")
+  kept = names.read_dots("A B E")
+  twins = Twins.find(start, kept, Int.max_value()) else panic("there's no limit")
+  map = Chart(start)
+  var flooded = Flood(map, matching.settings(start, start))
+
+  wanted: TapCount? = each(none, 1, 2, 5, 6)
+  request = Request { start, kept, wanted, seed: 1, batch_size: default_batch_size }
+  if wanted is some(taps) and taps is 1 | 5 {
+    expect last_candidates(request, twins, map, edit flooded) fails NoPuzzle.wrong_length(taps, 6)
+  } else {
+    expect last_candidates(request, twins, map, edit flooded)?.depth == (wanted else 6)
+  }
 }
 
 test "a pick draws twice" (seed: u64, sizes: List<u16>, count: u32) {
