@@ -29,5 +29,8 @@ expect_text out 'all 132 networks'
 expect_exit 2 "$PROGRAM" solve missing
 expect_text err 'no such file or folder'
 
+expect_exit 3 sh -c '"$0" solve relay > /dev/full' "$PROGRAM"
+expect_text err 'the output is incomplete'
+
 expect_exit 0 "$PROGRAM" --help
 expect_text out usage
