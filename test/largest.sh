@@ -1,6 +1,6 @@
 #!/bin/sh
-# Runs each command of the built program, $PROGRAM, on a network of 16 dots with a huge family.
-# The family's size and depth were worked out separately, by a plain search in C.
+# Runs each command of the built program, $PROGRAM, on networks of 16 dots with huge families.
+# The first family's size and depth were worked out separately, by a plain search in C.
 set -eu
 
 ring=A-B-C-D-E-F-G-H-I-J-K-L-M-N-O-P-A
@@ -36,3 +36,12 @@ done
 
 "$PROGRAM" hint measured "$moves" > out
 expect_text out 'Solved!'
+
+# This is the costliest kind of tie: choosing among the hardest targets replays most of the family.
+# The checksum is of what was printed when every search was a listing.
+late_tie='A-B A-I A-L A-N A-O B-C B-D B-F B-J C-G C-L C-P D-I E-F E-H E-J E-K E-M F-G F-N F-O G-J
+G-K G-M H-I H-L H-N I-J I-K J-L K-L K-N K-O M-P'
+"$PROGRAM" set "$late_tie" --seed 1 > hardest
+"$PROGRAM" solve hardest > out
+cat hardest out | cksum > sum
+expect_text sum '2375676127 '
