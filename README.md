@@ -46,7 +46,7 @@ sets the hardest that there is, and without `--seed`, it picks a new seed each t
     target: B-C B-E B-F C-E E-F
 
 The exit code is 0 for an answer, 1 for an unreachable target or a dead end, 2 for bad input or a
-puzzle that can't be set, and 3 if the output couldn't be written.
+puzzle that can't be set, and 3 if the output couldn't be written. A closed pipe ends it with 141.
 
 ## How it works
 A graph is one 128-bit word, and a tap XORs it with a mask (src/links.stet). Every command begins
@@ -65,17 +65,20 @@ Once the layers are large, the same answer is found without listing them:
 4. A **replay** then taps just enough words to break ties as the listing would (src/replay.stet).
    src/flooding.stet solves a puzzle with these, and src/setter.stet sets one.
 
-| On four cores with AVX-512, for 16 dots and 10 to 18 million graphs | Time | Memory |
+| On four cores with AVX-512, for 16 dots and 10 to 18 million graphs | Usual time | Memory |
 |-|-:|-:|
 | Setting the hardest puzzle, with up to four removals | 50 to 85 ms | 65 MB |
 | Solving it | 40 to 75 ms | 65 MB |
-| A hint after a few taps | usually 30 to 75 ms | about 50 MB |
+| A hint after a few taps | 30 to 75 ms | about 50 MB |
 | Finding a dead end, or that a target is unreachable | 10 to 25 ms | 3 MB |
 
-test/open_day.sh runs that load. A tie that's decided late in a layer takes longer: one hint took
-0.4 s and 210 MB, and setting with `--taps 10` can take as long.
-Setting a puzzle lists the whole family, for up to 4 s and 600 MB, if it removes
-more than eight dots, and sometimes if it removes nearly that many.
+test/open_day.sh runs that load. Some puzzles cost far more, so allow 1 GB of memory:
+- A tie that's decided late in a layer can replay most of the family, for up to 4 s and 950 MB. Of
+  300 random networks, about one in ten took a second or more to set its hardest puzzle, and one in
+  thirty to solve it. A hint can do the same, but seldom does.
+- Setting with `--taps` from 9 to 14 usually takes 0.3 s and 160 MB, and can take 1 s and 400 MB.
+- Setting lists the whole family, for up to 4 s and 650 MB, if it removes more than eight dots, and
+  sometimes if it removes nearly that many.
 
 ## What's proved, checked and tested
 The proofs cover every answer that a command works out. They don't show that it finishes without a
