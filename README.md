@@ -81,8 +81,10 @@ test/open_day.sh runs that load. Some puzzles cost far more, so allow 1 GB of me
   sometimes if it removes nearly that many.
 
 ## What's proved, checked and tested
-The proofs cover every answer that a command works out. They don't show that it finishes without a
-panic. The claims are on `solve`, `advise` and `choose`, in the terms of src/puzzle.stet and
+With more than 8 dots, rely on tests and not on proofs for "shortest" and "takes this many taps".
+No proof covers reading or printing, or shows that a command finishes without a panic.
+
+The claims are on `solve`, `advise` and `choose`, in the terms of src/puzzle.stet and
 src/reach.stet, and the longer arguments are in src/proofs/ and src/splitting.stet.
 
 **Proved, for every network:**
@@ -97,14 +99,14 @@ src/reach.stet, and the longer arguments are in src/proofs/ and src/splitting.st
 - `hint` only reports a dead end if no moves can finish the puzzle. The move that it names is a
   removal, and no moves could finish it just after that one either.
 - `hint` refuses a play just if it has a move on a dot that's gone, or removes one that's kept.
-- A new puzzle has the start and the kept dots that it was given.
+- A new puzzle has the start and the kept dots that it was given. If a number of taps was asked for,
+  that's the number that it says.
 
-**Proved, if the answer came from a listing.** It always does with up to 8 dots. With more, it does
-for a short puzzle or a very symmetric network, and most others are flooded.
+**Proved, with up to 8 dots.** With more, it's only proved for an answer that came from a listing.
+Most hard puzzles are flooded instead, and the output doesn't say which way was used.
 - No solution has fewer moves than the one that's found, with taps and removals in any order. The
   same goes for the way to finish that a hint is taken from.
-- A new puzzle can be solved with the taps that it says, and not with fewer. That's the number that
-  was asked for, if any.
+- A new puzzle can be solved with the taps that it says, and not with fewer.
 
 **Checked on every call,** with a panic if it's false:
 - A solution's moves give the target, and so do those that a hint is taken from.
@@ -127,7 +129,7 @@ for a short puzzle or a very symmetric network, and most others are flooded.
 | Sweeps, floods and replays | up to 11 | a listing, tie for tie |
 | test/large_networks.stet | 12 to 16 | a listing, for solutions, hints, new puzzles' taps and each layer's size |
 | test/open_day.sh | 16 | 96 answers that were printed when every search was a listing |
-| test/largest.sh | 16 | a family's size and depth, from a search in C |
+| test/largest.sh | 16 | a family's size and depth, from a search in C, and a listing's choice in a late tie |
 
 The networks of 12 to 16 dots are dense or sparse, with lone dots or in pieces. The slowest are left
 to slow/large_networks.sh, which takes about four minutes, so run that after a change to the search.
