@@ -14,6 +14,13 @@
   by masks and shifts on those bits. That's taken to be the compact form that the spec asks for.
 - **Do names matter?** They do here: the target A-B-C isn't met by A-C-B, since each dot stands for
   a particular quantum bit.
+- **When are two names the same?** Only if they have the same characters, so the micro sign µ and the
+  Greek μ are two dots that look alike. A combining mark isn't taken as a letter, so राम is refused,
+  and so is Zoë if its dots are a separate character. The alternative is to allow marks and normalize
+  names, which could reorder some networks' dots and so change what their seeds set.
+- **Is a seed's puzzle worth 1 GB?** A seed sets the same puzzle in every version, and ties are broken
+  as a listing would. That's what makes the costliest puzzles take seconds and nearly 1 GB, though the
+  spec asks for compactness. Another way to break ties would avoid it, but would change those answers.
 - **What's a move?** A tap and a removal count as one move each. Removing a dot takes its links away
   and changes no others, as a measurement in the Z basis does.
 
