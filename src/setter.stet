@@ -9,18 +9,15 @@ import ./chart { Chart }
 import ./dials { Dials, State }
 import ./family { Family, default_batch_size, shard_count, shard_of }
 import ./flood { Flood }
-import ./graph_set { GraphSet, holds }
+import ./graph_set { GraphSet }
 import ./links { Dots, Links, among }
 import ./listing
 import ./network { Network }
 import ./puzzle as puzzles { Puzzle }
 import ./reach { Origin }
 import ./replay { BatchSize, Replay }
+import ./targets as all_targets { Targets, is_first_left, part_bits, part_of }
 import ./twins { Twins }
-
-// The targets are divided among several sets by their hash, so that threads can fill them.
-const part_bits = 3
-const targets_at_once = 4096
 
 // A layer as near as this is often quicker to list than to flood.
 const near_taps = 7
@@ -39,9 +36,6 @@ pub type NoPuzzle = taps_change_nothing | wrong_length(wanted: TapCount, most: T
 
 data Request { start: Network, kept: Dots, wanted: TapCount?, seed: u64, batch_size: BatchSize }
   where kept & ~start.dots == 0
-
-// The targets that have been seen, of which those from `first_new` on came from the last layer.
-type Part { targets: GraphSet, first_new: Size }
 
 // Picks at random among the targets on the kept dots that take exactly `wanted` taps, or if that's
 // none, among those that take the most.
@@ -83,32 +77,21 @@ fn by_listing(request: Request, limit: Int) -> Rated? {
 
   var rng = random.new(request.seed), hardest: Rated? = none
   var family = Family(request.start.dots, [request.start.links])
-  var parts = List.filled_by(1 << part_bits, _ => Part { targets: GraphSet(), first_new: 0 })
-  spec origin = family.origin
-  proof no_target_is_nearer_than_a_seed(parts, origin, request.kept)
+  var seen = Targets(request.kept)
   while not family.is_exhausted() {
-    // The parts have every target that takes fewer taps, so one that's new takes just this many.
-    invariant have_seen(parts, origin, request.kept, family.depth - 1)
+    // It has seen every target that takes fewer taps, so one that's new takes just this many.
+    invariant seen.kept == request.kept and seen.has_seen(family.origin, family.depth - 1)
     invariant if hardest is some(rated) { request.has_dots_of(rated) and rated.is_right() }
 
-    // Many graphs can leave the same target, and the first layer that has one is its difficulty.
-    spec before = parts
-    parts.parallel_each((index, edit part) => {
-      invariant every later in index..parts.size { identical(parts[later], before[later]) }
-
-      part.add_frontier(index, family, request.kept)
-    })
-
-    proof each_target_is_seen_in_its_first_layer(before, parts, origin, request.kept, family.depth)
-    if family.depth > 0 and pick_new(parts, edit rng) is some(target) {
+    seen.add_frontier(family)
+    if family.depth > 0 and seen.pick_new(edit rng) is some(target) {
       proof a_new_target_takes_that_many_taps(request, target, family.depth)
       hardest = request.rated(target, family.depth)
       if request.wanted == family.depth { return hardest }
     }
 
     // With few dots kept, every possible target may have turned up already.
-    seen = parts.sum(part => part.targets.graphs.size)
-    if seen.bit_width() > among(request.kept).count() { break }
+    if seen.size().bit_width() > among(request.kept).count() { break }
 
     if family.frontier_size() > limit { return none }
     family.advance(request.batch_size)
@@ -117,65 +100,6 @@ fn by_listing(request: Request, limit: Int) -> Rated? {
   rated = hardest else fail NoPuzzle.taps_change_nothing
   if request.wanted is some(taps) { fail NoPuzzle.wrong_length(taps, rated.taps) }
   rated
-}
-
-fn Part.add_frontier(edit self, index: Int, family: Family, kept: Dots) {
-  claim @has_added(old self, index, family.origin, kept, family.depth)
-
-  @first_new = @targets.graphs.size
-
-  var batch = List<Links>()
-  kept_links = among(kept)
-  for shard in 0..shard_count {
-    invariant @is_adding(old self, batch, index, family.origin, kept, family.depth)
-    invariant every graph: Links {
-      if family.origin.is_in_layer(graph, family.depth) and shard_of(graph) < shard {
-        @covers(batch, index, graph.masked(kept_links))
-      }
-    }
-
-    graphs = family.frontier_in(shard)
-    for at, graph in graphs {
-      invariant @is_adding(old self, batch, index, family.origin, kept, family.depth)
-      invariant every other: Links {
-        if family.origin.is_in_layer(other, family.depth) and shard_of(other) < shard {
-          @covers(batch, index, other.masked(kept_links))
-        }
-      }
-
-      invariant every done in 0..at {
-        @covers(batch, index, graphs[done].untagged().masked(kept_links))
-      }
-
-      target = graph.untagged().masked(kept_links)
-      if part_of(target) == index { batch.push(target) }
-      if batch.size == targets_at_once {
-        @targets.add_all(batch)
-        batch.clear()
-      }
-    }
-  }
-
-  @targets.add_all(batch)
-}
-
-fn Part.new_targets(self) -> [Links] { @targets.graphs[@first_new..] }
-
-fn pick_new(parts: [Part], edit rng: random.Rng) -> Links? {
-  claim if result is some(target) {
-    any part in parts {
-      any at in part.first_new..part.targets.graphs.size { part.targets.graphs[at] == target }
-    }
-  }
-
-  index = try rng.weighted(parts.map(part => F64(part.new_targets().size)))
-  rng.choice(parts[index].new_targets())
-}
-
-inline fn part_of(target: Links) -> Int {
-  claim 0 <= result < 1 << part_bits
-
-  Int(graph_set.hash(target) >> (64 - part_bits))
 }
 
 // A layer that has new targets, the generator as a listing would have it there, and if they've been
