@@ -51,6 +51,13 @@ pub fn Targets.add_frontier(edit self, family: Family) {
   proof each_target_is_seen_in_its_first_layer(before, parts, family.origin, kept, family.depth)
 }
 
+// Returns the targets that the last layer added.
+pub fn Targets.new_targets(self) -> List<Links> {
+  var all = List<Links>()
+  for part in @parts { all.extend(part.new_targets()) }
+  all
+}
+
 // Picks one of the targets that the last layer added.
 pub fn Targets.pick_new(self, edit rng: random.Rng) -> Links? {
   claim if result is some(target) { @is_new(target) }

@@ -1,0 +1,77 @@
+import ./notation
+import ./plain { Graph }
+
+// The ticket's rule, on a plain search. Returns the taps that each fit target takes.
+fn fit_targets(request: Request) -> Map<Graph, Int> {
+  start = plain.unpacked(request.start)
+  removed = start.dots & ~request.kept
+  var fit = Map<Graph, Int>()
+  for graph, moves in plain.distances([start], removable: removed) {
+    taps = moves - removed.count_ones()
+    var is_fit = graph.dots == request.kept and request.taps.low <= taps <= request.taps.high
+    for dot in 0..16 {
+      if graph.has_dot(dot) and start.rows[dot] != 0 and graph.rows[dot] == 0 { is_fit = false }
+    }
+
+    if is_fit { fit[graph] = taps }
+  }
+
+  fit
+}
+
+// Goes round the tap counts until it has taken this many, and returns them in rising order.
+fn dealt(take unused: List<Int>, count: Int) -> List<Int> {
+  var taken = List<Int>()
+  while taken.size < count {
+    for taps in 1..20 {
+      if taken.size < count and unused.find(taps) is some(at) { taken.push(unused.remove(at)) }
+    }
+  }
+
+  taken.sorted()
+}
+
+type DotCount = Int where 1 <= it <= 6
+type FewTaps = Int where 1 <= it <= 7
+
+test "a pack is what going round a plain search's tap counts gives" (
+  seed: u32,
+  kept_count: DotCount,
+  count: CardCount,
+  ends: (FewTaps, FewTaps)?,
+) {
+  var rng = random.new(seed)
+  start = plain.random_network(edit rng, plain.random_dots(edit rng, 6))
+  kept = plain.random_dots(edit rng, kept_count, pool: start.dots)
+  taps = if ends is some((a, b)) { TapRange { low: min(a, b), high: max(a, b) } } else { any_taps }
+  asked = Request { start, kept, count, taps, seed }
+  fit = fit_targets(asked)
+
+  // Beside the size that was drawn, this tries one that a first round may fill, and the sizes on
+  // each side of a refusal.
+  for size in [count, 3, fit.size, fit.size + 1].filter_map(size => CardCount.of(size)) {
+    request = Request { ..asked, count: size }
+    if fit.size < size {
+      expect choose(request) fails TooFew { fit: found } and found.size == fit.size
+      continue
+    }
+
+    cards = choose(request)
+    expect cards.map(card => Int(card.taps)) == dealt(fit.values(), size)
+    expect Set.of(cards.map(card => card.puzzle.target.links)).size == size
+    for card in cards {
+      expect card.puzzle.start == start and fit.get(plain.unpacked(card.puzzle.target)) == card.taps
+    }
+  }
+}
+
+test "different seeds reach every fit target" {
+  (_, start) = notation.read_start("A-B-C-D")
+  var reached = Set<Links>()
+  for seed in 0..40 {
+    cards = choose(Request { start, kept: start.dots, count: 4, taps: any_taps, seed: u64(seed) })
+    reached.extend(cards.map(card => card.puzzle.target.links))
+  }
+
+  expect reached.size == 10
+}
