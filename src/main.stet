@@ -1,10 +1,14 @@
-// The rewire command. This is the only module that reads or prints anything.
+// The rewire command. This is the only module that reads, saves or prints anything.
 import cli
 import cores
+import file_trees
 import io
 import system
 import ./hint
+import ./links { Dots }
+import ./network { Network }
 import ./notation { Names }
+import ./pack
 import ./puzzle { Puzzle }
 import ./report
 import ./search
@@ -22,6 +26,8 @@ type Command =
   | hint(file: cli.FileOrDash, moves: List<Text>)
   // make a puzzle from a starting network, such as A-B-C-D-A
   | set(start: Text, SetOptions)
+  // make a folder of puzzle cards to print, and their answers
+  | pack(start: Text, PackOptions)
 
 data SetOptions {
   taps: setter.TapCount?,  // how many taps it should take (default: as many as possible)
@@ -29,8 +35,20 @@ data SetOptions {
   seed: u64?,              // set the same puzzle as an earlier run
 }
 
+data PackOptions {
+  cards: pack.CardCount,  // how many cards to make
+  out: cli.File,          // the folder to create
+  taps: pack.TapRange?,   // how many taps a card may take, such as 3 or 2-5 (default: any number)
+  remove: List<Text>,     // dots that have to be removed, such as B,C
+  seed: u64?,             // make the same pack as an earlier run
+}
+
 Command is cli.Cli
 SetOptions is cli.Cli { remove as "--remove DOTS" }
+
+PackOptions is cli.Cli {
+  out as "--out FOLDER", taps as "--taps LOW-HIGH", remove as "--remove DOTS"
+}
 
 // A seed that's chosen for the user is short enough to copy by hand.
 const fresh_seeds = 1_000_000
@@ -39,6 +57,7 @@ const fresh_seeds = 1_000_000
 data Answer { text: Text, is_positive: Bool }
 
 data BadInput { message: Text }
+data NotSaved { message: Text }
 
 fn read_puzzle(file: cli.FileOrDash) -> (Names, Puzzle) {
   contents = io.reader_or_stdin(file.path()).read_all() catch e { fail BadInput { message: "{e}" } }
@@ -62,19 +81,70 @@ fn give_hint(file: cli.FileOrDash, words: [Text]) -> Answer {
   Answer { text: report.advice(names, given, played, advice), is_positive: advice is :go_on(_) }
 }
 
-fn set(start_text: Str, options: SetOptions) -> Answer {
-  (names, start) = notation.read_start(start_text) catch mistake { fail misread(mistake) }
-  removed = names.read_dots(options.remove.join(" ")) catch mistake { fail misread(mistake) }
+// Returns the start, and the dots that its targets keep.
+fn read_start(text: Str, remove: [Text]) -> (Names, Network, Dots) {
+  (names, start) = notation.read_start(text) catch mistake { fail misread(mistake) }
+  removed = names.read_dots(remove.join(" ")) catch mistake { fail misread(mistake) }
   if removed == start.dots {
     fail BadInput { message: "the target has to keep at least one dot" }
   }
 
+  (names, start, start.dots & ~removed)
+}
+
+fn set(start_text: Str, options: SetOptions) -> Answer {
+  (names, start, kept) = read_start(start_text, options.remove)
   seed = options.seed else u64(Random.below(fresh_seeds))
-  rated = setter.choose(start, start.dots & ~removed, options.taps, seed) catch reason {
+  rated = setter.choose(start, kept, options.taps, seed) catch reason {
     fail BadInput { message: report.no_puzzle(reason) }
   }
 
   Answer { text: report.new_puzzle(names, rated, seed), is_positive: true }
+}
+
+fn make_pack(start_text: Str, options: PackOptions) -> Answer {
+  (names, start, kept) = read_start(start_text, options.remove)
+  refuse_if_taken(options.out)
+
+  seed = options.seed else u64(Random.below(fresh_seeds))
+  taps = options.taps else pack.any_taps
+  cards = pack.choose(pack.Request { start, kept, count: options.cards, taps, seed }) catch few {
+    fail BadInput { message: report.no_pack(few.fit.size, options.cards) }
+  }
+
+  var files = Map<Text, Text>()
+  for index, card in cards {
+    files["card-{index + 1}.txt"] = report.card_file(names, index + 1, card, seed)
+  }
+
+  save_folder(options.out, files)
+  Answer { text: report.new_pack(cards, seed), is_positive: true }
+}
+
+// This only saves waiting for a search. It's `save_folder` that never replaces anything.
+fn refuse_if_taken(folder: cli.File) {
+  // If the name can't even be looked up, saving will fail and say why.
+  found = io.stat_no_follow(folder.path()) catch _ { return }
+  if found is not none { fail taken(folder) }
+}
+
+// The folder appears whole or not at all.
+fn save_folder(folder: cli.File, files: Map<Text, Text>) {
+  options = system.TreeOptions { max_total_bytes: Size.largest(), mode: 0o666 }
+  file_trees.save_tree_with(folder.path(), options, (edit tree) => {
+    for name, text in files { tree.add_file(name, add => add(text)) }
+  }) catch e {
+    if e.code == "exists" { fail taken(folder) }
+    if e.code == "busy" {
+      fail BadInput { message: "\"{folder.text()}\" is being made by another run" }
+    }
+
+    fail NotSaved { message: "can't write the pack to \"{folder.text()}\": {e}" }
+  }
+}
+
+fn taken(folder: cli.File) -> BadInput {
+  BadInput { message: "\"{folder.text()}\" already exists" }
 }
 
 fn misread(mistake: notation.Mistake) -> BadInput { BadInput { message: mistake.message() } }
@@ -84,6 +154,7 @@ fn run(command: Command) -> Answer {
     :solve(file) => solve(file)
     :hint(file, moves) => give_hint(file, moves)
     :set(start, options) => set(start, options)
+    :pack(start, options) => make_pack(start, options)
   }
 }
 
@@ -92,8 +163,11 @@ fn main() -> u8 {
   cores.use_huge_pages()
 
   command = cli.read<Command>("rewire") catch e { return cli.report(e) }
-  answer = run(command) catch bad {
-    return io.report(2, "rewire: {system.unquoted_line(bad.message)}")
+  answer = run(command) catch e {
+    return match e {
+      BadInput(bad) => io.report(2, "rewire: {system.unquoted_line(bad.message)}")
+      NotSaved(lost) => io.report(3, "rewire: {system.unquoted_line(lost.message)}")
+    }
   }
 
   io.with_stdout(add => add(answer.text)) catch e {

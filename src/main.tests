@@ -1,5 +1,5 @@
 // These tests run the real main on a simulated machine.
-import server/scenarios { CommandResult, run_command, start_command, write_file }
+import server/scenarios { CommandResult, read_file, run_command, start_command, write_file }
 
 fn with_tool(scene: fn()) {
   scenarios.run(main, autostart: false, files: [("relay", "start: A-B-C-D\ntarget: A-D\n")], scene)
@@ -143,6 +143,120 @@ test "set says why there's no such puzzle" with scenarios {
     expect run_command("set A-B --remove C") == refusal("the start has no dot named \"C\"")
     expect run_command("set A-A") == refusal("A can't link to itself")
     expect run_command("set A-B-C --taps 0").exit_code == 2
+  })
+}
+
+// What `pack` prints for cards that take these many taps.
+fn pack_of(taps: [Int], removals: Str, seed: Int) -> CommandResult {
+  var stdout = ""
+  for index, count in taps {
+    stdout.add("Card {index + 1} takes {count.with_noun("tap", "taps")}{removals}.\n")
+  }
+
+  CommandResult { stdout: stdout + "The pack was set with --seed {seed}.\n" }
+}
+
+fn file_names() -> List<Text> {
+  var names = List<Text>()
+  scenarios.main_host().edit_disk(disk => { names = disk.files.keys().sorted() })
+  names
+}
+
+test "pack writes cards that solve and hint can read, and never replaces a folder" with scenarios {
+  solution = """
+    start:  A-B B-C C-D
+    target: A-B A-D C-D
+
+    A shortest solution takes 4 taps:
+    1.  tap C  links B-D
+    2.  tap B  links A-C A-D and unlinks C-D
+    3.  tap A  links C-D and unlinks B-C B-D
+    4.  tap D  unlinks A-C
+
+    """
+
+  with_tool(() => {
+    expect run_command("pack A-B-C-D --cards 9 --out day --seed 1")
+      == pack_of([1, 1, 2, 2, 2, 3, 3, 3, 4], "", 1)
+    expect run_command("pack A-B-C-D-E-A --cards 9 --out day --seed 2")
+      == refusal("\"day\" already exists")
+    expect run_command("pack A-B-C --cards 1 --out relay") == refusal("\"relay\" already exists")
+    expect run_command("solve day/card-9.txt") == CommandResult { stdout: solution }
+    expect run_command("hint day/card-9.txt tap C").stdout.contains("finish with 3 taps.")
+  })
+}
+
+test "pack takes a range of taps, and dots to remove" with scenarios {
+  with_tool(() => {
+    expect run_command("pack A-B-C-D-E-F-A --cards 4 --out a --taps 4-9 --remove A,D --seed 7")
+      == pack_of([4, 4, 4, 5], " and 2 removals", 7)
+    expect run_command("pack A-B-C-D-E-F --cards 4 --out b --taps 1-3 --remove C,D --seed 3")
+      == pack_of([2, 3, 3, 3], " and 2 removals", 3)
+    expect run_command("pack 'A-B-C Z' --cards 2 --out c --taps 2 --seed 5")
+      == pack_of([2, 2], "", 5)
+  })
+}
+
+test "the seed that pack prints makes the same files again" with scenarios {
+  with_tool(() => {
+    command = "pack A-B-C-D-E-F-A --cards 3 --remove A"
+    first = run_command("{command} --out first")
+    seed = first.stdout.trim_suffix(".\n").words().last() else panic("nothing was printed")
+    expect run_command("{command} --out again --seed {seed}") == first
+    for name in ["card-1.txt", "card-2.txt", "card-3.txt"] {
+      expect read_file("first/{name}") is some(text) and read_file("again/{name}") == text
+    }
+  })
+}
+
+test "a refused pack creates nothing" with scenarios {
+  with_tool(() => {
+    expect run_command("pack A-B-C-D --cards 11 --out day --seed 1")
+      == refusal("can't make 11 cards from only 10 fit targets")
+    expect run_command("pack B-P-D --cards 1 --out day --remove B --seed 1")
+      == refusal("can't make 1 card from only 0 fit targets")
+    expect run_command("pack A-A --cards 1 --out day") == refusal("A can't link to itself")
+    expect run_command("pack A-B --cards 1 --out day --remove A,B")
+      == refusal("the target has to keep at least one dot")
+
+    for options in ["", "--cards 0", "--cards 101"] {
+      result = run_command("pack A-B-C-D-E-F-G --out day {options}")
+      expect result.exit_code == 2 and result.stdout == "" and result.stderr.contains("--cards")
+    }
+
+    for taps in ["0", "0-2", "3-2", "1-", "-1", "1-2-3", "two"] {
+      result = run_command("pack A-B-C --cards 1 --out day --taps={taps}")
+      expect result.exit_code == 2 and result.stdout == "" and result.stderr.contains("LOW-HIGH")
+    }
+
+    expect file_names() == ["relay"]
+    expect run_command("pack A-B-C --cards 1 --out day").exit_code == 0
+  })
+}
+
+test "a pack that can't be written exits with 3, and leaves nothing" with scenarios {
+  with_tool(() => {
+    missing = "rewire: can't write the pack to \"no/day\": no such file or folder\n"
+    expect run_command("pack A-B-C --cards 1 --out no/day")
+      == CommandResult { exit_code: 3, stderr: missing }
+
+    scenarios.main_host().edit_disk(disk => { disk.free_bytes = 200 })
+    full = run_command("pack A-B-C-D --cards 9 --out day")
+    expect full.exit_code == 3 and full.stdout == "" and file_names() == ["relay"]
+  })
+}
+
+test "a pack is saved whole or not at all" with scenarios {
+  with_tool(() => scenarios.check_all_or_nothing("pack A-B-C --cards 2 --out day --seed 1"))
+}
+
+test "of two runs that make the same folder, one is refused" with scenarios {
+  with_tool(() => {
+    scenarios.check_concurrent(
+      "pack A-B-C --cards 2 --out day --seed 1",
+      "pack X-Y-Z --cards 1 --out day --seed 2",
+      busy: ["another run"],
+    )
   })
 }
 

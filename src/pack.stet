@@ -15,6 +15,21 @@ pub type CardCount = Int where 1 <= it <= 100
 // It includes both ends.
 pub data TapRange { low: TapCount, high: TapCount } where low <= high
 
+pub TapRange is Shown {
+  fn text(self) -> Text { "{@low}-{@high}" }
+}
+
+pub TapRange is FromText {
+  misfit = "must be a number of taps, or a range LOW-HIGH with 1 <= LOW <= HIGH"
+
+  fn read(text: Str) -> TapRange? {
+    (first, last) = text.cut('-')
+    low = try first.to_int()
+    high = try (last else first).to_int()
+    if 1 <= low <= high { TapRange { low, high } } else { none }
+  }
+}
+
 pub const any_taps = TapRange { low: 1, high: Int.max_value() }
 
 pub data Request { start: Network, kept: Dots, count: CardCount, taps: TapRange, seed: u64 }

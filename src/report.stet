@@ -42,9 +42,23 @@ pub fn illegal_move(names: Names, illegal: IllegalMove) -> Text {
 
 // A puzzle's file, which says how hard it is but not how to solve it.
 pub fn new_puzzle(names: Names, rated: Rated, seed: u64) -> Text {
-  removals = rated.puzzle.start.dots.count_ones() - rated.puzzle.target.dots.count_ones()
-  "# This takes {counts(rated.taps, removals)}. It was set with --seed {seed}.\n"
-    + rated.puzzle.text(names)
+  "# This takes {length(rated)}. It was set with --seed {seed}.\n" + rated.puzzle.text(names)
+}
+
+pub fn card_file(names: Names, number: Int, card: Rated, seed: u64) -> Text {
+  "# Card {number} takes {length(card)}. Its pack was set with --seed {seed}.\n"
+    + card.puzzle.text(names)
+}
+
+pub fn new_pack(cards: [Rated], seed: u64) -> Text {
+  var text = ""
+  for index, card in cards { text.add("Card {index + 1} takes {length(card)}.\n") }
+  text + "The pack was set with --seed {seed}.\n"
+}
+
+pub fn no_pack(fit: Int, wanted: Int) -> Text {
+  "can't make {wanted.with_noun("card", "cards")} from only "
+    + fit.with_noun("fit target", "fit targets")
 }
 
 pub fn no_puzzle(reason: NoPuzzle) -> Text {
@@ -64,6 +78,10 @@ fn unreachable(searched: Int) -> Text {
   }
 
   "The target is unreachable. The search tried {networks} that taps can make from the start.\n"
+}
+
+fn length(rated: Rated) -> Text {
+  counts(rated.taps, rated.puzzle.start.dots.count_ones() - rated.puzzle.target.dots.count_ones())
 }
 
 fn tally(moves: [Move]) -> Text {
