@@ -78,6 +78,8 @@ pub fn Names.dot(self, name: Str) -> Dot {
   @by_dot.find_where(known => known == name) else fail Mistake.unknown_dot(name)
 }
 
+pub fn Names.count(self) -> Size { @by_dot.size }
+
 pub fn Names.name(self, dot: Dot) -> Str { @by_dot[dot] }
 
 // Writes each link, and then each dot that has none.
