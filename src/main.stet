@@ -9,6 +9,7 @@ import ./links { Dots }
 import ./network { Network }
 import ./notation { Names }
 import ./pack
+import ./printout
 import ./puzzle { Puzzle }
 import ./report
 import ./search
@@ -112,12 +113,7 @@ fn make_pack(start_text: Str, options: PackOptions) -> Answer {
     fail BadInput { message: report.no_pack(few.fit.size, options.cards) }
   }
 
-  var files = Map<Text, Text>()
-  for index, card in cards {
-    files["card-{index + 1}.txt"] = report.card_file(names, index + 1, card, seed)
-  }
-
-  save_folder(options.out, files)
+  save_folder(options.out, printout.files(names, cards, seed))
   Answer { text: report.new_pack(cards, seed), is_positive: true }
 }
 

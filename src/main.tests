@@ -203,7 +203,7 @@ test "the seed that pack prints makes the same files again" with scenarios {
     first = run_command("{command} --out first")
     seed = first.stdout.trim_suffix(".\n").words().last() else panic("nothing was printed")
     expect run_command("{command} --out again --seed {seed}") == first
-    for name in ["card-1.txt", "card-2.txt", "card-3.txt"] {
+    for name in ["card-1.txt", "card-2.txt", "card-3.txt", "cards.html", "answers.html"] {
       expect read_file("first/{name}") is some(text) and read_file("again/{name}") == text
     }
   })

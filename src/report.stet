@@ -80,7 +80,8 @@ fn unreachable(searched: Int) -> Text {
   "The target is unreachable. The search tried {networks} that taps can make from the start.\n"
 }
 
-fn length(rated: Rated) -> Text {
+// For example, "3 taps and 2 removals".
+pub fn length(rated: Rated) -> Text {
   counts(rated.taps, rated.puzzle.start.dots.count_ones() - rated.puzzle.target.dots.count_ones())
 }
 
