@@ -5,7 +5,7 @@
 import markup
 import math { tau }
 import unicode
-import ./links { Dot, Dots, has, max_dots }
+import ./links { Dot, Dots, has, is_linked, max_dots }
 import ./network { Network }
 import ./notation { Names }
 
@@ -120,6 +120,8 @@ pub fn Layout.draw(self, network: Network, marks: Marks = Marks {}) -> Html {
 }
 
 fn dots_to_draw(network: Network) -> List<Dot> {
+  claim every dot in 0..16 { result.has(dot) == has(network.dots, dot) }
+
   var dots = List<Dot>()
   for dot in 0..max_dots {
     if network.has_dot(dot) { dots.push(dot) }
@@ -129,9 +131,18 @@ fn dots_to_draw(network: Network) -> List<Dot> {
 }
 
 fn links_to_draw(network: Network) -> List<(Dot, Dot)> {
+  claim every a in 0..16, b in 0..16 {
+    result.has((a, b)) == (b < a and is_linked(network.links, a, b))
+  }
+
   var pairs = List<(Dot, Dot)>()
   for a in 0..max_dots {
     for b in 0..a {
+      invariant every x in 0..16, y in 0..16 {
+        pairs.has((x, y))
+          == (y < x and (x < a or (x == a and y < b)) and is_linked(network.links, x, y))
+      }
+
       if network.has_link(a, b) { pairs.push((a, b)) }
     }
   }
