@@ -2,13 +2,16 @@
 //
 // It always lists the family, however large, since only a listing is proved to find every target in
 // its own layer. A seed has to keep choosing the same cards.
+part proofs/pack
+
 import random
 import ./family { Family }
-import ./links { Dots, Links, has, max_dots, neighbors }
+import ./links { Dot, Dots, Links, among, has, is_linked, max_dots, neighbors }
 import ./network { Network }
-import ./puzzle { Puzzle }
+import ./puzzle as puzzles { Puzzle }
+import ./reach { Origin }
 import ./setter { Rated, TapCount }
-import ./targets { Targets }
+import ./targets { Targets, is_first_left, is_left }
 
 pub type CardCount = Int where 1 <= it <= 100
 
@@ -35,6 +38,24 @@ pub const any_taps = TapRange { low: 1, high: Int.max_value() }
 pub data Request { start: Network, kept: Dots, count: CardCount, taps: TapRange, seed: u64 }
   where kept & ~start.dots == 0
 
+// Whether the card is for this pack's start and kept dots, its target takes just the taps that it
+// says, those are in range, and every kept dot that has a link in the start has one in the target.
+pub spec fn Request.is_fit(self, card: Rated) -> Bool {
+  (start, target) = (card.puzzle.start, card.puzzle.target)
+  start == @start
+    and target.dots == @kept
+    and card.puzzle.takes_at_most(card.taps)
+    and not card.puzzle.takes_at_most(card.taps - 1)
+    and @taps.low <= card.taps <= @taps.high
+    and every dot in 0..16 {
+      if has(@kept, dot) and has_a_link(start.links, dot) { has_a_link(target.links, dot) }
+    }
+}
+
+spec fn has_a_link(graph: Links, dot: Dot) -> Bool {
+  any other in 0..16 { is_linked(graph, dot, other) }
+}
+
 // These are all the fit targets that there are.
 pub data TooFew { fit: List<Rated> }
 
@@ -43,6 +64,22 @@ data Candidate { card: Rated, round: Size }
 
 // Returns the cards, with the fewest taps first.
 pub fn choose(request: Request) -> List<Rated> {
+  claim if succeeds {
+    result.size == request.count and result.is_sorted_by(card => card.taps)
+  }
+
+  claim if succeeds { result.all_distinct(card => card.puzzle.target.links) }
+  claim if succeeds {
+    every card in result { request.is_fit(card) and card.is_right() }
+  }
+
+  // A refusal counts each fit target once, and there are too few.
+  claim if fails TooFew { fit } {
+    fit.size < request.count
+      and fit.all_distinct(card => card.puzzle.target.links)
+      and every card: Rated { fit.has(card) == request.is_fit(card) }
+  }
+
   var chosen = candidates(request)
   if chosen.size < request.count { fail TooFew { fit: chosen.map(candidate => candidate.card) } }
 
@@ -55,28 +92,56 @@ pub fn choose(request: Request) -> List<Rated> {
 
 // Goes up through the tap counts, and draws enough fit targets from each to fill the pack alone.
 fn candidates(request: Request) -> List<Candidate> {
+  claim request.are_sound(result)
+  claim if result.size < request.count {
+    every card: Rated {
+      if request.is_fit(card) { has_card(result, card) }
+    }
+  }
+
   var rng = random.new(request.seed), found = List<Candidate>()
   var family = Family(request.start.dots, [request.start.links]), seen = Targets(request.kept)
   while not family.is_exhausted() {
+    invariant family.origin == request.origin()
+    invariant seen.kept == request.kept and seen.has_seen(family.origin, family.depth - 1)
+    invariant request.have_drawn(found, family.depth - 1)
+    invariant family.depth <= request.taps.high
+
     seen.add_frontier(family)
     if family.depth >= request.taps.low {
-      for round, target in draw(request, seen.new_targets(), edit rng) {
-        found.push(Candidate { card: request.card(target, family.depth), round })
-      }
+      spec before = found
+      drawn = draw(request, seen.new_targets(), edit rng)
+      found.append(request.in_rounds(drawn, family.depth))
+      proof a_layer_adds_its_own_targets(request, before, drawn, found, family.depth)
     }
 
     first_round_fills_it = found.count(candidate => candidate.round == 0) >= request.count
-    if first_round_fills_it or family.depth >= request.taps.high { break }
+    if first_round_fills_it or family.depth >= request.taps.high { return found }
     family.advance()
   }
 
+  proof no_card_is_past_an_empty_layer(request, family.depth)
   found
 }
 
 // Draws targets that keep their dots linked, until it has a pack's worth or there are no more.
 fn draw(request: Request, take pool: List<Links>, edit rng: random.Rng) -> List<Links> {
+  proved require pool.all_distinct(target => target)
+  claim result.all_distinct(target => target)
+  claim every target in result { (old pool).has(target) and not request.strands(target) }
+  claim if result.size < request.count {
+    every target in old pool { result.has(target) or request.strands(target) }
+  }
+
   var drawn = List<Links>()
   while drawn.size < request.count and not pool.is_empty() {
+    invariant pool.all_distinct(target => target) and drawn.all_distinct(target => target)
+    invariant every target in pool { (old pool).has(target) and not drawn.has(target) }
+    invariant every target in drawn { (old pool).has(target) and not request.strands(target) }
+    invariant every target in old pool {
+      pool.has(target) or drawn.has(target) or request.strands(target)
+    }
+
     target = pool.swap_remove(rng.below(pool.size))
     if not request.strands_a_dot(target) { drawn.push(target) }
   }
@@ -86,6 +151,10 @@ fn draw(request: Request, take pool: List<Links>, edit rng: random.Rng) -> List<
 
 // Whether a kept dot has a link in the start, but none in the target.
 fn Request.strands_a_dot(self, target: Links) -> Bool {
+  claim result == @strands(target)
+
+  proof neighbors_are_links(@start.links)
+  proof neighbors_are_links(target)
   for dot in 0..max_dots {
     if has(@kept, dot) and neighbors(@start.links, dot) != 0 and neighbors(target, dot) == 0 {
       return true
@@ -93,6 +162,13 @@ fn Request.strands_a_dot(self, target: Links) -> Bool {
   }
 
   false
+}
+
+fn Request.in_rounds(self, drawn: [Links], taps: TapCount) -> List<Candidate> {
+  claim result.size == drawn.size
+  claim every at, target in drawn { result[at].card == @card(target, taps) }
+
+  List.filled_by(drawn.size, round => Candidate { card: @card(drawn[round], taps), round })
 }
 
 fn Request.card(self, target: Links, taps: TapCount) -> Rated {

@@ -36,7 +36,7 @@ pub fn Targets.add_frontier(edit self, family: Family) {
   proved require @has_seen(family.origin, family.depth - 1)
   claim @kept == old @kept and @has_seen(family.origin, family.depth)
   claim every target: Links {
-    if @is_new(target) { is_first_left(target, family.origin, @kept, family.depth) }
+    @is_new(target) == is_first_left(target, family.origin, @kept, family.depth)
   }
 
   spec before = @parts
@@ -53,8 +53,20 @@ pub fn Targets.add_frontier(edit self, family: Family) {
 
 // Returns the targets that the last layer added.
 pub fn Targets.new_targets(self) -> List<Links> {
+  proved require @is_divided()
+  claim result.all_distinct(target => target)
+  claim every target: Links { result.has(target) == @is_new(target) }
+
   var all = List<Links>()
-  for part in @parts { all.extend(part.new_targets()) }
+  for index, part in @parts {
+    invariant all.all_distinct(target => target)
+    invariant every target: Links {
+      all.has(target) == (@is_new(target) and part_of(target) < index)
+    }
+
+    all.extend(part.new_targets())
+  }
+
   all
 }
 

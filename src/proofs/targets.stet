@@ -13,7 +13,7 @@ pub spec fn is_first_left(target: Links, origin: Origin, kept: Dots, taps: Int) 
   is_left(target, origin, kept, taps) and not is_left(target, origin, kept, taps - 1)
 }
 
-// Whether it has every target that takes this many taps or fewer.
+// Whether it has every target that takes this many taps or fewer, and no other.
 pub spec fn Targets.has_seen(self, origin: Origin, taps: Int) -> Bool {
   have_seen(@parts, origin, @kept, taps)
 }
@@ -25,10 +25,25 @@ pub spec fn Targets.is_new(self, target: Links) -> Bool {
   }
 }
 
-spec fn have_seen(parts: [Part], origin: Origin, kept: Dots, taps: Int) -> Bool {
-  parts.size == 1 << part_bits and every target: Links {
-    if is_left(target, origin, kept, taps) { holds(parts[part_of(target)].targets.graphs, target) }
+// Whether each target is in its own part.
+pub spec fn Targets.is_divided(self) -> Bool {
+  every index, part in @parts {
+    every target in part.targets.graphs { part_of(target) == index }
   }
+}
+
+spec fn have_seen(parts: [Part], origin: Origin, kept: Dots, taps: Int) -> Bool {
+  parts.size == 1 << part_bits
+    and (every index, part in parts {
+      every target in part.targets.graphs {
+        part_of(target) == index and is_left(target, origin, kept, taps)
+      }
+    })
+    and every target: Links {
+      if is_left(target, origin, kept, taps) {
+        holds(parts[part_of(target)].targets.graphs, target)
+      }
+    }
 }
 
 // Whether the target belongs in another part, or is in this one, or is waiting to be added.
@@ -72,7 +87,7 @@ spec fn Part.has_added(
 }
 
 proof fn no_target_is_nearer_than_a_seed(parts: [Part], origin: Origin, kept: Dots) {
-  require parts.size == 1 << part_bits
+  require parts.size == 1 << part_bits, every part in parts { part.targets.graphs.is_empty() }
   claim have_seen(parts, origin, kept, -1)
 
   prove every graph: Links { not origin.is_near(graph, -1) }
@@ -97,6 +112,31 @@ proof fn each_target_is_seen_in_its_first_layer(
     prove not holds(before[index].targets.graphs, part.targets.graphs[at])
   }
 
+  claim every target: Links {
+    if is_first_left(target, origin, kept, depth) {
+      any part in after {
+        any at in part.first_new..part.targets.graphs.size { part.targets.graphs[at] == target }
+      }
+    }
+  } by {
+    if is_first_left(target, origin, kept, depth) {
+      part = after[part_of(target)]
+      a_target_has_no_tag(target, origin, kept, depth)
+      prove holds(part.targets.graphs, target)
+      prove every at, found in part.targets.graphs {
+        if found.untagged() == target { found == target and at >= part.first_new }
+      } by {
+        a_target_has_no_tag(found, origin, kept, depth)
+      }
+    }
+  }
+
+  prove every target: Links {
+    if is_left(target, origin, kept, depth - 1) { is_left(target, origin, kept, depth) }
+  } by {
+    a_target_stays_left(target, origin, kept, depth - 1, depth)
+  }
+
   prove every graph: Links {
     if origin.is_near(graph, depth) {
       holds(after[part_of(graph.masked(among(kept)))].targets.graphs, graph.masked(among(kept)))
@@ -105,5 +145,27 @@ proof fn each_target_is_seen_in_its_first_layer(
     target = graph.masked(among(kept))
     index = part_of(target)
     if origin.is_near(graph, depth - 1) { prove holds(before[index].targets.graphs, target) }
+  }
+}
+
+proof fn a_target_has_no_tag(target: Links, origin: Origin, kept: Dots, taps: Int) {
+  claim if is_left(target, origin, kept, taps) { target.untagged() == target }
+
+  prove every graph: Links {
+    graph.masked(among(kept)).untagged() == graph.masked(among(kept))
+  } by {
+    links.masks_keep_common_links(graph, kept)
+  }
+}
+
+pub proof fn a_target_stays_left(target: Links, origin: Origin, kept: Dots, taps: Int, more: Int) {
+  claim if is_left(target, origin, kept, taps) and taps <= more {
+    is_left(target, origin, kept, more)
+  }
+
+  prove every graph: Links {
+    if origin.is_near(graph, taps) and taps <= more { origin.is_near(graph, more) }
+  } by {
+    reach.near_stays_near(origin, graph, taps, more)
   }
 }
