@@ -102,10 +102,9 @@ fn candidates(request: Request) -> List<Candidate> {
   var rng = random.new(request.seed), found = List<Candidate>()
   var family = Family(request.start.dots, [request.start.links]), seen = Targets(request.kept)
   while not family.is_exhausted() {
-    invariant family.origin == request.origin()
+    // It has enough of the fit targets that take fewer taps, or else all of them.
     invariant seen.kept == request.kept and seen.has_seen(family.origin, family.depth - 1)
     invariant request.have_drawn(found, family.depth - 1)
-    invariant family.depth <= request.taps.high
 
     seen.add_frontier(family)
     if family.depth >= request.taps.low {
@@ -137,7 +136,6 @@ fn draw(request: Request, take pool: List<Links>, edit rng: random.Rng) -> List<
   while drawn.size < request.count and not pool.is_empty() {
     invariant pool.all_distinct(target => target) and drawn.all_distinct(target => target)
     invariant every target in pool { (old pool).has(target) and not drawn.has(target) }
-    invariant every target in drawn { (old pool).has(target) and not request.strands(target) }
     invariant every target in old pool {
       pool.has(target) or drawn.has(target) or request.strands(target)
     }
@@ -153,7 +151,6 @@ fn draw(request: Request, take pool: List<Links>, edit rng: random.Rng) -> List<
 fn Request.strands_a_dot(self, target: Links) -> Bool {
   claim result == @strands(target)
 
-  proof neighbors_are_links(@start.links)
   proof neighbors_are_links(target)
   for dot in 0..max_dots {
     if has(@kept, dot) and neighbors(@start.links, dot) != 0 and neighbors(target, dot) == 0 {

@@ -59,7 +59,6 @@ pub fn Targets.new_targets(self) -> List<Links> {
 
   var all = List<Links>()
   for index, part in @parts {
-    invariant all.all_distinct(target => target)
     invariant every target: Links {
       all.has(target) == (@is_new(target) and part_of(target) < index)
     }

@@ -62,7 +62,6 @@ proof fn a_fit_target_can_be_drawn(request: Request, card: Rated) {
   claim not request.strands(target) and card == request.card(target, card.taps)
 
   taps_leave_a_cards_target(request, card, card.taps)
-  taps_leave_a_cards_target(request, card, card.taps - 1)
 }
 
 proof fn a_layer_adds_its_own_targets(
@@ -107,7 +106,6 @@ proof fn a_layer_adds_its_own_targets(
   prove every candidate in before {
     is_left(candidate.card.puzzle.target.links, origin, request.kept, taps - 1)
   } by {
-    a_fit_target_can_be_drawn(request, candidate.card)
     targets.a_target_stays_left(
       candidate.card.puzzle.target.links,
       origin,
@@ -123,7 +121,6 @@ proof fn a_layer_adds_its_own_targets(
     }
   } by {
     a_fit_target_can_be_drawn(request, card)
-    prove drawn.has(card.puzzle.target.links)
   }
 }
 

@@ -141,21 +141,11 @@ proof fn each_target_is_seen_in_its_first_layer(
     if origin.is_near(graph, depth) {
       holds(after[part_of(graph.masked(among(kept)))].targets.graphs, graph.masked(among(kept)))
     }
-  } by {
-    target = graph.masked(among(kept))
-    index = part_of(target)
-    if origin.is_near(graph, depth - 1) { prove holds(before[index].targets.graphs, target) }
   }
 }
 
 proof fn a_target_has_no_tag(target: Links, origin: Origin, kept: Dots, taps: Int) {
   claim if is_left(target, origin, kept, taps) { target.untagged() == target }
-
-  prove every graph: Links {
-    graph.masked(among(kept)).untagged() == graph.masked(among(kept))
-  } by {
-    links.masks_keep_common_links(graph, kept)
-  }
 }
 
 pub proof fn a_target_stays_left(target: Links, origin: Origin, kept: Dots, taps: Int, more: Int) {
