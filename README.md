@@ -1,8 +1,9 @@
 # rewire
 
-Sets, solves and gives hints for puzzles about graph states. A network has up to 16 dots. **Tapping**
-a dot toggles every link among its neighbors, and **removing** a dot, which stands for measuring it,
-takes its links with it. The puzzle is to turn the start into the target in the fewest moves.
+Sets, solves, prints and gives hints for puzzles about graph states. A network has up to 16 dots.
+**Tapping** a dot toggles every link among its neighbors, and **removing** a dot, which stands for
+measuring it, takes its links with it. The puzzle is to turn the start into the target in the fewest
+moves.
 
     stet build -o tmp/rewire
 
@@ -45,8 +46,32 @@ sets the hardest that there is, and without `--seed`, it picks a new seed each t
     start:  A-B A-F B-C C-D D-E E-F
     target: B-C B-E B-F C-E E-F
 
+`pack` prepares a table of 1 to 100 cards from one start, in a new folder.
+
+    $ tmp/rewire pack A-B-C-D-E-F-A --cards 4 --out day --taps 4-9 --remove A,D --seed 7
+    Card 1 takes 4 taps and 2 removals.
+    Card 2 takes 4 taps and 2 removals.
+    Card 3 takes 4 taps and 2 removals.
+    Card 4 takes 5 taps and 2 removals.
+    The pack was set with --seed 7.
+
+A target is **fit** if its shortest solution's taps are in the range, and every kept dot that has a
+link in the start has one in the target. `--taps` may be a single number, and without it any number
+from 1 will do. `pack` takes one fit target from each tap count in turn, and goes round until it has
+enough. The seed decides which. It refuses if the folder exists, or if there are too few fit targets,
+and then says how many there are.
+
+| In the folder | What it is |
+|-|-|
+| card-1.txt, card-2.txt, … | the puzzles, for `solve` and `hint` |
+| cards.html | the visitors' cards, with the start and the target. The dots to remove are crossed |
+| answers.html | the moves that `solve` prints, each with a picture. The tapped dot is black |
+
+Open the pages in a browser, and print them on A4.
+
 The exit code is 0 for an answer, 1 for an unreachable target or a dead end, 2 for bad input or a
-puzzle that can't be set, and 3 if the output couldn't be written. A closed pipe ends it with 141.
+puzzle or pack that can't be set, and 3 if the output or the pack couldn't be written. A closed pipe
+ends it with 141.
 
 ## How it works
 A graph is one 128-bit word, and a tap XORs it with a mask (src/links.stet). Every command begins
@@ -80,11 +105,17 @@ test/open_day.sh runs that load. Some puzzles cost far more, so allow 1 GB of me
 - Setting lists the whole family, for up to 4 s and 650 MB, if it removes more than eight dots, and
   sometimes if it removes nearly that many.
 
-## What's proved, checked and tested
-With more than 8 dots, rely on tests and not on proofs for "shortest" and "takes this many taps".
-No proof covers reading or printing, or shows that a command finishes without a panic.
+A pack is always chosen from a listing (src/pack.stet and src/targets.stet), and then each card is
+solved for its answer (src/printout.stet). The listing stops at the top of `--taps`, or once there's a
+tap count for every card. Otherwise it covers the whole family, so 100 cards on 16 dots can take 12 s
+and 1.3 GB.
 
-The claims are on `solve`, `advise` and `choose`, in the terms of src/puzzle.stet and
+## What's proved, checked and tested
+With more than 8 dots, rely on tests and not on proofs for "shortest" and "takes this many taps",
+except on a pack's cards. No proof covers reading or printing, or shows that a command finishes
+without a panic.
+
+The claims are on `solve`, `advise` and each `choose`, in the terms of src/puzzle.stet and
 src/reach.stet, and the longer arguments are in src/proofs/ and src/splitting.stet.
 
 **Proved, for every network:**
@@ -101,6 +132,11 @@ src/reach.stet, and the longer arguments are in src/proofs/ and src/splitting.st
 - `hint` refuses a play just if it has a move on a dot that's gone, or removes one that's kept.
 - A new puzzle has the start and the kept dots that it was given. If a number of taps was asked for,
   that's the number that it says.
+- A pack has as many cards as were asked for, with the fewest taps first, and no two have the same
+  target. Every target is fit, and can be solved with the taps that its card says, and not with fewer.
+- A pack is only refused as too large if there are fewer fit targets than cards, and the refusal
+  counts each of them once.
+- The dots and links that are listed for a picture are just its network's. Drawing them is only tested.
 
 **Proved, with up to 8 dots.** With more, it's only proved for an answer that came from a listing.
 Most hard puzzles are flooded instead, and the output doesn't say which way was used.
@@ -113,6 +149,7 @@ Most hard puzzles are flooded instead, and the output doesn't say which way was 
 - If matching says that a target is in reach, taps to its first setting really leave it. With the
   proofs, that shows that a puzzle could still be solved just before the move that a dead end names.
 - A sweep doesn't meet a target for which matching found no setting.
+- The answer to a card has as many taps as the card says.
 
 **Only tested:**
 - That a flooded solution or hint is shortest, and that a flooded puzzle takes the taps that it
@@ -122,14 +159,20 @@ Most hard puzzles are flooded instead, and the output doesn't say which way was 
 - That `set` finds the hardest puzzle, and only refuses when there's none to set.
 - How many networks a refusal says were tried, how ties are broken, and which puzzle a seed sets.
 - Reading puzzles and moves, and printing the answers.
+- That a pack goes round the tap counts, which cards a seed chooses, and that the folder is saved
+  whole or not at all.
+- What a pack's pages show. The tests read each picture back from its SVG, and measure the gaps between
+  dots, links and names for every number of dots. No test lays out or prints a page in a browser.
 
 | Test | Dots | Compared with |
 |-|-|-|
 | Solving, hints and setting | up to 8 | a plain search, a link at a time |
+| Packs | 6 | the same plain search, with the tap counts dealt one at a time |
 | Sweeps, floods and replays | up to 11 | a listing, tie for tie |
 | test/large_networks.stet | 12 to 16 | a listing, for solutions, hints, new puzzles' taps and each layer's size |
 | test/open_day.sh | 16 | 96 answers that were printed when every search was a listing |
 | test/largest.sh | 16 | a family's size and depth, from a search in C, and a listing's choice in a late tie |
+| test/largest_pack.sh | 16 | what `solve` prints for each of 100 cards |
 
 The networks of 12 to 16 dots are dense or sparse, with lone dots or in pieces. The slowest are left
 to slow/large_networks.sh, which takes about four minutes, so run that after a change to the search.
