@@ -46,5 +46,6 @@ The rest are the program's own:
 - For a fit target, a kept dot has a link in the start even if its only links are to removed dots.
 - A pack's folder appears whole or not at all. The folder above it has to exist, or the exit code is 3.
   Anything with the folder's name counts as existing, even a file, an empty folder or a broken link.
+- A pack is refused, with exit code 2, if another run is saving one in the same folder.
 - If a pack is saved but its list of cards can't be printed, the exit code is 3 and the pack stays.
 - A name of more than 12 characters is never cut or overlapped. Its pictures are drawn smaller to fit it.
