@@ -1,7 +1,13 @@
 # Notes
 
 ## Open questions about the spec
-None.
+The ticket for `--include` clashes with rule 8 in two places, and in both the rule is kept.
+1. What if the seed has already chosen the included target? Putting it in place of the last card
+   could give two cards the same target. So it takes the place of the card that has it, and the last
+   card stays. It still goes after the others that take as many taps.
+2. Should a target that can be reached, but isn't fit, be allowed on a card? For now it's refused with
+   exit code 2. That's one whose taps are outside `--taps`, one that needs no taps, and one that leaves
+   a kept dot with no links when it has some in the start.
 
 ## Rules that must always hold
 1. A tap toggles every link among the dot's neighbors, and no other link.
@@ -15,6 +21,8 @@ None.
    exactly what its card says.
 9. A pack is refused as too large only when there really are fewer fit targets than cards.
 10. Every picture shows exactly the dots and links of its network.
+11. A pack made with `--include` has as many cards as were asked for, and the card that "Your target is
+    on card" names has that target.
 
 ## Other rules
 The owner has decided these seven:
@@ -49,3 +57,6 @@ The rest are the program's own:
 - A pack is refused, with exit code 2, if another run is saving one in the same folder.
 - If a pack is saved but its list of cards can't be printed, the exit code is 3 and the pack stays.
 - A name of more than 12 characters is never cut or overlapped. Its pictures are drawn smaller to fit it.
+- `--include` takes just the network, with no `target:` before it and no `#` comment after it. Giving the
+  option twice is refused with exit code 2, even with the same target.
+- An included target that's unreachable is called that, even if it also leaves a dot with no links.
