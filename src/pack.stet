@@ -5,11 +5,13 @@
 part proofs/pack
 
 import random
-import ./family { Family }
+import ./family { Family, default_batch_size }
 import ./links { Dot, Dots, Links, among, has, is_linked, max_dots, neighbors }
+import ./listing
 import ./network { Network }
 import ./puzzle as puzzles { Puzzle }
 import ./reach { Origin }
+import ./search
 import ./setter { Rated, TapCount }
 import ./targets { Targets, is_first_left, is_left }
 
@@ -90,6 +92,25 @@ pub fn choose(request: Request) -> List<Rated> {
   chosen.map(candidate => candidate.card)
 }
 
+// Why a target that staff chose can't go on a card.
+pub type Unfit = unreachable | stranded(Dot) | wrong_length(taps: Size)
+
+// Returns the card for a target that staff chose.
+pub fn rate(request: Request, target: Network) -> Rated {
+  require target.dots == request.kept
+
+  // A listing would take seconds to run out in a large family, so this is settled first.
+  puzzle = Puzzle { start: request.start, target }
+  if search.exhausted_without_target(puzzle) is not none { fail Unfit.unreachable }
+  if request.stranded_dot(target.links) is some(dot) { fail Unfit.stranded(dot) }
+
+  var from_start = Family(puzzle.start.dots, [puzzle.start.links])
+  :met(taps) = listing.fewest_taps(puzzle, edit from_start, Int.max_value(), default_batch_size)
+    else panic("the target is in reach, but no taps lead to it")
+  if not (request.taps.low <= taps.size <= request.taps.high) { fail Unfit.wrong_length(taps.size) }
+  Rated { puzzle, taps: taps.size }
+}
+
 // Goes up through the tap counts, and draws enough fit targets from each to fill the pack alone.
 fn candidates(request: Request) -> List<Candidate> {
   claim request.are_sound(result)
@@ -141,24 +162,24 @@ fn draw(request: Request, take pool: List<Links>, edit rng: random.Rng) -> List<
     }
 
     target = pool.swap_remove(rng.below(pool.size))
-    if not request.strands_a_dot(target) { drawn.push(target) }
+    if request.stranded_dot(target) is none { drawn.push(target) }
   }
 
   drawn
 }
 
-// Whether a kept dot has a link in the start, but none in the target.
-fn Request.strands_a_dot(self, target: Links) -> Bool {
-  claim result == @strands(target)
+// Returns a kept dot that has a link in the start, but none in the target.
+fn Request.stranded_dot(self, target: Links) -> Dot? {
+  claim (result is not none) == @strands(target)
 
   proof neighbors_are_links(target)
   for dot in 0..max_dots {
     if has(@kept, dot) and neighbors(@start.links, dot) != 0 and neighbors(target, dot) == 0 {
-      return true
+      return dot
     }
   }
 
-  false
+  none
 }
 
 fn Request.in_rounds(self, drawn: [Links], taps: TapCount) -> List<Candidate> {

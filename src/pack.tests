@@ -34,6 +34,18 @@ fn dealt(take unused: List<Int>, count: Int) -> List<Int> {
 type DotCount = Int where 1 <= it <= 6
 type FewTaps = Int where 1 <= it <= 7
 
+// Asks for one card, from a start of six dots.
+fn random_request(
+  edit rng: random.Rng,
+  kept_count: DotCount,
+  ends: (FewTaps, FewTaps)?,
+) -> Request {
+  start = plain.random_network(edit rng, plain.random_dots(edit rng, 6))
+  kept = plain.random_dots(edit rng, kept_count, pool: start.dots)
+  taps = if ends is some((a, b)) { TapRange { low: min(a, b), high: max(a, b) } } else { any_taps }
+  Request { start, kept, count: 1, taps, seed: 0 }
+}
+
 test "a pack is what going round a plain search's tap counts gives" (
   seed: u32,
   kept_count: DotCount,
@@ -41,10 +53,7 @@ test "a pack is what going round a plain search's tap counts gives" (
   ends: (FewTaps, FewTaps)?,
 ) {
   var rng = random.new(seed)
-  start = plain.random_network(edit rng, plain.random_dots(edit rng, 6))
-  kept = plain.random_dots(edit rng, kept_count, pool: start.dots)
-  taps = if ends is some((a, b)) { TapRange { low: min(a, b), high: max(a, b) } } else { any_taps }
-  asked = Request { start, kept, count, taps, seed }
+  asked = Request { ..random_request(edit rng, kept_count, ends), count, seed }
   fit = fit_targets(asked)
 
   // Beside the size that was drawn, this tries one that a first round may fill, and the sizes on
@@ -60,7 +69,8 @@ test "a pack is what going round a plain search's tap counts gives" (
     expect cards.map(card => Int(card.taps)) == dealt(fit.values(), size)
     expect Set.of(cards.map(card => card.puzzle.target.links)).size == size
     for card in cards {
-      expect card.puzzle.start == start and fit.get(plain.unpacked(card.puzzle.target)) == card.taps
+      expect card.puzzle.start == asked.start
+        and fit.get(plain.unpacked(card.puzzle.target)) == card.taps
     }
   }
 }
@@ -74,4 +84,44 @@ test "different seeds reach every fit target" {
   }
 
   expect reached.size == 10
+}
+
+test "a chosen target gets a card just if a plain search finds it fit" (
+  seed: u32,
+  kept_count: DotCount,
+  ends: (FewTaps, FewTaps)?,
+) {
+  var rng = random.new(seed)
+  request = random_request(edit rng, kept_count, ends)
+  start = plain.unpacked(request.start)
+  removed = start.dots & ~request.kept
+  (fit, moves) = (fit_targets(request), plain.distances([start], removable: removed))
+
+  // The first needs no taps, the second is in reach, and the third often isn't.
+  for source in [
+    request.start,
+    plain.scrambled(edit rng, request.start),
+    plain.random_network(edit rng, request.kept),
+  ] {
+    target = Network(request.kept, source.links)
+    graph = plain.unpacked(target)
+    if fit.get(graph) is some(taps) {
+      expect rate(request, target)
+        == Rated { puzzle: Puzzle { start: request.start, target }, taps }
+      continue
+    }
+
+    _ = rate(request, target) catch unfit {
+      expect match unfit {
+        :unreachable => not moves.has(graph)
+        :stranded(dot) =>
+          moves.has(graph) and graph.has_dot(dot) and start.rows[dot] != 0 and graph.rows[dot] == 0
+        :wrong_length(taps) => moves.get(graph) == taps + removed.count_ones()
+      }
+
+      continue
+    }
+
+    panic("an unfit target got a card")
+  }
 }
