@@ -95,8 +95,20 @@ pub fn choose(request: Request) -> List<Rated> {
 // Why a target that staff chose can't go on a card.
 pub type Unfit = unreachable | stranded(Dot) | wrong_length(taps: Size)
 
-// Returns the card for a target that staff chose.
-pub fn rate(request: Request, target: Network) -> Rated {
+// Swaps one of a pack's cards for one with a target that staff chose, and returns its index.
+pub fn include(request: Request, edit cards: List<Rated>, target: Network) -> Size {
+  require target.dots == request.kept
+
+  ours = rate(request, target)
+
+  // The last card makes room, unless that would leave two with the same target.
+  cards.remove(cards.find_where(card => card.puzzle.target == target) else (cards.size - 1))
+  at = cards.find_where(card => card.taps > ours.taps) else cards.size
+  cards.insert(at, ours)
+  at
+}
+
+fn rate(request: Request, target: Network) -> Rated {
   require target.dots == request.kept
 
   // A listing would take seconds to run out in a large family, so this is settled first.

@@ -125,3 +125,36 @@ test "a chosen target gets a card just if a plain search finds it fit" (
     panic("an unfit target got a card")
   }
 }
+
+type FewCards = Int where 1 <= it <= 12
+
+test "an included target replaces the last card, or the one that has it already" (
+  seed: u32,
+  kept_count: DotCount,
+  count: FewCards,
+  ends: (FewTaps, FewTaps)?,
+) {
+  var rng = random.new(seed)
+  request = Request { ..random_request(edit rng, kept_count, ends), count, seed }
+  chosen = choose(request) catch _ { return }
+  fit = fit_targets(request)
+
+  // This tries each of the pack's own targets, and some that it may not have.
+  own = chosen.map(card => plain.unpacked(card.puzzle.target))
+  for graph in own + rng.sample(fit.keys(), min(fit.size, 5)) {
+    ours = Rated {
+      puzzle: Puzzle { start: request.start, target: graph.packed() },
+      taps: fit[graph],
+    }
+
+    others = chosen.filter(card => card != ours).first_items(count - 1)
+
+    var cards = copy chosen
+    at = include(request, edit cards, ours.puzzle.target)
+    expect cards.size == count and cards[at] == ours
+    expect cards
+      == others.filter(card => card.taps <= ours.taps)
+        + [ours]
+        + others.filter(card => card.taps > ours.taps)
+  }
+}
