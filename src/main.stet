@@ -42,13 +42,17 @@ data PackOptions {
   taps: pack.TapRange?,   // how many taps a card may take, such as 3 or 2-5 (default: any number)
   remove: List<Text>,     // dots that have to be removed, such as B,C
   seed: u64?,             // make the same pack as an earlier run
+  include: Text?,         // a target of your own for one of the cards, such as B-A-D-C
 }
 
 Command is cli.Cli
 SetOptions is cli.Cli { remove as "--remove DOTS" }
 
 PackOptions is cli.Cli {
-  out as "--out FOLDER", taps as "--taps LOW-HIGH", remove as "--remove DOTS"
+  out as "--out FOLDER",
+  taps as "--taps LOW-HIGH",
+  remove as "--remove DOTS",
+  include as "--include TARGET"
 }
 
 // A seed that's chosen for the user is short enough to copy by hand.
@@ -106,16 +110,35 @@ fn set(start_text: Str, options: SetOptions) -> Answer {
 fn make_pack(start_text: Str, options: PackOptions) -> Answer {
   (names, start, kept) = read_start(start_text, options.remove)
   refuse_if_taken(options.out)
+  included = options.include.map(text => read_included(text, names, kept))
 
   seed = options.seed else u64(Random.below(fresh_seeds))
   taps = options.taps else pack.any_taps
-  cards = pack.choose(pack.Request { start, kept, count: options.cards, taps, seed }) catch few {
+  request = pack.Request { start, kept, count: options.cards, taps, seed }
+  var cards = pack.choose(request) catch few {
     fail BadInput { message: report.no_pack(few.fit.size, options.cards) }
   }
 
+  included_at = included.map(target => pack.include(request, edit cards, target)) catch unfit {
+    fail not_included(report.unfit_target(names, unfit, taps))
+  }
+
   save_folder(options.out, printout.files(names, cards, seed))
-  Answer { text: report.new_pack(cards, seed), is_positive: true }
+  Answer { text: report.new_pack(cards, included_at, seed), is_positive: true }
 }
+
+fn read_included(text: Str, names: Names, kept: Dots) -> Network {
+  // cli lets a repeated option's last value win, and can only refuse that for every option at once.
+  if Env.args().count(arg => arg.cut('=').0 == "--include") > 1 {
+    fail BadInput { message: "--include can only be given once" }
+  }
+
+  target = names.read(text) catch mistake { fail not_included(mistake.message()) }
+  if target.dots != kept { fail not_included(report.wrong_dots(names, target, kept)) }
+  target
+}
+
+fn not_included(reason: Str) -> BadInput { BadInput { message: "--include: {reason}" } }
 
 // This only saves waiting for a search. It's `save_folder` that never replaces anything.
 fn refuse_if_taken(folder: cli.File) {

@@ -147,12 +147,13 @@ test "set says why there's no such puzzle" with scenarios {
 }
 
 // What `pack` prints for cards that take these many taps.
-fn pack_of(taps: [Int], removals: Str, seed: Int) -> CommandResult {
+fn pack_of(taps: [Int], removals: Str, seed: Int, included_on: Int? = none) -> CommandResult {
   var stdout = ""
   for index, count in taps {
     stdout.add("Card {index + 1} takes {count.with_noun("tap", "taps")}{removals}.\n")
   }
 
+  if included_on is some(number) { stdout.add("Your target is on card {number}.\n") }
   CommandResult { stdout: stdout + "The pack was set with --seed {seed}.\n" }
 }
 
@@ -231,6 +232,155 @@ test "a refused pack creates nothing" with scenarios {
 
     expect file_names() == ["relay"]
     expect run_command("pack A-B-C --cards 1 --out day").exit_code == 0
+  })
+}
+
+test "an included target takes the last card's place" with scenarios {
+  printed = """
+    Card 1 takes 1 tap.
+    Card 2 takes 2 taps.
+    Card 3 takes 4 taps.
+    Your target is on card 3.
+    The pack was set with --seed 1.
+
+    """
+
+  solution = """
+    start:  A-B B-C C-D
+    target: A-B A-D C-D
+
+    A shortest solution takes 4 taps:
+    1.  tap C  links B-D
+    2.  tap B  links A-C A-D and unlinks C-D
+    3.  tap A  links C-D and unlinks B-C B-D
+    4.  tap D  unlinks A-C
+
+    """
+
+  with_tool(() => {
+    expect run_command("pack A-B-C-D --cards 3 --out day --seed 1 --include B-A-D-C")
+      == CommandResult { stdout: printed }
+    expect run_command("solve day/card-3.txt") == CommandResult { stdout: solution }
+    expect read_file("day/cards.html") is some(page) and page.contains("It takes 4 taps.")
+    expect read_file("day/answers.html") is some(page) and page.contains("4. tap D")
+
+    expect run_command("pack A-B-C-D-E --cards 1 --out one --seed 2 --include 'A-B-C-D-E A-C C-E'")
+      == pack_of([2], "", 2, included_on: 1)
+  })
+}
+
+test "an included target goes after the others that take as many taps" with scenarios {
+  ours = """
+    start:  A-B A-F B-C C-D D-E E-F
+    target: B-C B-F C-E E-F
+
+    A shortest solution takes 2 taps and 2 removals:
+    1.  tap A     links B-F
+    2.  tap D     links C-E
+    3.  remove A  unlinks A-B A-F
+    4.  remove D  unlinks C-D D-E
+
+    """
+
+  next = """
+    start:  A-B A-F B-C C-D D-E E-F
+    target: B-C B-E B-F C-E C-F E-F
+
+    A shortest solution takes 3 taps and 2 removals:
+    1.  tap B     links A-C
+    2.  tap A     links B-F C-F and unlinks B-C
+    3.  tap F     links A-E B-C B-E C-E and unlinks A-B A-C
+    4.  remove A  unlinks A-E A-F
+    5.  remove D  unlinks C-D D-E
+
+    """
+
+  with_tool(() => {
+    command = "pack A-B-C-D-E-F-A --cards 4 --out day --taps 1-4 --remove A,D --seed 7"
+    expect run_command("{command} --include B-C-E-F-B")
+      == pack_of([1, 2, 2, 3], " and 2 removals", 7, included_on: 3)
+    expect run_command("solve day/card-3.txt") == CommandResult { stdout: ours }
+    expect run_command("solve day/card-4.txt") == CommandResult { stdout: next }
+  })
+}
+
+fn target_on(card: Str) -> Text {
+  file = read_file(card) else panic("there's no such card")
+  file.lines()[2].trim_prefix("target: ")
+}
+
+test "an included target that the seed chose too is on just one card" with scenarios {
+  with_tool(() => {
+    command = "pack A-B-C-D --cards 5 --seed 1"
+    expect run_command("{command} --out usual") == pack_of([1, 1, 2, 3, 4], "", 1)
+    expect run_command("{command} --out day --include '{target_on("usual/card-1.txt")}'")
+      == pack_of([1, 1, 2, 3, 4], "", 1, included_on: 2)
+    expect [1, 2, 3, 4, 5].map(number => target_on("day/card-{number}.txt"))
+      == [2, 1, 3, 4, 5].map(number => target_on("usual/card-{number}.txt"))
+  })
+}
+
+test "a target that can't be included is refused, and nothing is created" with scenarios {
+  unreachable = "the target is unreachable, as no moves can make it from the start"
+  cases: List<(Text, Text)> = [
+    (
+      "A-B-C-D --include A--B",
+      "can't read \"A--B\": write names of letters and digits, as in A-B-C D",
+    ),
+    ("A-B-C-D --include=", "a network needs at least one dot"),
+    ("A-B-C-D --include A-B-C-D-E", "the start has no dot named \"E\""),
+    (
+      "Alice-Bob-Carol-Dave --remove Bob --include Alice-Dave",
+      "the target is missing the dot Carol, which --remove doesn't take away",
+    ),
+    (
+      "A-B-C-D --remove B --include A-B-C-D",
+      "the target has the extra dot B, which --remove takes away",
+    ),
+    ("A-B-C-D --include 'A-B A-C A-D'", unreachable),
+    ("A-B-C-D --taps 1 --include 'A-B-C D'", unreachable),
+    ("A-B-C-D --include D-C-B-A", "the target isn't fit, as it needs no taps"),
+    ("A-B-C-D --remove D --include A-B-C", "the target isn't fit, as it needs no taps"),
+    (
+      "A-B-C-D --taps 1-3 --include B-A-D-C",
+      "the target isn't fit, as it takes 4 taps, which is outside --taps 1-3",
+    ),
+    (
+      "A-B-C-D --taps 2-3 --include A-B-C-D,A-C",
+      "the target isn't fit, as it takes 1 tap, which is outside --taps 2-3",
+    ),
+    (
+      "A-B-C-D --remove D --include A-B,C",
+      "the target isn't fit, as C has a link in the start but none in the target",
+    ),
+  ]
+
+  with_tool(() => {
+    for (words, reason) in cases {
+      expect run_command("pack {words} --cards 1 --out day --seed 1")
+        == refusal("--include: {reason}")
+    }
+
+    expect file_names() == ["relay"]
+  })
+}
+
+test "--include is given once, and doesn't rescue a pack that's refused" with scenarios {
+  with_tool(() => {
+    command = "pack A-B-C-D --include B-A-D-C"
+    for again in ["--include B-A-D-C", "--include=A-B-C-D,A-C"] {
+      expect run_command("{command} --cards 3 --out day {again}")
+        == refusal("--include can only be given once")
+    }
+
+    expect run_command("{command} --cards 11 --out day")
+      == refusal("can't make 11 cards from only 10 fit targets")
+    expect run_command("{command} --cards 3 --out relay") == refusal("\"relay\" already exists")
+    expect file_names() == ["relay"]
+
+    // Any other option can still be repeated, and its last value is used.
+    expect run_command("{command} --cards 1 --out day --seed 1 --seed 2")
+      == pack_of([4], "", 2, included_on: 1)
   })
 }
 

@@ -1,8 +1,10 @@
 // The text that the commands print.
 import unicode
 import ./hint { Hint, IllegalMove }
+import ./links { Dots }
 import ./network { Move, Network }
 import ./notation { Names }
+import ./pack { TapRange, Unfit }
 import ./puzzle { Puzzle }
 import ./search { Outcome }
 import ./setter { NoPuzzle, Rated }
@@ -50,15 +52,39 @@ pub fn card_file(names: Names, number: Int, card: Rated, seed: u64) -> Text {
     + card.puzzle.text(names)
 }
 
-pub fn new_pack(cards: [Rated], seed: u64) -> Text {
+pub fn new_pack(cards: [Rated], included_at: Size?, seed: u64) -> Text {
   var text = ""
   for index, card in cards { text.add("Card {index + 1} takes {length(card)}.\n") }
+  if included_at is some(index) { text.add("Your target is on card {index + 1}.\n") }
   text + "The pack was set with --seed {seed}.\n"
 }
 
 pub fn no_pack(fit: Int, wanted: Int) -> Text {
   "can't make {wanted.with_noun("card", "cards")} from only "
     + fit.with_noun("fit target", "fit targets")
+}
+
+// Names the first dot that's missing or extra.
+pub fn wrong_dots(names: Names, target: Network, kept: Dots) -> Text {
+  require target.dots != kept
+
+  dot = (target.dots ^ kept).trailing_zeros()
+  if target.has_dot(dot) {
+    "the target has the extra dot {names.name(dot)}, which --remove takes away"
+  } else {
+    "the target is missing the dot {names.name(dot)}, which --remove doesn't take away"
+  }
+}
+
+pub fn unfit_target(names: Names, unfit: Unfit, range: TapRange) -> Text {
+  match unfit {
+    :unreachable => "the target is unreachable, as no moves can make it from the start"
+    :stranded(dot) =>
+      "the target isn't fit, as {names.name(dot)} has a link in the start but none in the target"
+    :wrong_length(0) => "the target isn't fit, as it needs no taps"
+    :wrong_length(taps) =>
+      "the target isn't fit, as it takes {counts(taps, 0)}, which is outside --taps {range}"
+  }
 }
 
 pub fn no_puzzle(reason: NoPuzzle) -> Text {
