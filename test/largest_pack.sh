@@ -30,3 +30,16 @@ code=0
 "$PROGRAM" pack "$start" --cards 4 --out small --remove A,B,C,D,E,F,G,H,I,J,K,L,M 2> err || code=$?
 expect_same "$code $(cat err)" "2 rewire: can't make 4 cards from only 3 fit targets"
 expect_same "$(ls -A | tr '\n' ' ')" 'day err moves printed solution solved '
+
+# The hardest target is the costliest to include. It takes the last card's place, and no other's.
+hardest=$("$PROGRAM" set "$start" --remove C,K --seed 1 | sed -n 's/^target: //p')
+"$PROGRAM" pack "$start" --cards 100 --out ours --remove C,K --seed 1 --include "$hardest" > printed
+expect_same "$(sed -n 100,101p printed)" 'Card 100 takes 16 taps and 2 removals.
+Your target is on card 100.'
+expect_same "$(tail -1 ours/card-100.txt)" "target: $hardest"
+expect_same "$(diff -rq day ours | cut -d ' ' -f 2 | LC_ALL=C sort | tr '\n' ' ')" \
+  'day/answers.html day/card-100.txt day/cards.html '
+
+code=0
+"$PROGRAM" pack "$start" --cards 1 --out ring --include "${start%% *}" 2> err || code=$?
+expect_same "$code $(grep -c unreachable err)" '2 1'
