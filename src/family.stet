@@ -152,6 +152,7 @@ pub fn Family.find_in_frontier(self, test: pure fn(Links) -> Bool) -> Links? {
 // Returns the fewest taps that turn a graph of the family into a seed.
 pub fn Family.taps_to_seed(self, from: Links) -> List<Dot> {
   claim if @origin.is_near(from, @depth) { result.size <= @depth }
+  claim if @origin.is_near(from, @depth) { @origin.is_near(from, result.size) }
 
   follow_tags(@shards, from)
 }
@@ -159,7 +160,9 @@ pub fn Family.taps_to_seed(self, from: Links) -> List<Dot> {
 // A tap undoes itself, so each graph's tag leads back a layer.
 fn follow_tags(shards: [Shard], from: Links) -> List<Dot> {
   claim every origin: Origin, depth: Size {
-    if has_layers(shards, origin, depth) and origin.is_near(from, depth) { result.size <= depth }
+    if has_layers(shards, origin, depth) and origin.is_near(from, depth) {
+      result.size <= depth and origin.is_near(from, result.size)
+    }
   }
 
   var taps = List<Dot>(), graph = from
@@ -167,6 +170,14 @@ fn follow_tags(shards: [Shard], from: Links) -> List<Dot> {
     invariant every origin: Origin, depth: Size {
       if has_layers(shards, origin, depth) and origin.is_near(from, depth) {
         taps.size <= depth and origin.is_near(graph, depth - taps.size)
+      }
+    }
+
+    invariant every origin: Origin, depth: Size, rest: Size {
+      if has_layers(shards, origin, depth)
+          and origin.is_near(from, depth)
+          and origin.is_near(graph, rest) {
+        origin.is_near(from, taps.size + rest)
       }
     }
 
@@ -181,6 +192,16 @@ fn follow_tags(shards: [Shard], from: Links) -> List<Dot> {
     }
 
     dot = last_tap(set.graphs[position]) else return taps
+    prove every origin: Origin, depth: Size, rest: Size {
+      if has_layers(shards, origin, depth)
+          and origin.is_near(from, depth)
+          and origin.is_near(tap(graph, dot), rest) {
+        origin.is_near(from, taps.size + 1 + rest)
+      }
+    } by {
+      reach.a_tap_moves_one_layer(origin, graph, dot, rest)
+    }
+
     taps.push(dot)
     graph = tap(graph, dot)
   }

@@ -30,6 +30,8 @@ pub fn fewest_taps(
     not puzzle.is_out_of_reach() and not puzzle.takes_at_most(taps.size - 1)
   }
 
+  claim if result is :met(taps) { puzzle.takes_at_most(taps.size) }
+
   // While the completions outnumber the frontier, it's cheaper to recognize them by a mask than to
   // list them.
   kept_links = among(puzzle.target.dots)
@@ -39,7 +41,11 @@ pub fn fewest_taps(
 
     goal = from_start.find_in_frontier(graph => graph.masked(kept_links) == puzzle.target.links)
     proof a_goal_is_in_the_frontier(puzzle, from_start.depth)
-    if goal is some(graph) { return :met(from_start.taps_to_seed(graph).reversed()) }
+    if goal is some(graph) {
+      taps = from_start.taps_to_seed(graph)
+      proof reach.one_seed_is_near(puzzle.start.links, puzzle.start.dots, taps.size)
+      return :met(taps.reversed())
+    }
 
     proof an_exhausted_family_has_it_all(puzzle, from_start.depth, from_start.depth)
     if from_start.is_exhausted() { return :exhausted }
@@ -69,7 +75,9 @@ pub fn fewest_taps(
       puzzle, from_target.origin, from_start.depth, from_target.depth,
     )
     if meeting(from_start, from_target) is some(graph) {
-      return :met(from_start.taps_to_seed(graph).reversed() + from_target.taps_to_seed(graph))
+      (first, second) = (from_start.taps_to_seed(graph), from_target.taps_to_seed(graph))
+      proof a_meeting_is_a_solution(puzzle, from_target.origin, graph, first.size, second.size)
+      return :met(first.reversed() + second)
     }
   }
 

@@ -54,6 +54,15 @@ pub spec fn Request.is_fit(self, card: Rated) -> Bool {
     }
 }
 
+// Whether there are as many cards as were asked for, with the fewest taps first, and their targets
+// are fit and all different.
+pub spec fn Request.is_met_by(self, cards: [Rated]) -> Bool {
+  cards.size == @count
+    and cards.is_sorted_by(card => card.taps)
+    and cards.all_distinct(card => card.puzzle.target.links)
+    and every card in cards { @is_fit(card) and card.is_right() }
+}
+
 spec fn has_a_link(graph: Links, dot: Dot) -> Bool {
   any other in 0..16 { is_linked(graph, dot, other) }
 }
@@ -95,9 +104,50 @@ pub fn choose(request: Request) -> List<Rated> {
 // Why a target that staff chose can't go on a card.
 pub type Unfit = unreachable | stranded(Dot) | wrong_length(taps: Size)
 
+// Whether that's true of the target.
+pub spec fn Request.rules_out(self, target: Network, unfit: Unfit) -> Bool {
+  if target.dots != @kept { return false }
+  puzzle = Puzzle { start: @start, target }
+  match unfit {
+    :unreachable => puzzle.is_out_of_reach() and puzzle.has_no_solution()
+    :stranded(dot) => not puzzle.is_out_of_reach()
+      and has(@kept, dot)
+      and has_a_link(@start.links, dot)
+      and not has_a_link(target.links, dot)
+    :wrong_length(taps) => puzzle.takes_at_most(taps)
+      and not puzzle.takes_at_most(taps - 1)
+      and not (@taps.low <= taps <= @taps.high)
+  }
+}
+
+spec fn without(cards: [Rated], at: Int) -> [Rated] {
+  if 0 <= at < cards.size { cards[..at] + cards[at + 1..] } else { cards }
+}
+
 // Swaps one of a pack's cards for one with a target that staff chose, and returns its index.
 pub fn include(request: Request, edit cards: List<Rated>, target: Network) -> Size {
   require target.dots == request.kept
+  proved require request.is_met_by(cards)
+
+  // It's still a pack, and the target is on the last of the cards that take as many taps.
+  claim request.is_met_by(cards)
+  claim if succeeds {
+    result < cards.size and cards[result].puzzle.target == target
+  }
+
+  claim if succeeds {
+    every later in result + 1..cards.size { cards[result].taps < cards[later].taps }
+  }
+
+  // The others keep their order. The card that's gone had the same target, or else was the last.
+  claim if succeeds {
+    any gone in 0..cards.size {
+      without(cards, result) == without(old cards, gone)
+        and ((old cards)[gone].puzzle.target == target or gone == cards.size - 1)
+    }
+  }
+
+  claim if fails Unfit(unfit) { request.rules_out(target, unfit) }
 
   ours = rate(request, target)
 
@@ -110,9 +160,15 @@ pub fn include(request: Request, edit cards: List<Rated>, target: Network) -> Si
 
 fn rate(request: Request, target: Network) -> Rated {
   require target.dots == request.kept
+  claim if succeeds {
+    result.puzzle.target == target and request.is_fit(result) and result.is_right()
+  }
+
+  claim if fails Unfit(unfit) { request.rules_out(target, unfit) }
 
   // A listing would take seconds to run out in a large family, so this is settled first.
   puzzle = Puzzle { start: request.start, target }
+  proof puzzles.removals_can_come_last(puzzle)
   if search.exhausted_without_target(puzzle) is not none { fail Unfit.unreachable }
   if request.stranded_dot(target.links) is some(dot) { fail Unfit.stranded(dot) }
 
@@ -183,6 +239,9 @@ fn draw(request: Request, take pool: List<Links>, edit rng: random.Rng) -> List<
 // Returns a kept dot that has a link in the start, but none in the target.
 fn Request.stranded_dot(self, target: Links) -> Dot? {
   claim (result is not none) == @strands(target)
+  claim if result is some(dot) {
+    has(@kept, dot) and has_a_link(@start.links, dot) and not has_a_link(target, dot)
+  }
 
   proof neighbors_are_links(target)
   for dot in 0..max_dots {
