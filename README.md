@@ -69,6 +69,21 @@ and then says how many there are.
 
 Open the pages in a browser, and print them on A4.
 
+`--include` puts a target of your own in the pack. It takes the last card's place, and goes after the
+others that take as many taps. If the seed has chosen that target too, it takes that card's place
+instead, so that no two are the same.
+
+    $ tmp/rewire pack A-B-C-D --cards 3 --out ours --seed 1 --include B-A-D-C
+    Card 1 takes 1 tap.
+    Card 2 takes 2 taps.
+    Card 3 takes 4 taps.
+    Your target is on card 3.
+    The pack was set with --seed 1.
+
+Your target has to have just the dots that `--remove` leaves, be reachable, and be fit like any other.
+If it isn't, the pack is refused with exit code 2. To make the same pack again, give the same
+`--include` as well as the seed.
+
 The exit code is 0 for an answer, 1 for an unreachable target or a dead end, 2 for bad input or a
 puzzle or pack that can't be set, and 3 if the output or the pack couldn't be written. A closed pipe
 ends it with 141.
@@ -108,7 +123,8 @@ test/open_day.sh runs that load. Some puzzles cost far more, so allow 1 GB of me
 A pack is always chosen from a listing (src/pack.stet and src/targets.stet), and then each card is
 solved for its answer (src/printout.stet). The listing stops at the top of `--taps`, or once there's a
 tap count for every card. Otherwise it covers the whole family, so 100 cards on 16 dots can take 12 s
-and 1.3 GB.
+and 1.3 GB. An included target's taps are counted by a second listing. For the hardest targets on 16
+dots, that adds about 1 s, or 5 to 9 s and up to 650 MB if dots are removed.
 
 ## What's proved, checked and tested
 With more than 8 dots, rely on tests and not on proofs for "shortest" and "takes this many taps",
@@ -136,6 +152,11 @@ src/reach.stet, and the longer arguments are in src/proofs/ and src/splitting.st
   target. Every target is fit, and can be solved with the taps that its card says, and not with fewer.
 - A pack is only refused as too large if there are fewer fit targets than cards, and the refusal
   counts each of them once.
+- All that's said of a pack above still holds with an included target. The card that's picked out has
+  that target, and comes after the others that take as many taps. The others keep their order, and the
+  one that's gone had the same target, or else was the last.
+- An included target that has the right dots is only refused if it's unreachable or isn't fit, and the
+  reason is true. Reading it, checking its dots and printing its card's number are only tested.
 - The dots and links that are listed for a picture are just its network's. Drawing them is only tested.
 
 **Proved, with up to 8 dots.** With more, it's only proved for an answer that came from a listing.
@@ -168,11 +189,12 @@ Most hard puzzles are flooded instead, and the output doesn't say which way was 
 |-|-|-|
 | Solving, hints and setting | up to 8 | a plain search, a link at a time |
 | Packs | 6 | the same plain search, with the tap counts dealt one at a time |
+| Included targets | 6 | the same plain search, and the pack that's chosen without one |
 | Sweeps, floods and replays | up to 11 | a listing, tie for tie |
 | test/large_networks.stet | 12 to 16 | a listing, for solutions, hints, new puzzles' taps and each layer's size |
 | test/open_day.sh | 16 | 96 answers that were printed when every search was a listing |
 | test/largest.sh | 16 | a family's size and depth, from a search in C, and a listing's choice in a late tie |
-| test/largest_pack.sh | 16 | what `solve` prints for each of 100 cards |
+| test/largest_pack.sh | 16 | what `solve` prints for each of 100 cards, and the same pack with a target included |
 
 The networks of 12 to 16 dots are dense or sparse, with lone dots or in pieces. The slowest are left
 to slow/large_networks.sh, which takes about four minutes, so run that after a change to the search.
