@@ -128,8 +128,8 @@ dots, that adds about 1 s, or 5 to 9 s and up to 650 MB if dots are removed.
 
 ## What's proved, checked and tested
 With more than 8 dots, rely on tests and not on proofs for "shortest" and "takes this many taps",
-except on a pack's cards. No proof covers reading or printing, or shows that a command finishes
-without a panic.
+except on a pack's cards. No proof covers reading, printing, drawing or saving, or shows that a
+command finishes without a panic.
 
 The claims are on `solve`, `advise` and each `choose`, in the terms of src/puzzle.stet and
 src/reach.stet, and the longer arguments are in src/proofs/ and src/splitting.stet.
@@ -140,24 +140,24 @@ src/reach.stet, and the longer arguments are in src/proofs/ and src/splitting.st
 - Tapping the same dot twice restores the network exactly.
 - No dot links to itself, or to a dot that isn't in the network.
 - A solution or a hint never removes a dot that the target keeps.
-- If a target is called unreachable, no taps and removals in any order can make it. A listing's
-  layers miss no graph, and it only gives up at an empty one. A sweep only finds no target if no
-  reachable graph has it.
-- `hint` only reports a dead end if no moves can finish the puzzle. The move that it names is a
-  removal, and no moves could finish it just after that one either.
-- `hint` refuses a play just if it has a move on a dot that's gone, or removes one that's kept.
-- A new puzzle has the start and the kept dots that it was given. If a number of taps was asked for,
-  that's the number that it says.
+- If a target is called unreachable, no taps and removals in any order can make it. A listing only
+  gives up when it has found every reachable graph, and a sweep never misses a target that's in reach.
+- `hint` only reports a dead end if no moves can finish the puzzle. It names a removal to take back,
+  and the puzzle was already impossible just after that removal.
+- `hint` refuses a move on a dot that's gone, and the removal of a dot that the target keeps. It
+  accepts every other move.
+- A new puzzle has the start and the kept dots that it was given. With `--taps`, it's labeled with that
+  number. Whether it really takes that many is covered below.
 - A pack has as many cards as were asked for, with the fewest taps first, and no two have the same
   target. Every target is fit, and can be solved with the taps that its card says, and not with fewer.
-- A pack is only refused as too large if there are fewer fit targets than cards, and the refusal
-  counts each of them once.
-- All that's said of a pack above still holds with an included target. The card that's picked out has
-  that target, and comes after the others that take as many taps. The others keep their order, and the
-  one that's gone had the same target, or else was the last.
-- An included target that has the right dots is only refused if it's unreachable or isn't fit, and the
-  reason is true. Reading it, checking its dots and printing its card's number are only tested.
-- The dots and links that are listed for a picture are just its network's. Drawing them is only tested.
+- If a pack is refused for having too few fit targets, there really are too few, and their count is
+  right.
+- Those two rules hold with `--include` too. The card that's named as yours has your target, and comes
+  after the others that take as many taps. It replaces the card with the same target, or the last card
+  if there's none, and the others keep their order.
+- If your target is refused as unreachable or as not fit, the reason is true. Checking that it has the
+  right dots is only tested.
+- The dots and links that are chosen for drawing a network are exactly that network's.
 
 **Proved, with up to 8 dots.** With more, it's only proved for an answer that came from a listing.
 Most hard puzzles are flooded instead, and the output doesn't say which way was used.
@@ -167,9 +167,9 @@ Most hard puzzles are flooded instead, and the output doesn't say which way was 
 
 **Checked on every call,** with a panic if it's false:
 - A solution's moves give the target, and so do those that a hint is taken from.
-- If matching says that a target is in reach, taps to its first setting really leave it. With the
-  proofs, that shows that a puzzle could still be solved just before the move that a dead end names.
-- A sweep doesn't meet a target for which matching found no setting.
+- At a dead end, the puzzle could still be solved just before the removal that `hint` names.
+- Matching is right about whether a target is in reach. If it says yes, taps are made that get there.
+  If it says no, a sweep has to agree.
 - The answer to a card has as many taps as the card says.
 
 **Only tested:**
