@@ -1,5 +1,54 @@
 # Reviews
 
+## 2027-01-09, second review, at 3253d2d
+**One bug was found, which is slowness.** No answer was wrong.
+
+### Bug: a pack of the hardest cards can take over a minute
+On four cores, this takes about 80 s, and five minutes of processor time:
+
+    tmp/rewire pack "A-B A-F A-J A-N A-O B-C B-I C-D C-G C-K D-E D-F D-O E-F E-I E-J E-M E-O F-G F-L
+      F-M F-N G-H G-I H-I H-K H-L H-M H-O I-J J-K K-L L-M M-N M-O N-O O-P" \
+      --cards 100 --taps 16 --remove A,B --out day --seed 1
+
+This sparser start takes 40 s:
+
+    tmp/rewire pack "A-B-C-D-E-F-G-H-I-J-K-L-M-N-O-P A-O D-H I-M" \
+      --cards 100 --taps 16 --remove A,B --out day --seed 1
+
+**It should take seconds.** README.md gives 12 s as what "100 cards on 16 dots can take". The second
+command takes 4 s with `--taps 15`, or with `--remove A`, and so do other starts with families twice as
+large. Nothing is printed during the wait. The cards are right: a plain search agrees on all 100 of the
+second command's.
+
+It isn't a freak. Eight random starts were tried, each with 15 dots linked at random and a sixteenth
+linked to just one of them. With `--remove A,B`, and the taps that `set` gives as the hardest, six took
+78 to 83 s and two took under 4 s. Ten cards can take 7 s. A slow start took 6 s without `--taps`.
+
+### What was tried
+This review looked where the first didn't. Apart from the bug, it all came out right.
+- About 5,300 runs of `solve` and `set`, against a plain search in C, on 34 starts of 10 to 16 dots that
+  are symmetric or have twins or pieces: the hypercube, the Petersen and Clebsch graphs, wheels, ladders
+  and so on. The targets were pairs, stars, lines, complete, empty or among the farthest, with every
+  number of removals.
+- About 11,000 hints partway through random play on 10 to 14 dots, with taps and removals mixed. Each
+  count, next tap and move to take back was compared with that search.
+- The same commands with 1 to 64 threads, and under valgrind, which has no AVX-512. The output was the
+  same.
+- About 70 packs on 16 dots, timed, most of them at or near their hardest tap count.
+- Unusual paths for `--out`, puzzles read through links and pipes, repeated options, other encodings,
+  and names such as `tap` and `01`.
+- Saving where a sync fails, or where locks or renaming without replacing aren't supported. The folder
+  was whole, or absent with exit code 3.
+
+There's still no browser here, so no page has been laid out or printed.
+
+### For the owner to decide
+The first review's four points still stand, and there's one more.
+
+5. **A `#` inside a name cuts the line short, with no warning.** It starts a comment, as README.md says,
+   even with no space before it. So `solve` reads `start: C#-D-E` and `target: C#-E` as the one dot C,
+   says "The start is already the target", and exits with 0.
+
 ## 2027-01-09, at f5da446
 **No bug was found.**
 
