@@ -63,6 +63,35 @@ test "bad input exits with 2" with scenarios {
   })
 }
 
+test "a # inside a word is refused, and one after a space or a tab starts a comment"
+    with scenarios {
+  reason = "a name can't contain #, and a comment needs a space before it"
+  advice = """
+    now:    A-B A-C B-C
+    target: A-C
+
+    You can finish with 1 removal.
+    Next, remove B. That unlinks A-B B-C.
+
+    """
+
+  with_tool(() => {
+    write_file("numbered", "start:  Q#1-Q#2-Q#3\ntarget: Q#1-Q#3\n")
+    expect run_command(each("solve numbered", "hint numbered")) == refusal("line 1: {reason}")
+
+    write_file("sharp", "start:  A-B-C-D\ntarget: A-B-C#-D\n")
+    expect run_command("hint sharp tap B") == refusal("line 2: {reason}")
+    expect run_command("solve -", input: "# The ends\nstart:  A-B-C\ntarget: A-C#ends\n")
+      == refusal("line 3: {reason}")
+
+    write_file(
+      "noted",
+      "\u{feff}#two ends\n  ## indented\nstart: A-B-C\t# see note#1\ntarget: A-C #ends, as in C#-D\n",
+    )
+    expect run_command("hint noted tap B") == CommandResult { stdout: advice }
+  })
+}
+
 test "hint gives the next move, for a visitor on any route" with scenarios {
   expected = """
     now:    A-B A-C B-C C-D
