@@ -54,7 +54,7 @@ pub fn read(file: Str) -> (Names, Puzzle) {
   var entries = Map<Label, Entry>()
   for index, line in file.trim_prefix("\u{feff}").lines() {
     line_number = index + 1
-    (content, _) = line.cut('#')
+    content = without_comment(line)
     if content.is_blank() { continue }
 
     (word, rest) = content.cut(':')
@@ -72,6 +72,19 @@ pub fn read(file: Str) -> (Names, Puzzle) {
 
   target = names.read(last.text) catch mistake { fail at_line(last.line_number, mistake.message()) }
   (names, Puzzle { start, target })
+}
+
+fn without_comment(line: Str) -> Str {
+  claim line.starts_with(result) and not result.has('#')
+
+  // Whatever is dropped is a comment, and takes no part of a word with it.
+  claim result.size == line.size or starts_comment(line, result.size)
+
+  line.cut('#').0
+}
+
+spec fn starts_comment(line: [u8], at: Int) -> Bool {
+  0 <= at < line.size and line[at] == '#' and (at == 0 or line[at - 1] is ' ' | '\t')
 }
 
 // Returns the links that touch a dot which has to be removed, and so don't matter to the target.

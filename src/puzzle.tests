@@ -29,3 +29,29 @@ test "a damaged file is read or refused, without a panic" (position: u8, new_byt
   if new_byte is some(byte) { file[index] = byte } else { file.truncate(index) }
   expect not rewritten(file.utf8_lossy()).is_empty()
 }
+
+// This goes a word at a time, where the code looks for a character.
+test "a file with # anywhere is read from whole words, or refused at the first that has one" (
+  positions: [u8; 3],
+) {
+  var file = "\nstart:\tAl-Bo-Cy, D # a\tline\r\n target: Al-Cy\tD \n"
+  for position in positions { file.insert(Int(position) % (file.size + 1), "#") }
+
+  var uncommented = ""
+  for index, line in file.lines() {
+    for word in line.replace("\t", " ").split(' ') {
+      if word.starts_with("#") { break }
+      if word.has('#') {
+        expect rewritten(file)
+          == "line {index + 1}: a name can't contain #, and a comment needs a space before it"
+        return
+      }
+
+      uncommented.add("{word} ")
+    }
+
+    uncommented.add("\n")
+  }
+
+  expect rewritten(file) == rewritten(uncommented)
+}
