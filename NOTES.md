@@ -23,6 +23,7 @@ The ticket for `--include` clashes with rule 8 in two places, and in both the ru
 10. Every picture shows exactly the dots and links of its network.
 11. A pack made with `--include` has as many cards as were asked for, and the card that "Your target is
     on card" names has that target.
+12. A puzzle's file is never answered with part of a word dropped as a comment.
 
 ## Other rules
 The owner has decided these seven:

@@ -8,9 +8,10 @@ moves.
     stet build -o tmp/rewire
 
 ## Using it
-A puzzle is a small file, or `-` for standard input. `A-B-C` is a chain of two links, a name by
-itself is a dot with no links, and `#` starts a comment. Dots that the target leaves out have to be
-removed. This is puzzles/relay.txt:
+A puzzle is a small file, or `-` for standard input. `A-B-C` is a chain of two links, and a name by
+itself is a dot with no links. Dots that the target leaves out have to be removed. A `#` starts a
+comment only at the start of a line, or just after a space or a tab. A file with any other `#` outside
+a comment, as in `C#-D` or `A-C#ends`, is refused. This is puzzles/relay.txt:
 
     # Entangle the two ends of a line, and measure the dots between them.
     start:  Alice-Bob-Carol-Dave
@@ -128,8 +129,8 @@ dots, that adds about 1 s, or 5 to 9 s and up to 650 MB if dots are removed.
 
 ## What's proved, checked and tested
 With more than 8 dots, rely on tests and not on proofs for "shortest" and "takes this many taps",
-except on a pack's cards. No proof covers reading, printing, drawing or saving, or shows that a
-command finishes without a panic.
+except on a pack's cards. No proof covers printing, drawing or saving, or any reading but the rule for
+`#`, or shows that a command finishes without a panic.
 
 The claims are on `solve`, `advise` and each `choose`, in the terms of src/puzzle.stet and
 src/reach.stet, and the longer arguments are in src/proofs/ and src/splitting.stet.
@@ -158,6 +159,8 @@ src/reach.stet, and the longer arguments are in src/proofs/ and src/splitting.st
 - If your target is refused as unreachable or as not fit, the reason is true. Checking that it has the
   right dots is only tested.
 - The dots and links that are chosen for drawing a network are exactly that network's.
+- Taking the comment off a line never drops part of a word, and a `#` is refused just when the rule
+  says. That each line of a file goes through this is only tested.
 
 **Proved, with up to 8 dots.** With more, it's only proved for an answer that came from a listing.
 Most hard puzzles are flooded instead, and the output doesn't say which way was used.

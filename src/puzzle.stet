@@ -54,7 +54,10 @@ pub fn read(file: Str) -> (Names, Puzzle) {
   var entries = Map<Label, Entry>()
   for index, line in file.trim_prefix("\u{feff}").lines() {
     line_number = index + 1
-    content = without_comment(line)
+    content = without_comment(line) else fail at_line(
+      line_number,
+      "a name can't contain #, and a comment needs a space before it",
+    )
     if content.is_blank() { continue }
 
     (word, rest) = content.cut(':')
@@ -74,13 +77,16 @@ pub fn read(file: Str) -> (Names, Puzzle) {
   (names, Puzzle { start, target })
 }
 
-fn without_comment(line: Str) -> Str {
-  claim line.starts_with(result) and not result.has('#')
+// Returns none if the line has a `#` that neither starts a comment nor is inside one.
+fn without_comment(line: Str) -> Str? {
+  claim if result is some(kept) { line.starts_with(kept) and not kept.has('#') }
 
   // Whatever is dropped is a comment, and takes no part of a word with it.
-  claim result.size == line.size or starts_comment(line, result.size)
+  claim if result is some(kept) { kept.size == line.size or starts_comment(line, kept.size) }
+  claim (result is none) == (line.find('#') is some(first) and not starts_comment(line, first))
 
-  line.cut('#').0
+  (before, some(_)) = line.cut('#') else return line
+  if before.is_empty() or before.ends_with(" ") or before.ends_with("\t") { before } else { none }
 }
 
 spec fn starts_comment(line: [u8], at: Int) -> Bool {
