@@ -333,10 +333,9 @@ test "an included target goes after the others that take as many taps" with scen
   })
 }
 
-fn target_on(card: Str) -> Text {
-  file = read_file(card) else panic("there's no such card")
-  file.lines()[2].trim_prefix("target: ")
-}
+fn saved(name: Str) -> Text { read_file(name) else panic("there's no such file") }
+
+fn target_on(card: Str) -> Text { saved(card).lines()[2].trim_prefix("target: ") }
 
 test "an included target that the seed chose too is on just one card" with scenarios {
   with_tool(() => {
@@ -346,6 +345,40 @@ test "an included target that the seed chose too is on just one card" with scena
       == pack_of([1, 1, 2, 3, 4], "", 1, included_on: 2)
     expect [1, 2, 3, 4, 5].map(number => target_on("day/card-{number}.txt"))
       == [2, 1, 3, 4, 5].map(number => target_on("usual/card-{number}.txt"))
+  })
+}
+
+test "a pack's files name the included target, even if the seed chose it too" with scenarios {
+  (include, options, number) = each(
+    ("B-A-D-C", `--seed 1 --include "A-B A-D C-D"`, 3),
+    ("D-B-C-D,B-A", `--seed 1 --include "A-B B-C B-D C-D"`, 1),
+  )
+
+  with_tool(() => {
+    printed = run_command("pack A-B-C-D --cards 3 --out ours --seed 1 --include {include}").stdout
+    expect printed.ends_with("Your target is on card {number}.\nThe pack was set with --seed 1.\n")
+    expect saved("ours/card-1.txt").lines()[0]
+      == "# Card 1 takes 1 tap. Its pack was set with {options}."
+    expect saved("ours/answers.html")
+      .contains("removed. The pack was set with {options}. Your target is on card {number}.</p>")
+    expect not saved("ours/cards.html").contains("--include")
+  })
+}
+
+test "a card that names the included target can still be solved" with scenarios {
+  solution = """
+    start:  A-B B-C C-D
+    target: A-B B-C B-D C-D
+
+    A shortest solution takes 1 tap:
+    1.  tap C  links B-D
+
+    """
+
+  with_tool(() => {
+    expect run_command("pack A-B-C-D --cards 3 --out ours --seed 1 --include 'A-B A-D C-D'")
+      == pack_of([1, 2, 4], "", 1, included_on: 3)
+    expect run_command("solve ours/card-1.txt") == CommandResult { stdout: solution }
   })
 }
 
