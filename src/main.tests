@@ -365,6 +365,42 @@ test "a pack's files name the included target, even if the seed chose it too" wi
   })
 }
 
+type CardCount = Int where 1 <= it <= 4
+
+// Returns the options that a file says its pack was set with.
+fn options_named_in(file: Str) -> Text {
+  sentence = file.cut_text("pack was set with ").1 else panic("the file names no options")
+  sentence.cut('.').0
+}
+
+// Any target of a larger pack can be included, so some are ones that the seed chooses anyway.
+test "the options that any of a pack's files names make the same files again" (
+  card_count: CardCount,
+  seed: u64?,
+  included: u8?,
+  start_choice: u8,
+) with scenarios {
+  start = ["A-B-C-D", "'Zoë-q10-q2-b_1 7'", "A-B-C-D-E-A --remove B --taps 1-3"][start_choice % 3]
+  command = "pack {start} --cards {card_count}"
+  with_tool(() => {
+    var options = if seed is some(number) { "--seed {number}" } else { "" }
+    if included is some(choice) {
+      expect run_command("pack {start} --cards 8 --out pool --seed 1").exit_code == 0
+      options.add(" --include {target_on("pool/card-{choice % 8 + 1}.txt").replace(" ", ",")}")
+    }
+
+    first = run_command("{command} --out first {options}")
+    named = options_named_in(saved("first/answers.html"))
+    expect run_command("{command} --out again {named}") == first
+
+    cards = List.filled_by(card_count, index => "card-{index + 1}.txt")
+    for name in cards { expect options_named_in(saved("first/{name}")) == named }
+    for name in cards + ["cards.html", "answers.html"] {
+      expect saved("again/{name}") == saved("first/{name}")
+    }
+  })
+}
+
 test "a card that names the included target can still be solved" with scenarios {
   solution = """
     start:  A-B B-C C-D
