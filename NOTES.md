@@ -24,6 +24,8 @@ The ticket for `--include` clashes with rule 8 in two places, and in both the ru
 11. A pack made with `--include` has as many cards as were asked for, and the card that "Your target is
     on card" names has that target.
 12. A puzzle's file is never answered with part of a word dropped as a comment.
+13. Making a pack again, with the same start and other options and with the `--seed` and `--include` that
+    its files name, gives the same files.
 
 ## Other rules
 The owner has decided these seven:

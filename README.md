@@ -83,7 +83,10 @@ instead, so that no two are the same.
 
 Your target has to have just the dots that `--remove` leaves, be reachable, and be fit like any other.
 If it isn't, the pack is refused with exit code 2. To make the same pack again, give the same
-`--include` as well as the seed.
+`--include` as well as the seed. answers.html names both, and says which card is yours. The first line
+of every card's file names them too:
+
+    # Card 1 takes 1 tap. Its pack was set with --seed 1 --include "A-B A-D C-D".
 
 The exit code is 0 for an answer, 1 for an unreachable target or a dead end, 2 for bad input or a
 puzzle or pack that can't be set, and 3 if the output or the pack couldn't be written. A closed pipe
@@ -183,8 +186,8 @@ Most hard puzzles are flooded instead, and the output doesn't say which way was 
 - That `set` finds the hardest puzzle, and only refuses when there's none to set.
 - How many networks a refusal says were tried, how ties are broken, and which puzzle a seed sets.
 - Reading puzzles and moves, and printing the answers.
-- That a pack goes round the tap counts, which cards a seed chooses, and that the folder is saved
-  whole or not at all.
+- That a pack goes round the tap counts, which cards a seed chooses, that the options which its files
+  name make it again, and that the folder is saved whole or not at all.
 - What a pack's pages show. The tests read each picture back from its SVG, and measure the gaps between
   dots, links and names for every number of dots. No test lays out or prints a page in a browser.
 

@@ -123,7 +123,7 @@ fn make_pack(start_text: Str, options: PackOptions) -> Answer {
     fail not_included(report.unfit_target(names, unfit, taps))
   }
 
-  save_folder(options.out, printout.files(names, cards, seed))
+  save_folder(options.out, printout.files(names, cards, included_at, seed))
   Answer { text: report.new_pack(cards, included_at, seed), is_positive: true }
 }
 

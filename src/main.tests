@@ -211,6 +211,9 @@ test "pack writes cards that solve and hint can read, and never replaces a folde
     expect run_command("pack A-B-C-D-E-A --cards 9 --out day --seed 2")
       == refusal("\"day\" already exists")
     expect run_command("pack A-B-C --cards 1 --out relay") == refusal("\"relay\" already exists")
+    expect saved("day/card-9.txt").lines()[0]
+      == "# Card 9 takes 4 taps. Its pack was set with --seed 1."
+    expect saved("day/answers.html").contains("removed. The pack was set with --seed 1.</p>")
     expect run_command("solve day/card-9.txt") == CommandResult { stdout: solution }
     expect run_command("hint day/card-9.txt tap C").stdout.contains("finish with 3 taps.")
   })

@@ -13,14 +13,15 @@ const tap_rule = "Tapping a dot flips every link among its neighbors: "
   + "two that were linked come apart, and two that were apart are linked."
 
 // Returns each file's contents, by its name.
-pub fn files(names: Names, cards: [Rated], seed: u64) -> Map<Text, Text> {
+pub fn files(names: Names, cards: [Rated], included_at: Size?, seed: u64) -> Map<Text, Text> {
+  included = included_at.map(index => cards[index].puzzle.target)
   var all = Map<Text, Text>()
   for index, card in cards {
-    all["card-{index + 1}.txt"] = report.card_file(names, index + 1, card, seed)
+    all["card-{index + 1}.txt"] = report.card_file(names, index + 1, card, included, seed)
   }
 
   all["cards.html"] = cards_page(names, cards).into_text()
-  all["answers.html"] = answers_page(names, cards, seed).into_text()
+  all["answers.html"] = answers_page(names, cards, included_at, seed).into_text()
   all
 }
 
@@ -53,7 +54,14 @@ fn card_section(layout: Layout, number: Int, card: Rated) -> Html {
     """
 }
 
-fn answers_page(names: Names, cards: [Rated], seed: u64) -> Html {
+fn answers_page(names: Names, cards: [Rated], included_at: Size?, seed: u64) -> Html {
+  set_with: Html = if included_at is some(index) {
+    target = names.network_text(cards[index].puzzle.target)
+    "--seed {seed} --include \"{target}\". Your target is on card {index + 1}"
+  } else {
+    "--seed {seed}"
+  }
+
   layout = Layout(names)
   sections =
     List.filled_by(cards.size, index => answer_section(names, layout, index + 1, cards[index]))
@@ -62,7 +70,7 @@ fn answers_page(names: Names, cards: [Rated], seed: u64) -> Html {
     """
       <h1>Answers</h1>
       <p>Each picture shows the network after its move. The black dot was just tapped, and
-      crossed dots have to be removed. The pack was set with --seed {seed}.</p>
+      crossed dots have to be removed. The pack was set with {set_with}.</p>
       {sections}
       """,
   )

@@ -47,8 +47,14 @@ pub fn new_puzzle(names: Names, rated: Rated, seed: u64) -> Text {
   "# This takes {length(rated)}. It was set with --seed {seed}.\n" + rated.puzzle.text(names)
 }
 
-pub fn card_file(names: Names, number: Int, card: Rated, seed: u64) -> Text {
-  "# Card {number} takes {length(card)}. Its pack was set with --seed {seed}.\n"
+pub fn card_file(names: Names, number: Int, card: Rated, included: Network?, seed: u64) -> Text {
+  include = if included is some(target) {
+    " --include \"{names.network_text(target)}\""
+  } else {
+    ""
+  }
+
+  "# Card {number} takes {length(card)}. Its pack was set with --seed {seed}{include}.\n"
     + card.puzzle.text(names)
 }
 

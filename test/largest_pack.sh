@@ -37,6 +37,10 @@ hardest=$("$PROGRAM" set "$start" --remove C,K --seed 1 | sed -n 's/^target: //p
 expect_same "$(sed -n 100,101p printed)" 'Card 100 takes 16 taps and 2 removals.
 Your target is on card 100.'
 expect_same "$(tail -1 ours/card-100.txt)" "target: $hardest"
+
+# Every card's file names it too. Apart from that, the other 99 are as they were.
+expect_same "$(grep -lF -- "--seed 1 --include \"$hardest\"." ours/*.txt | wc -l)" 100
+sed -i "1s/ --include \"$hardest\"//" ours/*.txt
 expect_same "$(diff -rq day ours | cut -d ' ' -f 2 | LC_ALL=C sort | tr '\n' ' ')" \
   'day/answers.html day/card-100.txt day/cards.html '
 
