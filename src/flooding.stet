@@ -7,22 +7,28 @@ import ./family { Family }
 import ./flood { Flood }
 import ./links { Dot, Links }
 import ./listing
+import ./network { Network }
 import ./puzzle { Puzzle }
 import ./replay { BatchSize, Replay }
 
 // All the settings of the start's graph, and all those that leave the target.
 pub data Ends { seeds: List<Dials>, goals: List<Dials> } where seeds.size > 0 and goals.size > 0
 
+// A target that's too far to list, and all the settings that leave it.
+pub data Far { target: Network, goals: List<Dials> } where goals.size > 0
+
+// The first layer that leaves a target, and its settings that do.
+data Arrival { distance: Size, goals: List<Dials> }
+
 pub fn fewest_taps(puzzle: Puzzle, ends: Ends, batch_size: BatchSize) -> List<Dot> {
-  map = Chart(puzzle.start)
-  if puzzle.start.dots == puzzle.target.dots {
-    without_removals(puzzle, map, ends, batch_size)
-  } else {
-    with_removals(puzzle, map, ends, batch_size)
-  }
+  if puzzle.start.dots == puzzle.target.dots { return without_removals(puzzle, ends, batch_size) }
+
+  far = Far { target: puzzle.target, goals: ends.goals }
+  with_removals(puzzle.start, ends.seeds, [far], batch_size)[0]
 }
 
-fn without_removals(puzzle: Puzzle, map: Chart, ends: Ends, batch_size: BatchSize) -> List<Dot> {
+fn without_removals(puzzle: Puzzle, ends: Ends, batch_size: BatchSize) -> List<Dot> {
+  map = Chart(puzzle.start)
   var from_start = Flood(map, ends.seeds)
   var from_target = Flood(map, ends.goals)
   var meeting = from_start.meeting(from_target, map)
@@ -49,19 +55,55 @@ fn without_removals(puzzle: Puzzle, map: Chart, ends: Ends, batch_size: BatchSiz
   forward.taps_to_seed(middle, start_depth).reversed() + backward.taps_to_seed(middle, target_depth)
 }
 
-// Nearly all of the target's completions are in other families, so no chart has them. The flood
-// goes all the way to the goals, and the target's end works back from those that it reached.
-fn with_removals(puzzle: Puzzle, map: Chart, ends: Ends, batch_size: BatchSize) -> List<Dot> {
-  var from_start = Flood(map, ends.seeds)
-  while not ends.goals.any(goal => from_start.frontier_has(map.position(goal))) {
+// Returns the taps for each of the targets, which all have dots to remove.
+//
+// Nearly all of a target's completions are in other families, so no chart has them. The flood goes
+// all the way to the goals, and the target's end works back from those that it reached. A tie can
+// replay most of the family, so the targets share one flood and one replay.
+pub fn with_removals(
+  start: Network,
+  seeds: [Dials],
+  targets: [Far],
+  batch_size: BatchSize,
+) -> List<List<Dot>> {
+  require every far in targets { far.target.dots != start.dots }
+
+  map = Chart(start)
+  var from_start = Flood(map, seeds)
+  arrivals = flood_to_each(edit from_start, map, targets)
+  sizes = copy from_start.sizes
+  var forward = Replay(map, from_start.seal(), State(start.links), batch_size)
+  List.filled_by(targets.size, index => {
+    puzzle = Puzzle { start, target: targets[index].target }
+    work_back(puzzle, arrivals[index], sizes, edit forward, batch_size)
+  })
+}
+
+// A sealed flood can't tell a layer from the third after it, so each arrival is noted on the way.
+fn flood_to_each(edit from_start: Flood, map: Chart, targets: [Far]) -> List<Arrival> {
+  var arrivals = List.filled(targets.size, Arrival { distance: 0, goals: [] })
+  loop {
+    for index, edit arrival in arrivals {
+      if not arrival.goals.is_empty() { continue }
+      goals = targets[index].goals.filter(goal => from_start.frontier_has(map.position(goal)))
+      arrival = Arrival { distance: from_start.depth(), goals }
+    }
+
+    if arrivals.all(arrival => not arrival.goals.is_empty()) { return arrivals }
     advance(edit from_start, map)
   }
+}
 
-  start = State(puzzle.start.links)
-  var graphs = start.at_each(ends.goals.filter(goal => from_start.frontier_has(map.position(goal))))
-  sizes = copy from_start.sizes
-  distance = from_start.depth()
-  var forward = Replay(map, from_start.seal(), start, batch_size)
+// `sizes` has the size of each of the start's layers.
+fn work_back(
+  puzzle: Puzzle,
+  arrival: Arrival,
+  sizes: [Int],
+  edit forward: Replay,
+  batch_size: BatchSize,
+) -> List<Dot> {
+  distance = arrival.distance
+  var graphs = State(puzzle.start.links).at_each(arrival.goals)
 
   var depth = 0
   while depth < distance and not listing.outnumbers_completions(sizes[depth], puzzle) { depth += 1 }

@@ -7,11 +7,15 @@ type DotCount = Int where 9 <= it <= 11
 type RemovalCount = Int where 0 <= it <= 4
 
 fn check_against_listing(given: Puzzle, batch_size: BatchSize) {
-  var from_start = Family(given.start.dots, [given.start.links])
   seeds = matching.settings(given.start, given.start)
   goals = matching.settings(given.start, given.target)
   taps = fewest_taps(given, Ends { seeds, goals }, batch_size)
-  expect listing.fewest_taps(given, edit from_start, Int.max_value(), batch_size) == :met(taps)
+  expect listed(given, batch_size) == :met(taps)
+}
+
+fn listed(given: Puzzle, batch_size: BatchSize) -> listing.Ending {
+  var from_start = Family(given.start.dots, [given.start.links])
+  listing.fewest_taps(given, edit from_start, Int.max_value(), batch_size)
 }
 
 fn scrambled_puzzle(seed: u32, dot_count: Int, removal_count: Int) -> Puzzle {
@@ -34,6 +38,31 @@ test "flooding chooses the same taps as listing" (
 // Only these have a frontier that outnumbers the completions.
 test "with one removal, the ends meet where a listing's would" (seed: u32, dot_count: DotCount) {
   check_against_listing(scrambled_puzzle(seed, dot_count, 1), 4)
+}
+
+// What the replay has kept from a nearer or a farther target mustn't change the next one's taps.
+test "targets that share a flood each get a listing's taps" (
+  seed: u32,
+  is_one_removal: Bool,
+  size_choice: u8,
+) {
+  batch_size = [1, 3, 8, 1024][size_choice % 4]
+  var rng = random.new(seed)
+  start = plain.random_network(edit rng, plain.random_dots(edit rng, 9))
+  kept = plain.random_dots(edit rng, if is_one_removal { 8 } else { 7 }, pool: start.dots)
+  var targets = List<Far>(), tapped = start
+  for _ in 0..6 {
+    target = Network(kept, tapped.links)
+    targets.push(Far { target, goals: matching.settings(start, target) })
+    for _ in 0..8 { tapped = tapped.after(:tap(rng.below(16))) }
+  }
+
+  rng.shuffle(edit targets)
+  found = with_removals(start, matching.settings(start, start), targets, batch_size)
+  expect found.size == targets.size
+  for index, taps in found {
+    expect listed(Puzzle { start, target: targets[index].target }, batch_size) == :met(taps)
+  }
 }
 
 test "the bounds on the completions' frontier hold, however much has been listed" (seed: u32) {
