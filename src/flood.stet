@@ -16,7 +16,7 @@ const job_blocks = 81
 const page_vectors = 32
 const huge_page_vectors = 512 * page_vectors
 
-// With more settings than this for each graph, listing is quicker.
+// With more settings than this for each graph, one listing is quicker.
 const max_symmetry = 8
 
 // A listing can't tap more graphs than this in one round.
@@ -46,11 +46,12 @@ pub type Flood {
 
 // Returns all the settings of the start's graph, or none if its family is better listed. A flood
 // costs as much for a small family as for a large one, and each symmetry makes a family smaller.
-pub fn seeds_if_worthwhile(start: Network) -> List<Dials>? {
+// `listings` is how many the flood would take the place of.
+pub fn seeds_if_worthwhile(start: Network, listings: Size = 1) -> List<Dials>? {
   if start.dots.count_ones() < chart.min_dots { return none }
 
   settings = matching.settings(start, start)
-  if settings.size <= max_symmetry { settings } else { none }
+  if settings.size <= max_symmetry * listings { settings } else { none }
 }
 
 // The seeds have to be all the settings of one graph.

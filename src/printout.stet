@@ -4,7 +4,7 @@ import ./notation { Names }
 import ./picture { Layout, Marks }
 import ./puzzle { Puzzle }
 import ./report
-import ./search
+import ./search { Outcome }
 import ./setter { Rated }
 
 const style: Html = embed "style.html"
@@ -27,7 +27,7 @@ pub fn files(names: Names, cards: [Rated], included_at: Size?, seed: u64) -> Map
 
 fn cards_page(names: Names, cards: [Rated]) -> Html {
   // Nothing on this page can come from a solution, since none is worked out.
-  claim search.solve never called
+  claim search.solve never called and search.solve_all never called
 
   layout = Layout(names)
   sections = List.filled_by(cards.size, index => card_section(layout, index + 1, cards[index]))
@@ -63,8 +63,11 @@ fn answers_page(names: Names, cards: [Rated], included_at: Size?, seed: u64) -> 
   }
 
   layout = Layout(names)
-  sections =
-    List.filled_by(cards.size, index => answer_section(names, layout, index + 1, cards[index]))
+  outcomes = search.solve_all(cards.map(card => card.puzzle))
+  sections = List.filled_by(cards.size, index => {
+    answer_section(names, layout, index + 1, cards[index], outcomes[index])
+  })
+
   page(
     "Answers",
     """
@@ -76,8 +79,14 @@ fn answers_page(names: Names, cards: [Rated], included_at: Size?, seed: u64) -> 
   )
 }
 
-fn answer_section(names: Names, layout: Layout, number: Int, card: Rated) -> Html {
-  :solved(moves) = search.solve(card.puzzle) else panic("a card can't be solved")
+fn answer_section(
+  names: Names,
+  layout: Layout,
+  number: Int,
+  card: Rated,
+  outcome: Outcome,
+) -> Html {
+  :solved(moves) = outcome else panic("a card can't be solved")
   if moves.count(move => move is :tap(_)) != card.taps {
     panic("a solution isn't its card's length")
   }

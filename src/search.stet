@@ -6,7 +6,7 @@
 import ./dials { Dials, State, first_frame }
 import ./family { Family, default_batch_size }
 import ./flood
-import ./flooding { Ends }
+import ./flooding { Ends, Far }
 import ./links { Dot, max_dots }
 import ./listing
 import ./matching
@@ -41,11 +41,58 @@ pub fn solve(puzzle: Puzzle) -> Outcome {
 
   proof puzzles.removals_can_come_last(puzzle)
 
-  taps = match survey(puzzle, listing_limit(puzzle)) {
-    :near(taps) => taps
-    :far(goals) => taps_to_goal(puzzle, goals)
-    :unreachable(searched) => return :unreachable(searched)
+  match survey(puzzle, listing_limit(puzzle)) {
+    :near(taps) => :solved(solution(puzzle, taps))
+    :far(goals) => :solved(solution(puzzle, taps_to_goal(puzzle, goals)))
+    :unreachable(searched) => :unreachable(searched)
   }
+}
+
+// Returns what `solve` would for each of the puzzles, which have the same start and kept dots. It
+// saves repeating the search from that start.
+pub fn solve_all(puzzles: [Puzzle]) -> List<Outcome> {
+  require every puzzle in puzzles {
+    puzzle.start == puzzles[0].start and puzzle.target.dots == puzzles[0].target.dots
+  }
+
+  claim result.size == puzzles.size
+  claim every index, outcome in result {
+    if outcome is :solved(moves) { is_solution(puzzles[index], moves) }
+  }
+
+  surveys = puzzles.map(puzzle => survey(puzzle, listing_limit(puzzle)))
+  var far = List<Far>()
+  for index, surveyed in surveys {
+    if surveyed is :far(goals) { far.push(Far { target: puzzles[index].target, goals }) }
+  }
+
+  far_taps = if far.is_empty() { [] } else { taps_to_each(puzzles[0].start, far) }
+  var outcomes = List<Outcome>(), far_done = 0
+  for index, puzzle in puzzles {
+    outcomes.push(match surveys[index] {
+      :near(taps) => :solved(solution(puzzle, taps))
+      :far(_) => {
+        far_done += 1
+        :solved(solution(puzzle, far_taps[far_done - 1]))
+      }
+      :unreachable(searched) => :unreachable(searched)
+    })
+  }
+
+  outcomes
+}
+
+// Whether the moves give the target, and never remove a dot that it keeps.
+pub spec fn is_solution(puzzle: Puzzle, moves: [Move]) -> Bool {
+  puzzle.start.after_all(moves) == puzzle.target and every move in moves {
+    if move is :remove(dot) { not puzzle.target.has_dot(dot) }
+  }
+}
+
+// Returns the taps, followed by the removals.
+fn solution(puzzle: Puzzle, taps: [Dot]) -> List<Move> {
+  claim is_solution(puzzle, result)
+  claim result.size == taps.size + puzzle.removal_count()
 
   var moves = taps.map(dot => Move.tap(dot))
   for dot in 0..max_dots {
@@ -56,7 +103,7 @@ pub fn solve(puzzle: Puzzle) -> Outcome {
   }
 
   if puzzle.start.after_all(moves) != puzzle.target { panic("the solution misses the target") }
-  :solved(moves)
+  moves
 }
 
 // If the target is unreachable, returns the number of graphs that taps can make from the start.
@@ -116,6 +163,18 @@ fn taps_to_goal(puzzle: Puzzle, take goals: List<Dials>) -> List<Dot> {
 
   found = seeds else panic("the target has a setting, but no taps lead to it")
   flooding.fewest_taps(puzzle, Ends { seeds: found, goals }, default_batch_size)
+}
+
+// A lone target may be quicker to list. With nothing to remove, the two ends meet halfway, and
+// there's little for the targets to share.
+fn taps_to_each(start: Network, targets: [Far]) -> List<List<Dot>> {
+  if targets.size > 1
+      and targets[0].target.dots != start.dots
+      and flood.seeds_if_worthwhile(start, targets.size) is some(seeds) {
+    return flooding.with_removals(start, seeds, targets, default_batch_size)
+  }
+
+  targets.map(far => taps_to_goal(Puzzle { start, target: far.target }, far.goals))
 }
 
 // Each dial that's wrong takes a tap or two. A listing is cheap for about six layers at each end,

@@ -102,3 +102,28 @@ test "a survey that lists nothing agrees with one that lists everything" (
     else => expect survey(given, 0) is :near(_) | :far(_)
   }
 }
+
+// Some of the targets are near, some are far, and some are nearly always unreachable.
+test "puzzles with one start are solved together just as they are alone" (
+  seed: u32,
+  removal_count: RemovalCount,
+  targets: [u8; 4],
+) {
+  var rng = random.new(seed)
+  start = plain.random_network(edit rng, plain.random_dots(edit rng, 10))
+  kept = plain.random_dots(edit rng, 10 - removal_count, pool: start.dots)
+  var all = List<Puzzle>()
+  for choice in targets {
+    network = match choice % 4 {
+      0 => start.after(:tap(rng.below(16)))
+      1 => plain.random_network(edit rng, kept)
+      else => plain.scrambled(edit rng, start)
+    }
+
+    all.push(Puzzle { start, target: Network(kept, network.links) })
+  }
+
+  expect solve_all(all) == all.map(solve)
+}
+
+expect solve_all([]).is_empty()

@@ -146,6 +146,18 @@ fn check_layers(start: Network, kept: Dots) -> Int {
   most
 }
 
+// The hardest target comes between others, so the replay that they share goes both ways.
+fn check_solve_all(edit rng: random.Rng, hardest: Puzzle) {
+  var all = List<Puzzle>()
+  for tap_count in [200, 2, 12, 200, 30, 200] {
+    tapped = hardest.start.after_all(random_taps(edit rng, hardest.start.dots, tap_count))
+    all.push(Puzzle { ..hardest, target: Network(hardest.target.dots, tapped.links) })
+  }
+
+  all.insert(3, hardest)
+  check(search.solve_all(all) == all.map(search.solve), "solving puzzles together")
+}
+
 // The visitor taps at random, and then removes the dots with a few more taps after each.
 fn check_hint(edit rng: random.Rng, given: Puzzle) {
   var played = random_taps(edit rng, given.start.dots, 3)
@@ -191,6 +203,8 @@ fn check_network(round: Size, shape: Shape, dot_count: Size) {
     start,
     target: Network(kept, scrambled.links.xor(link(pair[0], pair[1]))),
   })
+
+  check_solve_all(edit rng, hardest.puzzle)
 }
 
 fn main() -> u8 {
