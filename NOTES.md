@@ -1,13 +1,7 @@
 # Notes
 
 ## Open questions about the spec
-The ticket for `--include` clashes with rule 8 in two places, and in both the rule is kept.
-1. What if the seed has already chosen the included target? Putting it in place of the last card
-   could give two cards the same target. So it takes the place of the card that has it, and the last
-   card stays. It still goes after the others that take as many taps.
-2. Should a target that can be reached, but isn't fit, be allowed on a card? For now it's refused with
-   exit code 2. That's one whose taps are outside `--taps`, one that needs no taps, and one that leaves
-   a kept dot with no links when it has some in the start.
+None.
 
 ## Rules that must always hold
 1. A tap toggles every link among the dot's neighbors, and no other link.
@@ -28,7 +22,7 @@ The ticket for `--include` clashes with rule 8 in two places, and in both the ru
     its files name, gives the same files.
 
 ## Other rules
-The owner has decided these seven:
+The owner has decided these ten:
 - A word has 128 bits. It holds 16 dots, and a larger network is refused.
 - It's the start's end that has to run out before a target is called unreachable, even if the target's
   end or matching has already settled it.
@@ -41,6 +35,11 @@ The owner has decided these seven:
   makes the costliest puzzles take seconds and nearly 1 GB.
 - A tap and a removal count as one move each. A removal is plain deletion: it takes the dot's links
   away, and changes no others.
+- If the seed has already chosen the included target, it replaces that card, and the last card stays.
+- An included target that can be reached but isn't fit is refused. That's one whose taps are outside
+  `--taps`, one that needs no taps, and one that leaves a kept dot with no links when it has some in the
+  start.
+- A dot that a target leaves out has to be removed, with no warning.
 
 The rest are the program's own:
 - A name has letters, digits and underscores, and case matters. Spaces or commas separate the words of

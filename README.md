@@ -124,11 +124,15 @@ test/open_day.sh runs that load. Some puzzles cost far more, so allow 1 GB of me
 - Setting lists the whole family, for up to 4 s and 650 MB, if it removes more than eight dots, and
   sometimes if it removes nearly that many.
 
-A pack is always chosen from a listing (src/pack.stet and src/targets.stet), and then each card is
-solved for its answer (src/printout.stet). The listing stops at the top of `--taps`, or once there's a
-tap count for every card. Otherwise it covers the whole family, so 100 cards on 16 dots can take 12 s
-and 1.3 GB. An included target's taps are counted by a second listing. For the hardest targets on 16
-dots, that adds about 1 s, or 5 to 9 s and up to 650 MB if dots are removed.
+A pack is always chosen from a listing (src/pack.stet and src/targets.stet), which stops at the top of
+`--taps`, or once there's a tap count for every card. Otherwise it covers the whole family. Then the
+cards are solved together for their answers (src/search.stet). If dots are removed, they share one flood
+and one replay, so a late tie is only paid for once. 100 cards on 16 dots usually take 1 to 5 s on four
+idle cores, and can take 12 s and 1.3 GB.
+
+One kind of pack can take longer: **`--include` with one of the hardest targets on 16 dots, when dots are
+removed, can take about 20 s in all.** An included target's taps are counted by a second listing, which
+then adds 5 to 9 s. With nothing removed, it adds about 1 s.
 
 ## What's proved, checked and tested
 With more than 8 dots, rely on tests and not on proofs for "shortest" and "takes this many taps",
@@ -188,6 +192,7 @@ Most hard puzzles are flooded instead, and the output doesn't say which way was 
 - Reading puzzles and moves, and printing the answers.
 - That a pack goes round the tap counts, which cards a seed chooses, that the options which its files
   name make it again, and that the folder is saved whole or not at all.
+- That a pack's answers are the very moves that `solve` prints, and how long a pack takes.
 - What a pack's pages show. The tests read each picture back from its SVG, and measure the gaps between
   dots, links and names for every number of dots. No test lays out or prints a page in a browser.
 
@@ -197,10 +202,14 @@ Most hard puzzles are flooded instead, and the output doesn't say which way was 
 | Packs | 6 | the same plain search, with the tap counts dealt one at a time |
 | Included targets | 6 | the same plain search, and the pack that's chosen without one |
 | Sweeps, floods and replays | up to 11 | a listing, tie for tie |
+| Solving cards together | 10, and 12 to 16 | solving each by itself |
 | test/large_networks.stet | 12 to 16 | a listing, for solutions, hints, new puzzles' taps and each layer's size |
 | test/open_day.sh | 16 | 96 answers that were printed when every search was a listing |
 | test/largest.sh | 16 | a family's size and depth, from a search in C, and a listing's choice in a late tie |
 | test/largest_pack.sh | 16 | what `solve` prints for each of 100 cards, and the same pack with a target included |
+| test/hardest_packs.sh | 16 | the files that were saved when each card was solved by itself, and the 12 s above |
+| test/pack_times.sh | 16 | the 12 s above, taken as 48 s of one core's time, for the hardest cards of drawn starts |
 
 The networks of 12 to 16 dots are dense or sparse, with lone dots or in pieces. The slowest are left
 to slow/large_networks.sh, which takes about four minutes, so run that after a change to the search.
+slow/pack_times.sh times more packs, and takes about as long.
