@@ -139,7 +139,7 @@ With more than 8 dots, rely on tests and not on proofs for "shortest" and "takes
 except on a pack's cards. No proof covers printing, drawing or saving, or any reading but the rule for
 `#`, or shows that a command finishes without a panic.
 
-The claims are on `solve`, `advise` and each `choose`, in the terms of src/puzzle.stet and
+The claims are on `solve`, `solve_all`, `advise` and each `choose`, in the terms of src/puzzle.stet and
 src/reach.stet, and the longer arguments are in src/proofs/ and src/splitting.stet.
 
 **Proved, for every network:**
