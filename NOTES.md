@@ -10,7 +10,8 @@ None.
 4. A solution never removes a dot that the target keeps.
 5. Following a solution from the start gives exactly the target.
 6. No solution is shorter than the one that's printed, and a hint is always a step along a shortest one.
-7. A target is called unreachable only after the reachable graphs have been exhausted.
+7. A target is called unreachable only after the graphs that the start can reach have been exhausted,
+   even if the target's end or matching has already settled it.
 8. No two cards of a pack have the same target. Every target is fit, and its shortest solution takes
    exactly what its card says.
 9. A pack is refused as too large only when there really are fewer fit targets than cards.
@@ -22,40 +23,28 @@ None.
     its files name, gives the same files.
 
 ## Other rules
-The owner has decided these ten:
-- A word has 128 bits. It holds 16 dots, and a larger network is refused.
-- It's the start's end that has to run out before a target is called unreachable, even if the target's
-  end or matching has already settled it.
-- A graph is a word wherever it's compared with the target or a solution is chosen, but a large layer
-  may be held as bits, by address.
-- Names matter: the target A-B-C isn't met by A-C-B.
-- Names are compared by their characters, so the micro sign µ and the Greek μ are two dots. A combining
-  mark isn't a letter, so राम is refused, and so is Zoë if its dots are a separate character.
-- A seed sets the same puzzle in every version, and ties are broken as a listing would, though that
-  makes the costliest puzzles take seconds and nearly 1 GB.
-- A tap and a removal count as one move each. A removal is plain deletion: it takes the dot's links
-  away, and changes no others.
-- If the seed has already chosen the included target, it replaces that card, and the last card stays.
-- An included target that can be reached but isn't fit is refused. That's one whose taps are outside
-  `--taps`, one that needs no taps, and one that leaves a kept dot with no links when it has some in the
-  start.
-- A dot that a target leaves out has to be removed, with no warning.
-
-The rest are the program's own:
-- A name has letters, digits and underscores, and case matters. Spaces or commas separate the words of
-  a network, which has to be on one line in a file.
+Networks:
+- A name has letters, digits and underscores. A combining mark isn't a letter, so राम is refused, and so
+  is Zoë if its dots are a separate character.
+- Dots are told apart by the exact characters of their names. So the target A-B-C isn't met by A-C-B,
+  case matters, and the micro sign µ and the Greek μ are two dots.
+- Spaces or commas separate the words of a network, which has to be on one line in a file.
 - A link that's written twice is one link. A network needs at least one dot.
 - A target that names a dot which the start lacks is refused as a mistake, and isn't called unreachable.
-- A solution makes its removals last, which never makes it longer. Among equally short solutions, the
-  same one is printed every time.
-- `hint` accepts taps and removals in any order, but refuses a move on a dot that's gone, and the
-  removal of a dot that the target keeps.
+
+Solving and setting:
+- A solution makes its removals last, which never makes it longer.
+- In every version, a seed sets the same puzzle and the same pack, and a puzzle gets the same one of
+  its equally short solutions. Ties are broken as a listing would, however long that takes.
+- A graph is a word wherever it's compared with the target or a solution is chosen, but a large layer
+  may be held as bits, by address.
 - `set` never sets a puzzle that needs no taps.
-- A seed sets the same pack in every version too. A card's target needn't be one that `set` would
-  choose with that seed.
+
+Packs:
+- A card's target needn't be one that `set` would choose with that seed.
 - For a fit target, a kept dot has a link in the start even if its only links are to removed dots.
-- A pack's folder appears whole or not at all. The folder above it has to exist, or the exit code is 3.
-  Anything with the folder's name counts as existing, even a file, an empty folder or a broken link.
+- The folder above a pack's has to exist, or the exit code is 3. Anything with the pack's own name counts
+  as existing, even a file, an empty folder or a broken link.
 - A pack is refused, with exit code 2, if another run is saving one in the same folder.
 - If a pack is saved but its list of cards can't be printed, the exit code is 3 and the pack stays.
 - A name of more than 12 characters is never cut or overlapped. Its pictures are drawn smaller to fit it.

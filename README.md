@@ -1,15 +1,17 @@
 # rewire
 
-Sets, solves, prints and gives hints for puzzles about graph states. A network has up to 16 dots.
+Sets, solves, prints and gives hints for puzzles about graph states. A network has up to 16 dots, and a
+larger one is refused.
 **Tapping** a dot toggles every link among its neighbors, and **removing** a dot, which stands for
 measuring it, takes its links with it. The puzzle is to turn the start into the target in the fewest
-moves.
+moves, where a tap and a removal count as one each.
 
     stet build -o tmp/rewire
 
 ## Using it
 A puzzle is a small file, or `-` for standard input. `A-B-C` is a chain of two links, and a name by
-itself is a dot with no links. Dots that the target leaves out have to be removed. A `#` starts a
+itself is a dot with no links. Dots that the target leaves out have to be removed, with no warning. A
+`#` starts a
 comment only at the start of a line, or just after a space or a tab. A file with any other `#` outside
 a comment, as in `C#-D` or `A-C#ends`, is refused. This is puzzles/relay.txt:
 
