@@ -52,6 +52,21 @@ test "an unreachable target exits with 1" with scenarios {
   })
 }
 
+test "a ring can't be opened into a line" with scenarios {
+  expected = """
+    start:  A-B A-F B-C C-D D-E E-F
+    target: A-B B-C C-D D-E E-F
+
+    The target is unreachable. The search tried all 372 networks that taps can make from the start.
+
+    """
+
+  with_tool(() => {
+    expect run_command("solve -", input: "start: A-B-C-D-E-F-A\ntarget: A-B-C-D-E-F\n")
+      == CommandResult { exit_code: 1, stdout: expected }
+  })
+}
+
 test "bad input exits with 2" with scenarios {
   with_tool(() => {
     write_file("binary", [u8(0xff)])
@@ -128,6 +143,24 @@ test "hint names the removal that led to a dead end" with scenarios {
   })
 }
 
+test "hint passes over a removal that did no harm" with scenarios {
+  expected = """
+    now:    Alice Eve
+    target: Alice-Eve
+
+    This is a dead end. Go back to just before move 3 (remove Carol).
+
+    """
+
+  with_tool(() => {
+    write_file("five", "start: Alice-Bob-Carol-Dave-Eve\ntarget: Alice-Eve\n")
+    expect run_command("hint five tap Bob remove Bob remove Carol tap Eve remove Dave")
+      == CommandResult { exit_code: 1, stdout: expected }
+    expect run_command("hint five tap Carol remove Carol tap Carol")
+      == refusal("move 3: Carol has already been removed")
+  })
+}
+
 test "hint refuses moves that can't be made" with scenarios {
   advice = "write tap or remove, and then a dot's name"
   with_tool(() => {
@@ -161,10 +194,26 @@ test "set writes a puzzle that solve can read" with scenarios {
   })
 }
 
+test "set writes numbered names in their order" with scenarios {
+  expected = """
+    # This takes 6 taps and 1 removal. It was set with --seed 4.
+    start:  q1-q2 q1-q12 q2-q3 q3-q10 q10-q11 q11-q12
+    target: q1-q3 q1-q11 q3-q10 q3-q11 q3-q12 q10-q12 q11-q12
+
+    """
+
+  with_tool(() => {
+    expect run_command("set q1-q2-q3-q10-q11-q12-q1 --remove q2 --seed 4")
+      == CommandResult { stdout: expected }
+  })
+}
+
 test "set says why there's no such puzzle" with scenarios {
   with_tool(() => {
     expect run_command("set A-B-C --taps 3")
       == refusal("no target takes exactly 3 taps: the hardest takes 2")
+    expect run_command("set A-B-C-D-E --taps 9 --seed 1")
+      == refusal("no target takes exactly 9 taps: the hardest takes 5")
     expect run_command("set A-B")
       == refusal("no puzzle can be set, as taps never change the links among the kept dots")
     expect run_command("set A-B --remove A --remove B")
