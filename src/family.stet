@@ -9,7 +9,8 @@ part proofs/family
 import parallel
 import ./graph_set { GraphSet, grew_from, holds }
 import ./links { Dot, Dots, Links, each_dot, has, neighbors, only, take_lowest, tap }
-import ./reach { Origin }
+import ./network { Network }
+import ./reach { Origin, origin_of }
 
 const shard_bits = 6
 pub const shard_count = 1 << shard_bits
@@ -61,6 +62,12 @@ pub fn Family.new(dots: Dots, seeds: [Links]) -> Family {
   shards = List.filled_by(shard_count, index => Shard(outbox.by_shard[index]))
   proof seeds_are_the_first_layer(shards, Origin { seeds, dots })
   Family { dots, shards, depth: 0, origin: proof_only(Origin { seeds, dots }) }
+}
+
+pub fn Family.of(start: Network) -> Family {
+  claim result.depth == 0 and result.origin == origin_of(start)
+
+  Family(start.dots, [start.links])
 }
 
 // The number of graphs that have been found.

@@ -36,7 +36,7 @@ test "each layer is what a plain search finds" (
 test "the way back takes one tap for each layer" (seed: u32, depth: OneToThree) {
   var rng = random.new(seed)
   start = plain.random_network(edit rng, 0xffff)
-  var family = Family(start.dots, [start.links])
+  var family = Family.of(start)
   for _ in 0..depth { family.advance() }
 
   graph = family.find_in_frontier(_ => true) else panic("a random family of 16 dots ran out early")
@@ -61,7 +61,7 @@ test "a family that's behind finds the same way back" (
 ) {
   var rng = random.new(seed)
   start = plain.random_network(edit rng, 0xffff)
-  behind = Family(start.dots, [start.links])
+  behind = Family.of(start)
   var family = copy behind
   for _ in 0..depth { family.advance(batch_size) }
   frontier = plain.frontier(family)

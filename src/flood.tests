@@ -11,7 +11,7 @@ test "each layer is what a listing finds" (seed: u32, dot_count: DotCount) {
   start = plain.random_network(edit rng, plain.random_dots(edit rng, dot_count))
   chart = Chart(start)
   var flood = Flood(chart, matching.settings(start, start))
-  var family = Family(start.dots, [start.links]), frontiers = List<List<Dials>>()
+  var family = Family.of(start), frontiers = List<List<Dials>>()
   while not family.is_exhausted() {
     frontier = flood.frontier(chart)
     graphs = Set.of(State(start.links).at_each(frontier).map(state => state.links))

@@ -165,7 +165,7 @@ fn Completions.frontier_bounds(self) -> (Int, Int) {
 
   // Taps on kept dots turn the target's completions into all those of the graph that they make from
   // it.
-  var nearby = Family(@puzzle.target.dots, [@puzzle.target.links])
+  var nearby = Family.of(@puzzle.target)
   for _ in 0..@depth { nearby.advance() }
   ((nearby.size() << @puzzle.free_links().count()) - most_before, most)
 }

@@ -10,12 +10,7 @@ fn check_against_listing(given: Puzzle, batch_size: BatchSize) {
   seeds = matching.settings(given.start, given.start)
   goals = matching.settings(given.start, given.target)
   taps = fewest_taps(given, Ends { seeds, goals }, batch_size)
-  expect listed(given, batch_size) == :met(taps)
-}
-
-fn listed(given: Puzzle, batch_size: BatchSize) -> listing.Ending {
-  var from_start = Family(given.start.dots, [given.start.links])
-  listing.fewest_taps(given, edit from_start, Int.max_value(), batch_size)
+  expect listing.fewest_taps(given, batch_size: batch_size) is :met(listed) and listed == taps
 }
 
 fn scrambled_puzzle(seed: u32, dot_count: Int, removal_count: Int) -> Puzzle {
@@ -61,7 +56,8 @@ test "targets that share a flood each get a listing's taps" (
   found = with_removals(start, matching.settings(start, start), targets, batch_size)
   expect found.size == targets.size
   for index, taps in found {
-    expect listed(Puzzle { start, target: targets[index].target }, batch_size) == :met(taps)
+    given = Puzzle { start, target: targets[index].target }
+    expect listing.fewest_taps(given, batch_size: batch_size) is :met(listed) and listed == taps
   }
 }
 

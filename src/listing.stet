@@ -4,33 +4,38 @@
 // short solutions is printed.
 part proofs/listing
 
-import ./family { Family }
+import ./family { Family, default_batch_size }
 import ./links { Dot, Links, among, has, is_among, is_linked, max_dots }
 import ./puzzle { Puzzle }
-import ./reach { Origin, Taps, is_within, leaves }
+import ./reach { Origin, Taps, is_within, leaves, origin_of }
 
 // Listing up to a frontier of the first size takes well under a millisecond, and up to the second
 // about as long as it takes to set up a flood.
 pub const costs_little = 1000
 pub const costs_a_flood = 30_000
 
-pub type Ending = met(taps: List<Dot>) | exhausted | too_large
+pub const no_limit = Int.max_value()
+
+pub type Ending = met(taps: List<Dot>) | exhausted(from_start: Family) | too_large
 
 // Each pass adds one layer to one end, so the first meeting is on a shortest path. It stops before
 // it would tap a frontier of more than `limit` graphs.
 pub fn fewest_taps(
   puzzle: Puzzle,
-  edit from_start: Family,
-  limit: Int,
-  batch_size: Size,
+  limit: Int = no_limit,
+  batch_size: Size = default_batch_size,
 ) -> Ending {
-  proved require from_start.origin == start_of(puzzle), from_start.depth == 0
-  claim if result is :exhausted { from_start.is_exhausted() and puzzle.is_out_of_reach() }
+  claim if result is :exhausted(family) {
+    family.origin == origin_of(puzzle.start) and family.is_exhausted() and puzzle.is_out_of_reach()
+  }
+
   claim if result is :met(taps) {
     not puzzle.is_out_of_reach() and not puzzle.takes_at_most(taps.size - 1)
   }
 
   claim if result is :met(taps) { puzzle.takes_at_most(taps.size) }
+
+  var from_start = Family.of(puzzle.start)
 
   // While the completions outnumber the frontier, it's cheaper to recognize them by a mask than to
   // list them.
@@ -43,12 +48,12 @@ pub fn fewest_taps(
     proof a_goal_is_in_the_frontier(puzzle, from_start.depth)
     if goal is some(graph) {
       taps = from_start.taps_to_seed(graph)
-      proof reach.one_seed_is_near(puzzle.start.links, puzzle.start.dots, taps.size)
+      proof reach.one_seed_is_near(puzzle.start, taps.size)
       return :met(taps.reversed())
     }
 
     proof an_exhausted_family_has_it_all(puzzle, from_start.depth, from_start.depth)
-    if from_start.is_exhausted() { return :exhausted }
+    if from_start.is_exhausted() { return :exhausted(from_start) }
     if from_start.frontier_size() > limit { return :too_large }
     if outnumbers_completions(from_start.frontier_size(), puzzle) { break }
     from_start.advance(batch_size)
@@ -86,12 +91,7 @@ pub fn fewest_taps(
     from_start.depth,
     from_start.depth + from_target.depth,
   )
-  :exhausted
-}
-
-// Where the start's end of a listing begins.
-pub spec fn start_of(puzzle: Puzzle) -> Origin {
-  Origin { seeds: [puzzle.start.links], dots: puzzle.start.dots }
+  :exhausted(from_start)
 }
 
 // Each link that touches a removed dot doubles the number of completions.

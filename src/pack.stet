@@ -10,7 +10,7 @@ import ./links { Dot, Dots, Links, among, has, is_linked, max_dots, neighbors }
 import ./listing
 import ./network { Network }
 import ./puzzle as puzzles { Puzzle }
-import ./reach { Origin }
+import ./reach { origin_of }
 import ./search
 import ./setter { Rated, TapCount }
 import ./targets { Targets, is_first_left, is_left }
@@ -172,9 +172,8 @@ fn rate(request: Request, target: Network) -> Rated {
   if search.exhausted_without_target(puzzle) is not none { fail Unfit.unreachable }
   if request.stranded_dot(target.links) is some(dot) { fail Unfit.stranded(dot) }
 
-  var from_start = Family(puzzle.start.dots, [puzzle.start.links])
-  :met(taps) = listing.fewest_taps(puzzle, edit from_start, Int.max_value(), default_batch_size)
-    else panic("the target is in reach, but no taps lead to it")
+  :met(taps) =
+    listing.fewest_taps(puzzle) else panic("the target is in reach, but no taps lead to it")
   if not (request.taps.low <= taps.size <= request.taps.high) { fail Unfit.wrong_length(taps.size) }
   Rated { puzzle, taps: taps.size }
 }
@@ -189,7 +188,7 @@ fn candidates(request: Request) -> List<Candidate> {
   }
 
   var rng = random.new(request.seed), found = List<Candidate>()
-  var family = Family(request.start.dots, [request.start.links]), seen = Targets(request.kept)
+  var family = Family.of(request.start), seen = Targets(request.kept)
   while not family.is_exhausted() {
     // It has enough of the fit targets that take fewer taps, or else all of them.
     invariant seen.kept == request.kept and seen.has_seen(family.origin, family.depth - 1)

@@ -37,6 +37,11 @@ pub spec fn never_leaves(from: Links, dots: Dots, target: Network) -> Bool {
 // Where a search begins, and which dots it taps.
 pub spec data Origin { seeds: List<Links>, dots: Dots }
 
+// Where a search from a puzzle's start begins.
+pub spec fn origin_of(start: Network) -> Origin {
+  Origin { seeds: [start.links], dots: start.dots }
+}
+
 // Whether the graph is this many taps from a seed, or fewer.
 pub spec fn Origin.is_near(self, graph: Links, taps: Int) -> Bool {
   opaque
@@ -188,11 +193,13 @@ pub proof fn more_taps_leave_as_much(
   }
 }
 
-pub proof fn one_seed_is_near(start: Links, dots: Dots, taps: Int) {
+pub proof fn one_seed_is_near(start: Network, taps: Int) {
   claim every graph: Links {
-    Origin { seeds: [start], dots }.is_near(graph, taps) == is_within(start, graph, dots, taps)
+    origin_of(start).is_near(graph, taps) == is_within(start.links, graph, start.dots, taps)
   } by {
-    if is_within(start, graph, dots, taps) { routes_reverse(start, graph, dots, taps) }
+    if is_within(start.links, graph, start.dots, taps) {
+      routes_reverse(start.links, graph, start.dots, taps)
+    }
   }
 }
 

@@ -19,7 +19,7 @@ test "a replay has a listing's order and taps" (
   start = plain.random_network(edit rng, plain.random_dots(edit rng, dot_count))
   chart = Chart(start)
   var flood = Flood(chart, matching.settings(start, start))
-  var family = Family(start.dots, [start.links])
+  var family = Family.of(start)
   var settings = flood.frontier(chart), listed: List<Links> = [start.links], depth = 0
   while depth < deepest {
     flood.advance(chart)

@@ -117,10 +117,9 @@ fn survey(puzzle: Puzzle, limit: Int) -> Survey {
   claim (result is :unreachable(_)) == puzzle.is_out_of_reach()
   claim if result is :near(taps) { not puzzle.takes_at_most(taps.size - 1) }
 
-  var from_start = Family(puzzle.start.dots, [puzzle.start.links])
-  match listing.fewest_taps(puzzle, edit from_start, limit, default_batch_size) {
+  match listing.fewest_taps(puzzle, limit) {
     :met(taps) => :near(taps)
-    :exhausted => :unreachable(from_start.size())
+    :exhausted(family) => :unreachable(family.size())
     :too_large => {
       goals = matching.settings(puzzle.start, puzzle.target)
       if goals.first() is some(goal) {
@@ -155,9 +154,8 @@ fn taps_to_goal(puzzle: Puzzle, take goals: List<Dials>) -> List<Dot> {
 
   seeds = flood.seeds_if_worthwhile(puzzle.start)
   if seeds is none or seems_near(puzzle, goals) {
-    var from_start = Family(puzzle.start.dots, [puzzle.start.links])
-    limit = if seeds is none { Int.max_value() } else { listing.costs_a_flood }
-    ending = listing.fewest_taps(puzzle, edit from_start, limit, default_batch_size)
+    limit = if seeds is none { listing.no_limit } else { listing.costs_a_flood }
+    ending = listing.fewest_taps(puzzle, limit)
     if ending is :met(taps) { return taps }
   }
 

@@ -97,7 +97,7 @@ test "a survey that lists nothing agrees with one that lists everything" (
   start = plain.random_network(edit rng, plain.random_dots(edit rng, 8))
   kept = plain.random_dots(edit rng, 8 - removal_count, pool: start.dots)
   given = Puzzle { start, target: plain.random_network(edit rng, kept) }
-  match survey(given, Int.max_value()) {
+  match survey(given, listing.no_limit) {
     :unreachable(searched) => expect survey(given, 0) == :unreachable(searched)
     else => expect survey(given, 0) is :near(_) | :far(_)
   }

@@ -14,7 +14,7 @@ import ./links { Dots, Links, among }
 import ./listing
 import ./network { Network }
 import ./puzzle as puzzles { Puzzle }
-import ./reach { Origin }
+import ./reach { origin_of }
 import ./replay { BatchSize, Replay }
 import ./targets as all_targets { Targets, is_first_left, part_bits, part_of }
 import ./twins { Twins }
@@ -64,7 +64,7 @@ pub fn choose(start: Network, kept: Dots, wanted: TapCount?, seed: u64) -> Rated
     return rated
   }
 
-  by_listing(request, Int.max_value()) else panic("no frontier is that large")
+  by_listing(request, listing.no_limit) else panic("no frontier is that large")
 }
 
 fn Request.rated(self, target: Links, taps: TapCount) -> Rated {
@@ -76,7 +76,7 @@ fn by_listing(request: Request, limit: Int) -> Rated? {
   claim if succeeds and result is some(rated) { request.is_met_by(rated) and rated.is_right() }
 
   var rng = random.new(request.seed), hardest: Rated? = none
-  var family = Family(request.start.dots, [request.start.links])
+  var family = Family.of(request.start)
   var seen = Targets(request.kept)
   while not family.is_exhausted() {
     // It has seen every target that takes fewer taps, so one that's new takes just this many.

@@ -54,7 +54,7 @@ test "flooding sets the same puzzle as listing" (
   kept = plain.random_dots(edit rng, dot_count - removal_count, pool: start.dots)
   request = Request { start, kept, wanted, seed, batch_size: [1, 3, 8, 1024][size_choice % 4] }
   seeds = matching.settings(start, start)
-  expected = by_listing(request, Int.max_value()) catch reason {
+  expected = by_listing(request, listing.no_limit) catch reason {
     flooded = by_flooding(request, seeds) catch same_reason {
       expect same_reason == reason
       return

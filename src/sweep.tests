@@ -21,7 +21,7 @@ test "it sees the graphs that a search by layers does" (
   }
 
   target = Network(kept, source.links)
-  var family = Family(start.dots, [start.links]), has_target = false
+  var family = Family.of(start), has_target = false
   while not family.is_exhausted() {
     if family.find_in_frontier(graph => Network(kept, graph) == target) is not none {
       has_target = true

@@ -75,13 +75,6 @@ fn random_taps(edit rng: random.Rng, dots: Dots, count: Size) -> List<Move> {
   taps
 }
 
-// Returns how a listing ends, and how many graphs it found from the start.
-fn list(given: Puzzle) -> (Ending, Int) {
-  var from_start = Family(given.start.dots, [given.start.links])
-  ending = listing.fewest_taps(given, edit from_start, Int.max_value(), default_batch_size)
-  (ending, from_start.size())
-}
-
 fn taps_in(moves: [Move]) -> List<Dot> {
   moves.filter(move => move is :tap(_)).map(move => move.dot())
 }
@@ -89,11 +82,13 @@ fn taps_in(moves: [Move]) -> List<Dot> {
 // Returns the taps of a shortest solution, or none if there's no solution.
 fn check_solve(given: Puzzle) -> List<Dot>? {
   (start, target) = (given.start, given.target)
-  (ending, found) = list(given)
+  ending = listing.fewest_taps(given)
   outcome = search.solve(given)
   goals = matching.settings(start, target)
   tally = sweep.exhaust(start, target)
   :met(taps) = ending else {
+    :exhausted(family) = ending else panic("the listing had no limit")
+    found = family.size()
     check(outcome == :unreachable(found), "solve's refusal")
     check(goals.is_empty() and not tally.has_target and tally.graphs == found, "a sweep's refusal")
     return none
@@ -119,7 +114,7 @@ fn check_set(start: Network, kept: Dots, wanted: setter.TapCount?, seed: u64) ->
 // Returns the last layer of the start's family that leaves a target which no earlier one does.
 // A flood goes alongside, since a solution only shows the few settings that it passes through.
 fn check_layers(start: Network, kept: Dots) -> Int {
-  var family = Family(start.dots, [start.links]), most = 0
+  var family = Family.of(start), most = 0
   var targets = List.filled_by(shard_count, _ => GraphSet())
   (map, seeds) = (Chart(start), matching.settings(start, start))
   var flooded = Flood(map, seeds)
@@ -168,17 +163,18 @@ fn check_hint(edit rng: random.Rng, given: Puzzle) {
 
   advice = hint.advise(given, played) catch _ { fail Mismatch { what: "a legal move" } }
   match advice {
-    :go_on(moves) => check(listed_after(given, played) == :met(taps_in(moves)), "a hint")
+    :go_on(moves) =>
+      check(listed_after(given, played) is :met(taps) and taps == taps_in(moves), "a hint")
     :take_back(index) => {
       check(listed_after(given, played[..index]) is :met(_), "the play before a dead end")
-      check(listed_after(given, played[..index + 1]) is :exhausted, "a dead end")
+      check(listed_after(given, played[..index + 1]) is :exhausted(_), "a dead end")
     }
     :unreachable(_) => fail Mismatch { what: "a hint's refusal" }
   }
 }
 
 fn listed_after(given: Puzzle, played: [Move]) -> Ending {
-  list(Puzzle { ..given, start: given.start.after_all(played) }).0
+  listing.fewest_taps(Puzzle { ..given, start: given.start.after_all(played) })
 }
 
 fn check_network(round: Size, shape: Shape, dot_count: Size) {

@@ -75,24 +75,24 @@ proof fn a_completion_leaves_the_target(puzzle: Puzzle, graph: Links) {
 proof fn a_goal_is_in_the_frontier(puzzle: Puzzle, depth: Int) {
   require not puzzle.takes_at_most(depth - 1)
   claim puzzle.takes_at_most(depth) == any graph: Links {
-    start_of(puzzle).is_in_layer(graph, depth) and leaves(graph, puzzle.target)
+    origin_of(puzzle.start).is_in_layer(graph, depth) and leaves(graph, puzzle.target)
   }
 
-  reach.one_seed_is_near(puzzle.start.links, puzzle.start.dots, depth - 1)
+  reach.one_seed_is_near(puzzle.start, depth - 1)
 }
 
 proof fn an_exhausted_family_has_it_all(puzzle: Puzzle, depth: Size, taps: Int) {
   require depth <= taps, not puzzle.takes_at_most(taps)
-  claim if every graph: Links { not start_of(puzzle).is_in_layer(graph, depth) } {
+  claim if every graph: Links { not origin_of(puzzle.start).is_in_layer(graph, depth) } {
     puzzle.is_out_of_reach()
   } by {
     (start, dots) = (puzzle.start.links, puzzle.start.dots)
     reach.more_taps_leave_as_much(start, dots, puzzle.target, depth - 1, taps)
-    reach.one_seed_is_near(start, dots, depth - 1)
+    reach.one_seed_is_near(puzzle.start, depth - 1)
     prove every many: Taps, end: Links {
       if is_within(start, end, dots, many.count) { is_within(start, end, dots, depth - 1) }
     } by {
-      reach.an_empty_layer_is_the_last(start_of(puzzle), depth, end, many.count)
+      reach.an_empty_layer_is_the_last(origin_of(puzzle.start), depth, end, many.count)
     }
   }
 }
@@ -101,22 +101,22 @@ proof fn an_exhausted_family_has_it_all(puzzle: Puzzle, depth: Size, taps: Int) 
 proof fn the_ends_meet_in_their_frontiers(puzzle: Puzzle, goal: Origin, first: Size, second: Size) {
   require is_goal_of(goal, puzzle), not puzzle.takes_at_most(first + second - 1)
   claim every graph: Links {
-    if start_of(puzzle).is_near(graph, first) and goal.is_near(graph, second) {
+    if origin_of(puzzle.start).is_near(graph, first) and goal.is_near(graph, second) {
       puzzle.takes_at_most(first + second)
     }
   }
 
   claim if puzzle.takes_at_most(first + second) {
     any graph: Links {
-      start_of(puzzle).is_in_layer(graph, first) and goal.is_in_layer(graph, second)
+      origin_of(puzzle.start).is_in_layer(graph, first) and goal.is_in_layer(graph, second)
     }
   } by {
     (start, dots) = (puzzle.start.links, puzzle.start.dots)
-    reach.one_seed_is_near(start, dots, first)
+    reach.one_seed_is_near(puzzle.start, first)
     prove every end: Links {
       if is_within(start, end, dots, first + second) and leaves(end, puzzle.target) {
         any graph: Links {
-          start_of(puzzle).is_near(graph, first) and goal.is_near(graph, second)
+          origin_of(puzzle.start).is_near(graph, first) and goal.is_near(graph, second)
         }
       }
     } by {
@@ -125,8 +125,8 @@ proof fn the_ends_meet_in_their_frontiers(puzzle: Puzzle, goal: Origin, first: S
     }
 
     prove every graph: Links {
-      if start_of(puzzle).is_near(graph, first) and goal.is_near(graph, second) {
-        start_of(puzzle).is_in_layer(graph, first) and goal.is_in_layer(graph, second)
+      if origin_of(puzzle.start).is_near(graph, first) and goal.is_near(graph, second) {
+        origin_of(puzzle.start).is_in_layer(graph, first) and goal.is_in_layer(graph, second)
       }
     } by {
       a_meeting_is_a_solution(puzzle, goal, graph, first - 1, second)
@@ -142,11 +142,11 @@ proof fn a_meeting_is_a_solution(
   second: Int,
 ) {
   require is_goal_of(goal, puzzle)
-  claim if start_of(puzzle).is_near(graph, first) and goal.is_near(graph, second) {
+  claim if origin_of(puzzle.start).is_near(graph, first) and goal.is_near(graph, second) {
     puzzle.takes_at_most(first + second)
   } by {
     (start, dots) = (puzzle.start.links, puzzle.start.dots)
-    reach.one_seed_is_near(start, dots, first)
+    reach.one_seed_is_near(puzzle.start, first)
     prove every seed in goal.seeds {
       if is_within(graph, seed, dots, second) { puzzle.takes_at_most(first + second) }
     } by {

@@ -1,8 +1,6 @@
 // Why the targets that are drawn are fit and all different, and why a refusal has missed none.
 part of pack
 
-spec fn Request.origin(self) -> Origin { Origin { seeds: [@start.links], dots: @start.dots } }
-
 spec fn Request.strands(self, target: Links) -> Bool {
   any dot in 0..16 {
     has(@kept, dot) and has_a_link(@start.links, dot) and not has_a_link(target, dot)
@@ -36,13 +34,14 @@ proof fn neighbors_are_links(graph: Links) {
 proof fn taps_leave_a_cards_target(request: Request, card: Rated, taps: Int) {
   require card.puzzle.start == request.start, card.puzzle.target.dots == request.kept
   claim card.puzzle.takes_at_most(taps)
-    == is_left(card.puzzle.target.links, request.origin(), request.kept, taps)
+    == is_left(card.puzzle.target.links, origin_of(request.start), request.kept, taps)
 
-  reach.one_seed_is_near(request.start.links, request.start.dots, taps)
+  reach.one_seed_is_near(request.start, taps)
 }
 
 proof fn a_drawn_target_is_fit(request: Request, target: Links, taps: Size) {
-  require is_first_left(target, request.origin(), request.kept, taps), not request.strands(target)
+  require is_first_left(target, origin_of(request.start), request.kept, taps),
+    not request.strands(target)
   require request.taps.low <= taps <= request.taps.high
 
   spec card = request.card(target, taps)
@@ -58,7 +57,7 @@ proof fn a_fit_target_can_be_drawn(request: Request, card: Rated) {
   require request.is_fit(card)
 
   spec target = card.puzzle.target.links
-  claim is_first_left(target, request.origin(), request.kept, card.taps)
+  claim is_first_left(target, origin_of(request.start), request.kept, card.taps)
   claim not request.strands(target) and card == request.card(target, card.taps)
 
   taps_leave_a_cards_target(request, card, card.taps)
@@ -71,7 +70,7 @@ proof fn a_layer_adds_its_own_targets(
   after: [Candidate],
   taps: Size,
 ) {
-  spec origin = request.origin()
+  spec origin = origin_of(request.start)
 
   require request.have_drawn(before, taps - 1), request.taps.low <= taps <= request.taps.high
   require drawn.all_distinct(target => target)
@@ -125,7 +124,7 @@ proof fn a_layer_adds_its_own_targets(
 }
 
 proof fn no_card_is_past_an_empty_layer(request: Request, depth: Size) {
-  spec origin = request.origin()
+  spec origin = origin_of(request.start)
 
   require every graph: Links { not origin.is_in_layer(graph, depth) }
 

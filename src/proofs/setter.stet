@@ -10,15 +10,13 @@ spec fn Request.is_met_by(self, rated: Rated) -> Bool {
 }
 
 proof fn a_new_target_takes_that_many_taps(request: Request, target: Links, taps: Size) {
-  spec origin = Origin { seeds: [request.start.links], dots: request.start.dots }
-
-  require taps > 0, is_first_left(target, origin, request.kept, taps)
+  require taps > 0, is_first_left(target, origin_of(request.start), request.kept, taps)
 
   claim request.rated(target, taps).is_right()
 
   puzzle = request.rated(target, taps).puzzle
-  reach.one_seed_is_near(request.start.links, request.start.dots, taps)
-  reach.one_seed_is_near(request.start.links, request.start.dots, taps - 1)
+  reach.one_seed_is_near(request.start, taps)
+  reach.one_seed_is_near(request.start, taps - 1)
   prove puzzle.target.links == target
   prove puzzle.takes_at_most(taps) and not puzzle.takes_at_most(taps - 1)
   puzzles.removals_can_come_last(puzzle)
