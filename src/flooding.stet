@@ -7,30 +7,29 @@ import ./family { Family }
 import ./flood { Flood }
 import ./links { Dot, Links }
 import ./listing
-import ./network { Network }
 import ./puzzle { Puzzle }
 import ./replay { BatchSize, Replay }
 
-// All the settings of the start's graph, and all those that leave the target.
-pub data Ends { seeds: List<Dials>, goals: List<Dials> } where seeds.size > 0 and goals.size > 0
-
-// A target that's too far to list, and all the settings that leave it.
-pub data Far { target: Network, goals: List<Dials> } where goals.size > 0
+// A puzzle whose target is too far to list, and all the settings that leave that target.
+pub data Far { puzzle: Puzzle, goals: List<Dials> } where goals.size > 0
 
 // The first layer that leaves a target, and its settings that do.
-data Arrival { distance: Size, goals: List<Dials> }
+data Arrival { distance: Size, goals: List<Dials> } where goals.size > 0
 
-pub fn fewest_taps(puzzle: Puzzle, ends: Ends, batch_size: BatchSize) -> List<Dot> {
-  if puzzle.start.dots == puzzle.target.dots { return without_removals(puzzle, ends, batch_size) }
+// Returns the taps for each of the puzzles, which have the same start and kept dots. The seeds are
+// all the settings of that start's graph.
+pub fn fewest_taps(puzzles: [Far], seeds: [Dials], batch_size: BatchSize) -> List<List<Dot>> {
+  require not puzzles.is_empty()
+  require every far in puzzles { far.puzzle.is_like(puzzles[0].puzzle) }
 
-  far = Far { target: puzzle.target, goals: ends.goals }
-  with_removals(puzzle.start, ends.seeds, [far], batch_size)[0]
+  if puzzles[0].puzzle.has_removals() { return with_removals(puzzles, seeds, batch_size) }
+  puzzles.map(far => without_removals(far, seeds, batch_size))
 }
 
-fn without_removals(puzzle: Puzzle, ends: Ends, batch_size: BatchSize) -> List<Dot> {
-  map = Chart(puzzle.start)
-  var from_start = Flood(map, ends.seeds)
-  var from_target = Flood(map, ends.goals)
+fn without_removals(far: Far, seeds: [Dials], batch_size: BatchSize) -> List<Dot> {
+  map = Chart(far.puzzle.start)
+  var from_start = Flood(map, seeds)
+  var from_target = Flood(map, far.goals)
   var meeting = from_start.meeting(from_target, map)
   while meeting.is_empty() {
     is_targets_turn = from_target.frontier_size() < from_start.frontier_size()
@@ -39,11 +38,11 @@ fn without_removals(puzzle: Puzzle, ends: Ends, batch_size: BatchSize) -> List<D
     meeting = from_start.meeting(from_target, map)
   }
 
-  start = State(puzzle.start.links)
+  start = State(far.puzzle.start.links)
   (start_depth, target_depth) = (from_start.depth(), from_target.depth())
   is_target_smaller = from_target.frontier_size() < from_start.frontier_size()
   var forward = Replay(map, from_start.seal(), start, batch_size)
-  var backward = Replay(map, from_target.seal(), start.at_each(ends.goals[..1])[0], batch_size)
+  var backward = Replay(map, from_target.seal(), start.at_each(far.goals[..1])[0], batch_size)
 
   graphs = start.at_each(meeting)
   middle = if is_target_smaller {
@@ -55,41 +54,32 @@ fn without_removals(puzzle: Puzzle, ends: Ends, batch_size: BatchSize) -> List<D
   forward.taps_to_seed(middle, start_depth).reversed() + backward.taps_to_seed(middle, target_depth)
 }
 
-// Returns the taps for each of the targets, which all have dots to remove.
-//
 // Nearly all of a target's completions are in other families, so no chart has them. The flood goes
 // all the way to the goals, and the target's end works back from those that it reached. A tie can
 // replay most of the family, so the targets share one flood and one replay.
-pub fn with_removals(
-  start: Network,
-  seeds: [Dials],
-  targets: [Far],
-  batch_size: BatchSize,
-) -> List<List<Dot>> {
-  require every far in targets { far.target.dots != start.dots }
-
+fn with_removals(puzzles: [Far], seeds: [Dials], batch_size: BatchSize) -> List<List<Dot>> {
+  start = puzzles[0].puzzle.start
   map = Chart(start)
   var from_start = Flood(map, seeds)
-  arrivals = flood_to_each(edit from_start, map, targets)
+  arrivals = flood_to_each(edit from_start, map, puzzles)
   sizes = copy from_start.sizes
   var forward = Replay(map, from_start.seal(), State(start.links), batch_size)
-  List.filled_by(targets.size, index => {
-    puzzle = Puzzle { start, target: targets[index].target }
-    work_back(puzzle, arrivals[index], sizes, edit forward, batch_size)
-  })
+  puzzles.map(far => work_back(far.puzzle, arrivals[far.puzzle], sizes, edit forward, batch_size))
 }
 
 // A sealed flood can't tell a layer from the third after it, so each arrival is noted on the way.
-fn flood_to_each(edit from_start: Flood, map: Chart, targets: [Far]) -> List<Arrival> {
-  var arrivals = List.filled(targets.size, Arrival { distance: 0, goals: [] })
+fn flood_to_each(edit from_start: Flood, map: Chart, puzzles: [Far]) -> Map<Puzzle, Arrival> {
+  var arrivals = Map<Puzzle, Arrival>()
   loop {
-    for index, edit arrival in arrivals {
-      if not arrival.goals.is_empty() { continue }
-      goals = targets[index].goals.filter(goal => from_start.frontier_has(map.position(goal)))
-      arrival = Arrival { distance: from_start.depth(), goals }
+    for far in puzzles {
+      if arrivals.has(far.puzzle) { continue }
+      goals = far.goals.filter(goal => from_start.frontier_has(map.position(goal)))
+      if goals.size > 0 {
+        arrivals[far.puzzle] = Arrival { distance: from_start.depth(), goals }
+      }
     }
 
-    if arrivals.all(arrival => not arrival.goals.is_empty()) { return arrivals }
+    if puzzles.all(far => arrivals.has(far.puzzle)) { return arrivals }
     advance(edit from_start, map)
   }
 }

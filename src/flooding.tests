@@ -6,11 +6,15 @@ import ./plain
 type DotCount = Int where 9 <= it <= 11
 type RemovalCount = Int where 0 <= it <= 4
 
-fn check_against_listing(given: Puzzle, batch_size: BatchSize) {
-  seeds = matching.settings(given.start, given.start)
-  goals = matching.settings(given.start, given.target)
-  taps = fewest_taps(given, Ends { seeds, goals }, batch_size)
-  expect listing.fewest_taps(given, batch_size: batch_size) is :met(listed) and listed == taps
+fn check_against_listing(puzzles: [Puzzle], batch_size: BatchSize) {
+  start = puzzles[0].start
+  far = puzzles.map(puzzle => Far { puzzle, goals: matching.settings(start, puzzle.target) })
+  found = fewest_taps(far, matching.settings(start, start), batch_size)
+  expect found.size == puzzles.size
+  for index, taps in found {
+    expect listing.fewest_taps(puzzles[index], batch_size: batch_size) is :met(listed)
+      and listed == taps
+  }
 }
 
 fn scrambled_puzzle(seed: u32, dot_count: Int, removal_count: Int) -> Puzzle {
@@ -27,12 +31,12 @@ test "flooding chooses the same taps as listing" (
   size_choice: u8,
 ) {
   given = scrambled_puzzle(seed, dot_count, removal_count)
-  check_against_listing(given, [1, 3, 8, 1024][size_choice % 4])
+  check_against_listing([given], [1, 3, 8, 1024][size_choice % 4])
 }
 
 // Only these have a frontier that outnumbers the completions.
 test "with one removal, the ends meet where a listing's would" (seed: u32, dot_count: DotCount) {
-  check_against_listing(scrambled_puzzle(seed, dot_count, 1), 4)
+  check_against_listing([scrambled_puzzle(seed, dot_count, 1)], 4)
 }
 
 // What the replay has kept from a nearer or a farther target mustn't change the next one's taps.
@@ -45,20 +49,14 @@ test "targets that share a flood each get a listing's taps" (
   var rng = random.new(seed)
   start = plain.random_network(edit rng, plain.random_dots(edit rng, 9))
   kept = plain.random_dots(edit rng, if is_one_removal { 8 } else { 7 }, pool: start.dots)
-  var targets = List<Far>(), tapped = start
+  var puzzles = List<Puzzle>(), tapped = start
   for _ in 0..6 {
-    target = Network(kept, tapped.links)
-    targets.push(Far { target, goals: matching.settings(start, target) })
+    puzzles.push(Puzzle { start, target: Network(kept, tapped.links) })
     for _ in 0..8 { tapped = tapped.after(:tap(rng.below(16))) }
   }
 
-  rng.shuffle(edit targets)
-  found = with_removals(start, matching.settings(start, start), targets, batch_size)
-  expect found.size == targets.size
-  for index, taps in found {
-    given = Puzzle { start, target: targets[index].target }
-    expect listing.fewest_taps(given, batch_size: batch_size) is :met(listed) and listed == taps
-  }
+  rng.shuffle(edit puzzles)
+  check_against_listing(puzzles, batch_size)
 }
 
 test "the bounds on the completions' frontier hold, however much has been listed" (seed: u32) {

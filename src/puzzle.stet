@@ -93,6 +93,13 @@ spec fn starts_comment(line: [u8], at: Int) -> Bool {
   0 <= at < line.size and line[at] == '#' and (at == 0 or line[at - 1] is ' ' | '\t')
 }
 
+pub fn Puzzle.has_removals(self) -> Bool { @start.dots != @target.dots }
+
+// Whether the two have the same start and keep the same dots, as the cards of a pack do.
+pub fn Puzzle.is_like(self, other: Puzzle) -> Bool {
+  @start == other.start and @target.dots == other.target.dots
+}
+
 // Returns the links that touch a dot which has to be removed, and so don't matter to the target.
 pub fn Puzzle.free_links(self) -> Links { among(@start.dots).xor(among(@target.dots)) }
 

@@ -6,7 +6,7 @@
 import ./dials { Dials, State, first_frame }
 import ./family { Family, default_batch_size }
 import ./flood
-import ./flooding { Ends, Far }
+import ./flooding { Far }
 import ./links { Dot, max_dots }
 import ./listing
 import ./matching
@@ -19,7 +19,7 @@ import ./sweep
 pub type Outcome = solved(List<Move>) | unreachable(searched: Int)
 
 // What can be learned about a puzzle without searching large layers.
-type Survey = near(taps: List<Dot>) | far(goals: List<Dials>) | unreachable(searched: Int)
+type Survey = near(taps: List<Dot>) | far(Far) | unreachable(searched: Int)
 
 pub fn solve(puzzle: Puzzle) -> Outcome {
   claim if result is :solved(moves) { puzzle.start.after_all(moves) == puzzle.target }
@@ -43,7 +43,7 @@ pub fn solve(puzzle: Puzzle) -> Outcome {
 
   match survey(puzzle, listing_limit(puzzle)) {
     :near(taps) => :solved(solution(puzzle, taps))
-    :far(goals) => :solved(solution(puzzle, taps_to_goal(puzzle, goals)))
+    :far(far) => :solved(solution(puzzle, taps_to_goal(far)))
     :unreachable(searched) => :unreachable(searched)
   }
 }
@@ -51,22 +51,15 @@ pub fn solve(puzzle: Puzzle) -> Outcome {
 // Returns what `solve` would for each of the puzzles, which have the same start and kept dots. It
 // saves repeating the search from that start.
 pub fn solve_all(puzzles: [Puzzle]) -> List<Outcome> {
-  require every puzzle in puzzles {
-    puzzle.start == puzzles[0].start and puzzle.target.dots == puzzles[0].target.dots
-  }
-
+  require every puzzle in puzzles { puzzle.is_like(puzzles[0]) }
   claim result.size == puzzles.size
   claim every index, outcome in result {
     if outcome is :solved(moves) { is_solution(puzzles[index], moves) }
   }
 
   surveys = puzzles.map(puzzle => survey(puzzle, listing_limit(puzzle)))
-  var far = List<Far>()
-  for index, surveyed in surveys {
-    if surveyed is :far(goals) { far.push(Far { target: puzzles[index].target, goals }) }
-  }
-
-  far_taps = if far.is_empty() { [] } else { taps_to_each(puzzles[0].start, far) }
+  far = surveys.filter_map(surveyed => if surveyed is :far(found) { found } else { none })
+  far_taps = if far.is_empty() { [] } else { taps_to_each(far) }
   var outcomes = List<Outcome>(), far_done = 0
   for index, puzzle in puzzles {
     outcomes.push(match surveys[index] {
@@ -116,6 +109,7 @@ pub fn exhausted_without_target(puzzle: Puzzle) -> Int? {
 fn survey(puzzle: Puzzle, limit: Int) -> Survey {
   claim (result is :unreachable(_)) == puzzle.is_out_of_reach()
   claim if result is :near(taps) { not puzzle.takes_at_most(taps.size - 1) }
+  claim if result is :far(far) { far.puzzle == puzzle }
 
   match listing.fewest_taps(puzzle, limit) {
     :met(taps) => :near(taps)
@@ -124,7 +118,7 @@ fn survey(puzzle: Puzzle, limit: Int) -> Survey {
       goals = matching.settings(puzzle.start, puzzle.target)
       if goals.first() is some(goal) {
         check_goal(puzzle, goal)
-        return :far(goals)
+        return :far(Far { puzzle, goals })
       }
 
       // That's already an answer, but the spec asks for every reachable graph to be tried.
@@ -148,38 +142,39 @@ fn check_goal(puzzle: Puzzle, goal: Dials) {
   proof reach.absent_dots_add_nothing(puzzle.start, state.links)
 }
 
-fn taps_to_goal(puzzle: Puzzle, take goals: List<Dials>) -> List<Dot> {
-  claim if flooding.fewest_taps never called { not puzzle.takes_at_most(result.size - 1) }
-  claim if puzzle.start.dots.count_ones() < 9 { flooding.fewest_taps never called }
+fn taps_to_goal(far: Far) -> List<Dot> {
+  claim if flooding.fewest_taps never called { not far.puzzle.takes_at_most(result.size - 1) }
+  claim if far.puzzle.start.dots.count_ones() < 9 { flooding.fewest_taps never called }
 
-  seeds = flood.seeds_if_worthwhile(puzzle.start)
-  if seeds is none or seems_near(puzzle, goals) {
+  seeds = flood.seeds_if_worthwhile(far.puzzle.start)
+  if seeds is none or seems_near(far) {
     limit = if seeds is none { listing.no_limit } else { listing.costs_a_flood }
-    ending = listing.fewest_taps(puzzle, limit)
+    ending = listing.fewest_taps(far.puzzle, limit)
     if ending is :met(taps) { return taps }
   }
 
   found = seeds else panic("the target has a setting, but no taps lead to it")
-  flooding.fewest_taps(puzzle, Ends { seeds: found, goals }, default_batch_size)
+  flooding.fewest_taps([far], found, default_batch_size)[0]
 }
 
 // A lone target may be quicker to list. With nothing to remove, the two ends meet halfway, and
 // there's little for the targets to share.
-fn taps_to_each(start: Network, targets: [Far]) -> List<List<Dot>> {
-  if targets.size > 1
-      and targets[0].target.dots != start.dots
-      and flood.seeds_if_worthwhile(start, targets.size) is some(seeds) {
-    return flooding.with_removals(start, seeds, targets, default_batch_size)
+fn taps_to_each(puzzles: [Far]) -> List<List<Dot>> {
+  first = puzzles[0].puzzle
+  if puzzles.size > 1
+      and first.has_removals()
+      and flood.seeds_if_worthwhile(first.start, puzzles.size) is some(seeds) {
+    return flooding.fewest_taps(puzzles, seeds, default_batch_size)
   }
 
-  targets.map(far => taps_to_goal(Puzzle { start, target: far.target }, far.goals))
+  puzzles.map(taps_to_goal)
 }
 
 // Each dial that's wrong takes a tap or two. A listing is cheap for about six layers at each end,
 // and with removals only the start's end moves.
-fn seems_near(puzzle: Puzzle, goals: [Dials]) -> Bool {
-  most_wrong = if puzzle.start.dots == puzzle.target.dots { 10 } else { 6 }
-  goals.any(goal => dials.differing(goal, first_frame.dials).count_ones() <= most_wrong)
+fn seems_near(far: Far) -> Bool {
+  most_wrong = if far.puzzle.has_removals() { 6 } else { 10 }
+  far.goals.any(goal => dials.differing(goal, first_frame.dials).count_ones() <= most_wrong)
 }
 
 // Listing goes on while a layer costs less than matching would. Tapping a graph and looking up the

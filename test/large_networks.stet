@@ -6,7 +6,7 @@ import random
 import /src/chart { Chart }
 import /src/family { Family, default_batch_size, shard_count, shard_of }
 import /src/flood { Flood }
-import /src/flooding { Ends }
+import /src/flooding { Far }
 import /src/graph_set { GraphSet }
 import /src/hint
 import /src/links { Dot, Dots, Links, each_dot, link, no_links, only }
@@ -98,8 +98,8 @@ fn check_solve(given: Puzzle) -> List<Dot>? {
   check(not goals.is_empty() and tally.has_target, "finding the target")
 
   // `solve` lists a near puzzle or a symmetric network, so it may not have used a flood.
-  ends = Ends { seeds: matching.settings(start, start), goals }
-  check(flooding.fewest_taps(given, ends, default_batch_size) == taps, "a flood's taps")
+  (far, seeds) = (Far { puzzle: given, goals }, matching.settings(start, start))
+  check(flooding.fewest_taps([far], seeds, default_batch_size) == [taps], "a flood's taps")
   taps
 }
 
