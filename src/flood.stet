@@ -6,8 +6,6 @@ import parallel
 import ./chart { Cells, Chart, Position, Vector, block_vectors, load, no_cells, store, zeros }
 import ./dials { Dials }
 import ./family
-import ./matching
-import ./network { Network }
 
 // How many blocks a thread takes at a time.
 const job_blocks = 81
@@ -15,9 +13,6 @@ const job_blocks = 81
 // How many vectors fill a page of memory, and a huge one.
 const page_vectors = 32
 const huge_page_vectors = 512 * page_vectors
-
-// With more settings than this for each graph, one listing is quicker.
-const max_symmetry = 8
 
 // A listing can't tap more graphs than this in one round.
 const max_small_layer = family.shard_count * family.default_batch_size
@@ -42,16 +37,6 @@ pub type Flood {
 
   // The settings of each small layer that came after a larger one, by its number.
   pub readonly small_layers: Map<Int, List<Dials>>,
-}
-
-// Returns all the settings of the start's graph, or none if its family is better listed. A flood
-// costs as much for a small family as for a large one, and each symmetry makes a family smaller.
-// `listings` is how many the flood would take the place of.
-pub fn seeds_if_worthwhile(start: Network, listings: Size = 1) -> List<Dials>? {
-  if start.dots.count_ones() < chart.min_dots { return none }
-
-  settings = matching.settings(start, start)
-  if settings.size <= max_symmetry * listings { settings } else { none }
 }
 
 // The seeds have to be all the settings of one graph.

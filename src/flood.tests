@@ -1,6 +1,7 @@
 import random
 import ./dials { State }
 import ./family { Family }
+import ./matching
 import ./plain
 
 type DotCount = Int where 9 <= it <= 11

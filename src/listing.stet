@@ -9,11 +9,6 @@ import ./links { Dot, Links, among, has, is_among, is_linked, max_dots }
 import ./puzzle { Puzzle }
 import ./reach { Origin, Taps, is_within, leaves, origin_of }
 
-// Listing up to a frontier of the first size takes well under a millisecond, and up to the second
-// about as long as it takes to set up a flood.
-pub const costs_little = 1000
-pub const costs_a_flood = 30_000
-
 pub const no_limit = Int.max_value()
 
 pub type Ending = met(taps: List<Dot>) | exhausted(from_start: Family) | too_large

@@ -3,14 +3,14 @@
 // Removing a dot doesn't change what a later tap does to the others, so any solution can leave its
 // removals until last at no cost. That makes the search one over taps alone. Its goals are the
 // target's completions: the graphs on all of the start's dots that match the target on its own.
-import ./dials { Dials, State, first_frame }
-import ./family { Family, default_batch_size }
-import ./flood
+import ./dials { Dials, State }
+import ./family { default_batch_size }
 import ./flooding { Far }
 import ./links { Dot, max_dots }
 import ./listing
 import ./matching
 import ./network { Move, Network }
+import ./plan { Plan }
 import ./puzzle as puzzles { Puzzle }
 import ./reach
 import ./sweep
@@ -40,16 +40,11 @@ pub fn solve(puzzle: Puzzle) -> Outcome {
   claim if puzzle.start.dots.count_ones() < 9 { flooding.fewest_taps never called }
 
   proof puzzles.removals_can_come_last(puzzle)
-
-  match survey(puzzle, listing_limit(puzzle)) {
-    :near(taps) => :solved(solution(puzzle, taps))
-    :far(far) => :solved(solution(puzzle, taps_to_goal(far)))
-    :unreachable(searched) => :unreachable(searched)
-  }
+  solve_all([puzzle])[0]
 }
 
-// Returns what `solve` would for each of the puzzles, which have the same start and kept dots. It
-// saves repeating the search from that start.
+// Solves each of the puzzles, which have the same start and kept dots. The outcomes are the same as
+// if each were solved alone, but they can share the search from that start.
 pub fn solve_all(puzzles: [Puzzle]) -> List<Outcome> {
   require every puzzle in puzzles { puzzle.is_like(puzzles[0]) }
   claim result.size == puzzles.size
@@ -57,22 +52,30 @@ pub fn solve_all(puzzles: [Puzzle]) -> List<Outcome> {
     if outcome is :solved(moves) { is_solution(puzzles[index], moves) }
   }
 
-  surveys = puzzles.map(puzzle => survey(puzzle, listing_limit(puzzle)))
-  far = surveys.filter_map(surveyed => if surveyed is :far(found) { found } else { none })
-  far_taps = if far.is_empty() { [] } else { taps_to_each(far) }
-  var outcomes = List<Outcome>(), far_done = 0
-  for index, puzzle in puzzles {
-    outcomes.push(match surveys[index] {
-      :near(taps) => :solved(solution(puzzle, taps))
-      :far(_) => {
-        far_done += 1
-        :solved(solution(puzzle, far_taps[far_done - 1]))
-      }
-      :unreachable(searched) => :unreachable(searched)
-    })
+  claim every index, outcome in result {
+    if outcome is :unreachable(_) { puzzles[index].is_out_of_reach() }
   }
 
-  outcomes
+  claim if flooding.fewest_taps never called {
+    every index, outcome in result {
+      if outcome is :solved(moves) { puzzles[index].needs_moves(moves.size) }
+    }
+  }
+
+  claim if every puzzle in puzzles { puzzle.start.dots.count_ones() < 9 } {
+    flooding.fewest_taps never called
+  }
+
+  surveys = puzzles.map(puzzle => survey(puzzle, plan.survey_limit(puzzle)))
+  far_taps = taps_to_each(surveys.filter_map(found => if found is :far(far) { far } else { none }))
+  List.filled_by(puzzles.size, index => {
+    puzzle = puzzles[index]
+    match surveys[index] {
+      :near(taps) => :solved(solution(puzzle, taps))
+      :far(_) => :solved(solution(puzzle, far_taps[puzzle]))
+      :unreachable(searched) => :unreachable(searched)
+    }
+  })
 }
 
 // Whether the moves give the target, and never remove a dot that it keeps.
@@ -85,7 +88,10 @@ pub spec fn is_solution(puzzle: Puzzle, moves: [Move]) -> Bool {
 // Returns the taps, followed by the removals.
 fn solution(puzzle: Puzzle, taps: [Dot]) -> List<Move> {
   claim is_solution(puzzle, result)
+  claim if not puzzle.takes_at_most(taps.size - 1) { puzzle.needs_moves(result.size) }
   claim result.size == taps.size + puzzle.removal_count()
+
+  proof puzzles.removals_can_come_last(puzzle)
 
   var moves = taps.map(dot => Move.tap(dot))
   for dot in 0..max_dots {
@@ -103,7 +109,7 @@ fn solution(puzzle: Puzzle, taps: [Dot]) -> List<Move> {
 pub fn exhausted_without_target(puzzle: Puzzle) -> Int? {
   claim (result is not none) == puzzle.is_out_of_reach()
 
-  if survey(puzzle, listing_limit(puzzle)) is :unreachable(searched) { searched } else { none }
+  if survey(puzzle, plan.survey_limit(puzzle)) is :unreachable(searched) { searched } else { none }
 }
 
 fn survey(puzzle: Puzzle, limit: Int) -> Survey {
@@ -142,43 +148,35 @@ fn check_goal(puzzle: Puzzle, goal: Dials) {
   proof reach.absent_dots_add_nothing(puzzle.start, state.links)
 }
 
-fn taps_to_goal(far: Far) -> List<Dot> {
-  claim if flooding.fewest_taps never called { not far.puzzle.takes_at_most(result.size - 1) }
-  claim if far.puzzle.start.dots.count_ones() < 9 { flooding.fewest_taps never called }
-
-  seeds = flood.seeds_if_worthwhile(far.puzzle.start)
-  if seeds is none or seems_near(far) {
-    limit = if seeds is none { listing.no_limit } else { listing.costs_a_flood }
-    ending = listing.fewest_taps(far.puzzle, limit)
-    if ending is :met(taps) { return taps }
+// Returns the taps for each of the puzzles, which have the same start and kept dots.
+fn taps_to_each(puzzles: [Far]) -> Map<Puzzle, List<Dot>> {
+  claim if flooding.fewest_taps never called {
+    every puzzle, taps in result { not puzzle.takes_at_most(taps.size - 1) }
   }
 
-  found = seeds else panic("the target has a setting, but no taps lead to it")
-  flooding.fewest_taps([far], found, default_batch_size)[0]
-}
-
-// A lone target may be quicker to list. With nothing to remove, the two ends meet halfway, and
-// there's little for the targets to share.
-fn taps_to_each(puzzles: [Far]) -> List<List<Dot>> {
-  first = puzzles[0].puzzle
-  if puzzles.size > 1
-      and first.has_removals()
-      and flood.seeds_if_worthwhile(first.start, puzzles.size) is some(seeds) {
-    return flooding.fewest_taps(puzzles, seeds, default_batch_size)
+  claim if every far in puzzles { far.puzzle.start.dots.count_ones() < 9 } {
+    flooding.fewest_taps never called
   }
 
-  puzzles.map(taps_to_goal)
-}
+  var found = Map<Puzzle, List<Dot>>(), unlisted = List<Far>()
+  if puzzles.is_empty() { return found }
 
-// Each dial that's wrong takes a tap or two. A listing is cheap for about six layers at each end,
-// and with removals only the start's end moves.
-fn seems_near(far: Far) -> Bool {
-  most_wrong = if far.puzzle.has_removals() { 6 } else { 10 }
-  far.goals.any(goal => dials.differing(goal, first_frame.dials).count_ones() <= most_wrong)
-}
+  plan = Plan(puzzles)
+  for far in puzzles {
+    if plan.listing_limit(far) is some(limit)
+        and listing.fewest_taps(far.puzzle, limit) is :met(taps) {
+      found[far.puzzle] = taps
+    } else {
+      unlisted.push(far)
+    }
+  }
 
-// Listing goes on while a layer costs less than matching would. Tapping a graph and looking up the
-// results costs about as much as matching 8.
-fn listing_limit(puzzle: Puzzle) -> Int {
-  max(listing.costs_little, matching.cost(puzzle.start.dots, puzzle.target.dots) / 8)
+  if unlisted.is_empty() { return found }
+
+  seeds = plan.seeds else panic("the target has a setting, but no taps lead to it")
+  for index, taps in flooding.fewest_taps(unlisted, seeds, default_batch_size) {
+    found[unlisted[index].puzzle] = taps
+  }
+
+  found
 }

@@ -13,14 +13,12 @@ import ./graph_set { GraphSet }
 import ./links { Dots, Links, among }
 import ./listing
 import ./network { Network }
+import ./plan
 import ./puzzle as puzzles { Puzzle }
 import ./reach { origin_of }
 import ./replay { BatchSize, Replay }
 import ./targets as all_targets { Targets, is_first_left, part_bits, part_of }
 import ./twins { Twins }
-
-// A layer as near as this is often quicker to list than to flood.
-const near_taps = 7
 
 pub type TapCount = Int where it >= 1
 
@@ -52,15 +50,8 @@ pub fn choose(start: Network, kept: Dots, wanted: TapCount?, seed: u64) -> Rated
   claim if start.dots.count_ones() < 9 { by_flooding never called }
 
   request = Request { start, kept, wanted, seed, batch_size: default_batch_size }
-  limit = if wanted is some(taps) and taps <= near_taps {
-    listing.costs_a_flood
-  } else {
-    listing.costs_little
-  }
-
-  if by_listing(request, limit) is some(rated) { return rated }
-  if flood.seeds_if_worthwhile(start) is some(seeds)
-      and by_flooding(request, seeds) is some(rated) {
+  if by_listing(request, plan.setting_limit(wanted)) is some(rated) { return rated }
+  if plan.flood_seeds(start) is some(seeds) and by_flooding(request, seeds) is some(rated) {
     return rated
   }
 
