@@ -2,7 +2,7 @@
 import ./flooding
 import ./links { Dot }
 import ./network { Move }
-import ./puzzle as puzzles { Puzzle }
+import ./puzzle as puzzles { Puzzle, is_solution }
 import ./reach { never_leaves }
 import ./search
 
@@ -20,12 +20,7 @@ pub fn advise(puzzle: Puzzle, played: [Move]) -> Hint {
   // Any play is accepted unless it has a foul.
   claim fails == any index in 0..played.size { is_foul(puzzle, played, index) }
 
-  // A way to finish does, and never removes a dot that the target keeps.
-  claim if succeeds and result is :go_on(remaining) {
-    now.after_playing(remaining) == puzzle.target and every move in remaining {
-      if move is :remove(dot) { not puzzle.target.has_dot(dot) }
-    }
-  }
+  claim if succeeds and result is :go_on(remaining) { is_solution(remaining, now, puzzle.target) }
 
   // If it was listed, no other way is shorter. That a flood's is shortest too is only tested.
   claim if succeeds and result is :go_on(remaining) and flooding.fewest_taps never called {

@@ -17,6 +17,13 @@ pub spec fn Puzzle.is_solved_by(self, moves: [Move]) -> Bool {
   @start.after_playing(moves) == @target
 }
 
+// Whether the moves give the target, and never remove a dot that it keeps.
+pub spec fn is_solution(moves: [Move], from: Network, target: Network) -> Bool {
+  from.after_playing(moves) == target and every move in moves {
+    if move is :remove(dot) { not target.has_dot(dot) }
+  }
+}
+
 // Whether no moves at all can solve it, with taps and removals in any order.
 pub spec fn Puzzle.has_no_solution(self) -> Bool {
   every moves: List<Move> { not @is_solved_by(moves) }

@@ -11,7 +11,7 @@ import ./listing
 import ./matching
 import ./network { Move, Network }
 import ./plan { Plan }
-import ./puzzle as puzzles { Puzzle }
+import ./puzzle as puzzles { Puzzle, is_solution }
 import ./reach
 import ./sweep
 
@@ -22,12 +22,7 @@ pub type Outcome = solved(List<Move>) | unreachable(searched: Int)
 type Survey = near(taps: List<Dot>) | far(Far) | unreachable(searched: Int)
 
 pub fn solve(puzzle: Puzzle) -> Outcome {
-  claim if result is :solved(moves) { puzzle.start.after_all(moves) == puzzle.target }
-  claim if result is :solved(moves) {
-    every move in moves {
-      if move is :remove(dot) { not puzzle.target.has_dot(dot) }
-    }
-  }
+  claim if result is :solved(moves) { is_solution(moves, puzzle.start, puzzle.target) }
 
   // A target is only called unreachable if it is, whether a listing or a sweep says so.
   claim if result is :unreachable(_) { puzzle.is_out_of_reach() and puzzle.has_no_solution() }
@@ -49,7 +44,9 @@ pub fn solve_all(puzzles: [Puzzle]) -> List<Outcome> {
   require every puzzle in puzzles { puzzle.is_like(puzzles[0]) }
   claim result.size == puzzles.size
   claim every index, outcome in result {
-    if outcome is :solved(moves) { is_solution(puzzles[index], moves) }
+    if outcome is :solved(moves) {
+      is_solution(moves, puzzles[index].start, puzzles[index].target)
+    }
   }
 
   claim every index, outcome in result {
@@ -78,16 +75,9 @@ pub fn solve_all(puzzles: [Puzzle]) -> List<Outcome> {
   })
 }
 
-// Whether the moves give the target, and never remove a dot that it keeps.
-pub spec fn is_solution(puzzle: Puzzle, moves: [Move]) -> Bool {
-  puzzle.start.after_all(moves) == puzzle.target and every move in moves {
-    if move is :remove(dot) { not puzzle.target.has_dot(dot) }
-  }
-}
-
 // Returns the taps, followed by the removals.
 fn solution(puzzle: Puzzle, taps: [Dot]) -> List<Move> {
-  claim is_solution(puzzle, result)
+  claim is_solution(result, puzzle.start, puzzle.target)
   claim if not puzzle.takes_at_most(taps.size - 1) { puzzle.needs_moves(result.size) }
   claim result.size == taps.size + puzzle.removal_count()
 
