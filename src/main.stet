@@ -115,16 +115,18 @@ fn make_pack(start_text: Str, options: PackOptions) -> Answer {
   seed = options.seed else u64(Random.below(fresh_seeds))
   taps = options.taps else pack.any_taps
   request = pack.Request { start, kept, count: options.cards, taps, seed }
-  var cards = pack.choose(request) catch few {
+  var made = pack.choose(request) catch few {
     fail BadInput { message: report.no_pack(few.fit.size, options.cards) }
   }
 
-  included_at = included.map(target => pack.include(request, edit cards, target)) catch unfit {
-    fail not_included(report.unfit_target(names, unfit, taps))
+  if included is some(target) {
+    made = pack.include(request, made, target) catch unfit {
+      fail not_included(report.unfit_target(names, unfit, taps))
+    }
   }
 
-  save_folder(options.out, printout.files(names, cards, included_at, seed))
-  Answer { text: report.new_pack(cards, included_at, seed), is_positive: true }
+  save_folder(options.out, printout.files(names, made))
+  Answer { text: report.new_pack(made), is_positive: true }
 }
 
 fn read_included(text: Str, names: Names, kept: Dots) -> Network {

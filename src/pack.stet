@@ -67,22 +67,20 @@ spec fn has_a_link(graph: Links, dot: Dot) -> Bool {
   any other in 0..16 { is_linked(graph, dot, other) }
 }
 
+// The cards, with the fewest taps first, and how they were set. `included_at` is the index of the
+// card whose target staff chose.
+pub data Pack { cards: List<Rated>, seed: u64, included_at: Size? = none }
+  where if included_at is some(at) { at < cards.size }
+
 // These are all the fit targets that there are.
 pub data TooFew { fit: List<Rated> }
 
 // A card, and which round of the tap counts would take it, from 0.
 data Candidate { card: Rated, round: Size }
 
-// Returns the cards, with the fewest taps first.
-pub fn choose(request: Request) -> List<Rated> {
-  claim if succeeds {
-    result.size == request.count and result.is_sorted_by(card => card.taps)
-  }
-
-  claim if succeeds { result.all_distinct(card => card.puzzle.target.links) }
-  claim if succeeds {
-    every card in result { request.is_fit(card) and card.is_right() }
-  }
+pub fn choose(request: Request) -> Pack {
+  claim if succeeds { request.is_met_by(result.cards) }
+  claim if succeeds { result.seed == request.seed and result.included_at is none }
 
   // A refusal counts each fit target once, and there are too few.
   claim if fails TooFew { fit } {
@@ -98,7 +96,7 @@ pub fn choose(request: Request) -> List<Rated> {
   chosen.sort_by(candidate => candidate.round)
   chosen.truncate(request.count)
   chosen.sort_by(candidate => candidate.card.taps)
-  chosen.map(candidate => candidate.card)
+  Pack { cards: chosen.map(candidate => candidate.card), seed: request.seed }
 }
 
 // Why a target that staff chose can't go on a card.
@@ -124,26 +122,26 @@ spec fn without(cards: [Rated], at: Int) -> [Rated] {
   if 0 <= at < cards.size { cards[..at] + cards[at + 1..] } else { cards }
 }
 
-// Swaps one of a pack's cards for one with a target that staff chose, and returns its index.
-pub fn include(request: Request, edit cards: List<Rated>, target: Network) -> Size {
+// Returns the pack with one of its cards swapped for one with a target that staff chose.
+pub fn include(request: Request, pack: Pack, target: Network) -> Pack {
   require target.dots == request.kept
-  proved require request.is_met_by(cards)
+  proved require request.is_met_by(pack.cards)
 
   // It's still a pack, and the target is on the last of the cards that take as many taps.
-  claim request.is_met_by(cards)
+  claim if succeeds { request.is_met_by(result.cards) and result.seed == pack.seed }
   claim if succeeds {
-    result < cards.size and cards[result].puzzle.target == target
-  }
-
-  claim if succeeds {
-    every later in result + 1..cards.size { cards[result].taps < cards[later].taps }
+    result.included_at is some(at)
+      and result.cards[at].puzzle.target == target
+      and every later in at + 1..result.cards.size {
+        result.cards[at].taps < result.cards[later].taps
+      }
   }
 
   // The others keep their order. The card that's gone had the same target, or else was the last.
-  claim if succeeds {
-    any gone in 0..cards.size {
-      without(cards, result) == without(old cards, gone)
-        and ((old cards)[gone].puzzle.target == target or gone == cards.size - 1)
+  claim if succeeds and result.included_at is some(at) {
+    any gone in 0..pack.cards.size {
+      without(result.cards, at) == without(pack.cards, gone)
+        and (pack.cards[gone].puzzle.target == target or gone == pack.cards.size - 1)
     }
   }
 
@@ -152,10 +150,11 @@ pub fn include(request: Request, edit cards: List<Rated>, target: Network) -> Si
   ours = rate(request, target)
 
   // The last card makes room, unless that would leave two with the same target.
+  var cards = copy pack.cards
   cards.remove(cards.find_where(card => card.puzzle.target == target) else (cards.size - 1))
   at = cards.find_where(card => card.taps > ours.taps) else cards.size
   cards.insert(at, ours)
-  at
+  Pack { cards, seed: pack.seed, included_at: at }
 }
 
 fn rate(request: Request, target: Network) -> Rated {

@@ -65,7 +65,7 @@ test "a pack is what going round a plain search's tap counts gives" (
       continue
     }
 
-    cards = choose(request)
+    cards = choose(request).cards
     expect cards.map(card => Int(card.taps)) == dealt(fit.values(), size)
     expect Set.of(cards.map(card => card.puzzle.target.links)).size == size
     for card in cards {
@@ -79,8 +79,8 @@ test "different seeds reach every fit target" {
   (_, start) = notation.read_start("A-B-C-D")
   var reached = Set<Links>()
   for seed in 0..40 {
-    cards = choose(Request { start, kept: start.dots, count: 4, taps: any_taps, seed: u64(seed) })
-    reached.extend(cards.map(card => card.puzzle.target.links))
+    pack = choose(Request { start, kept: start.dots, count: 4, taps: any_taps, seed: u64(seed) })
+    reached.extend(pack.cards.map(card => card.puzzle.target.links))
   }
 
   expect reached.size == 10
@@ -140,18 +140,17 @@ test "an included target replaces the last card, or the one that has it already"
   fit = fit_targets(request)
 
   // This tries each of the pack's own targets, and some that it may not have.
-  own = chosen.map(card => plain.unpacked(card.puzzle.target))
+  own = chosen.cards.map(card => plain.unpacked(card.puzzle.target))
   for graph in own + rng.sample(fit.keys(), min(fit.size, 5)) {
     ours = Rated {
       puzzle: Puzzle { start: request.start, target: graph.packed() },
       taps: fit[graph],
     }
 
-    others = chosen.filter(card => card != ours).first_items(count - 1)
+    others = chosen.cards.filter(card => card != ours).first_items(count - 1)
 
-    var cards = copy chosen
-    at = include(request, edit cards, ours.puzzle.target)
-    expect cards.size == count and cards[at] == ours
+    Pack { cards, included_at, .. } = include(request, chosen, ours.puzzle.target)
+    expect cards.size == count and included_at is some(at) and cards[at] == ours
     expect cards
       == others.filter(card => card.taps <= ours.taps)
         + [ours]

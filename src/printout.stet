@@ -1,6 +1,7 @@
 // The files of a pack: a puzzle's file for each card, a page for visitors and a page for staff.
 import markup
 import ./notation { Names }
+import ./pack { Pack }
 import ./picture { Layout, Marks }
 import ./puzzle { Puzzle }
 import ./report
@@ -13,15 +14,14 @@ const tap_rule = "Tapping a dot flips every link among its neighbors: "
   + "two that were linked come apart, and two that were apart are linked."
 
 // Returns each file's contents, by its name.
-pub fn files(names: Names, cards: [Rated], included_at: Size?, seed: u64) -> Map<Text, Text> {
-  included = included_at.map(index => cards[index].puzzle.target)
+pub fn files(names: Names, pack: Pack) -> Map<Text, Text> {
   var all = Map<Text, Text>()
-  for index, card in cards {
-    all["card-{index + 1}.txt"] = report.card_file(names, index + 1, card, included, seed)
+  for index in 0..pack.cards.size {
+    all["card-{index + 1}.txt"] = report.card_file(names, pack, index)
   }
 
-  all["cards.html"] = cards_page(names, cards).into_text()
-  all["answers.html"] = answers_page(names, cards, included_at, seed).into_text()
+  all["cards.html"] = cards_page(names, pack.cards).into_text()
+  all["answers.html"] = answers_page(names, pack).into_text()
   all
 }
 
@@ -54,18 +54,14 @@ fn card_section(layout: Layout, number: Int, card: Rated) -> Html {
     """
 }
 
-fn answers_page(names: Names, cards: [Rated], included_at: Size?, seed: u64) -> Html {
-  set_with: Html = if included_at is some(index) {
-    target = names.network_text(cards[index].puzzle.target)
-    "--seed {seed} --include \"{target}\". Your target is on card {index + 1}"
-  } else {
-    "--seed {seed}"
-  }
+fn answers_page(names: Names, pack: Pack) -> Html {
+  var set_with = "The pack was set with {report.pack_options(names, pack)}."
+  if report.your_card(pack) is some(sentence) { set_with.add(" {sentence}") }
 
   layout = Layout(names)
-  outcomes = search.solve_all(cards.map(card => card.puzzle))
-  sections = List.filled_by(cards.size, index => {
-    answer_section(names, layout, index + 1, cards[index], outcomes[index])
+  outcomes = search.solve_all(pack.cards.map(card => card.puzzle))
+  sections = List.filled_by(pack.cards.size, index => {
+    answer_section(names, layout, index + 1, pack.cards[index], outcomes[index])
   })
 
   page(
@@ -73,10 +69,16 @@ fn answers_page(names: Names, cards: [Rated], included_at: Size?, seed: u64) -> 
     """
       <h1>Answers</h1>
       <p>Each picture shows the network after its move. The black dot was just tapped, and
-      crossed dots have to be removed. The pack was set with {set_with}.</p>
+      crossed dots have to be removed. {with_plain_quotes(set_with)}</p>
       {sections}
       """,
   )
+}
+
+// Escapes all but the double quotes, so that options can be copied from the page's source too.
+fn with_plain_quotes(text: Str) -> Html {
+  (first, some(rest)) = text.cut('"') else return "{text}"
+  "{first}\"{with_plain_quotes(rest)}"
 }
 
 fn answer_section(

@@ -1,7 +1,6 @@
 import random
 import ./network { Network }
 import ./notation
-import ./pack
 import ./plain
 import ./puzzle as puzzles
 import ./viewer
@@ -30,8 +29,8 @@ test "the pages show each card's file, and the moves that solve prints for it" (
     seed,
   }
 
-  cards = pack.choose(request) catch few { few.fit }
-  all = files(names, cards, none, seed)
+  cards = pack.choose(request).cards catch few { few.fit }
+  all = files(names, Pack { cards, seed })
   (visitors, staff) = (sections(all["cards.html"]), sections(all["answers.html"]))
   expect all.size == cards.size + 2 and visitors.size == cards.size and staff.size == cards.size
 
@@ -74,8 +73,8 @@ test "the pages show each card's file, and the moves that solve prints for it" (
 
 test "the pages stand alone" {
   (names, start) = notation.read_start("A-B-C-D")
-  cards = pack.choose(pack.Request { start, kept: 0b1101, count: 2, taps: pack.any_taps, seed: 1 })
-  page = files(names, cards, none, 1)[each("cards.html", "answers.html")]
+  made = pack.choose(pack.Request { start, kept: 0b1101, count: 2, taps: pack.any_taps, seed: 1 })
+  page = files(names, made)[each("cards.html", "answers.html")]
   for word in ["<script", "<link", "<img", "href", "src", "url(", "@import", "http"] {
     expect not page.contains(word)
   }

@@ -4,7 +4,7 @@ import ./hint { Hint, IllegalMove }
 import ./links { Dots }
 import ./network { Move, Network }
 import ./notation { Names }
-import ./pack { TapRange, Unfit }
+import ./pack { Pack, TapRange, Unfit }
 import ./puzzle { Puzzle }
 import ./search { Outcome }
 import ./setter { NoPuzzle, Rated }
@@ -44,26 +44,34 @@ pub fn illegal_move(names: Names, illegal: IllegalMove) -> Text {
 
 // A puzzle's file, which says how hard it is but not how to solve it.
 pub fn new_puzzle(names: Names, rated: Rated, seed: u64) -> Text {
-  "# This takes {length(rated)}. It was set with --seed {seed}.\n" + rated.puzzle.text(names)
+  "# This takes {length(rated)}. It was set with {seed_option(seed)}.\n" + rated.puzzle.text(names)
 }
 
-pub fn card_file(names: Names, number: Int, card: Rated, included: Network?, seed: u64) -> Text {
-  include = if included is some(target) {
-    " --include \"{names.network_text(target)}\""
-  } else {
-    ""
-  }
-
-  "# Card {number} takes {length(card)}. Its pack was set with --seed {seed}{include}.\n"
+pub fn card_file(names: Names, pack: Pack, index: Size) -> Text {
+  card = pack.cards[index]
+  "# Card {index + 1} takes {length(card)}. Its pack was set with {pack_options(names, pack)}.\n"
     + card.puzzle.text(names)
 }
 
-pub fn new_pack(cards: [Rated], included_at: Size?, seed: u64) -> Text {
+pub fn new_pack(pack: Pack) -> Text {
   var text = ""
-  for index, card in cards { text.add("Card {index + 1} takes {length(card)}.\n") }
-  if included_at is some(index) { text.add("Your target is on card {index + 1}.\n") }
-  text + "The pack was set with --seed {seed}.\n"
+  for index, card in pack.cards { text.add("Card {index + 1} takes {length(card)}.\n") }
+  if your_card(pack) is some(sentence) { text.add("{sentence}\n") }
+  text + "The pack was set with {seed_option(pack.seed)}.\n"
 }
+
+// The options that a pack's files name, so that it can be made again.
+pub fn pack_options(names: Names, pack: Pack) -> Text {
+  at = pack.included_at else return seed_option(pack.seed)
+  "{seed_option(pack.seed)} --include \"{names.network_text(pack.cards[at].puzzle.target)}\""
+}
+
+// Says which card has the included target, if there's one.
+pub fn your_card(pack: Pack) -> Text? {
+  pack.included_at.map(at => "Your target is on card {at + 1}.")
+}
+
+fn seed_option(seed: u64) -> Text { "--seed {seed}" }
 
 pub fn no_pack(fit: Int, wanted: Int) -> Text {
   "can't make {wanted.with_noun("card", "cards")} from only "
