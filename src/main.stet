@@ -11,6 +11,7 @@ import ./notation { Names }
 import ./pack
 import ./printout
 import ./puzzle { Puzzle }
+import ./rated { TapCount }
 import ./report
 import ./search
 import ./setter
@@ -31,9 +32,9 @@ type Command =
   | pack(start: Text, PackOptions)
 
 data SetOptions {
-  taps: setter.TapCount?,  // how many taps it should take (default: as many as possible)
-  remove: List<Text>,      // dots that have to be removed, such as B,C
-  seed: u64?,              // set the same puzzle as an earlier run
+  taps: TapCount?,     // how many taps it should take (default: as many as possible)
+  remove: List<Text>,  // dots that have to be removed, such as B,C
+  seed: u64?,          // set the same puzzle as an earlier run
 }
 
 data PackOptions {

@@ -10,9 +10,9 @@ import ./links { Dot, Dots, Links, among, has, is_linked, max_dots, neighbors }
 import ./listing
 import ./network { Network }
 import ./puzzle as puzzles { Puzzle }
+import ./rated { Rated, TapCount }
 import ./reach { origin_of }
 import ./search
-import ./setter { Rated, TapCount }
 import ./targets { Targets, is_first_left, is_left }
 
 pub type CardCount = Int where 1 <= it <= 100
@@ -253,11 +253,10 @@ fn Request.stranded_dot(self, target: Links) -> Dot? {
 
 fn Request.in_rounds(self, drawn: [Links], taps: TapCount) -> List<Candidate> {
   claim result.size == drawn.size
-  claim every at, target in drawn { result[at].card == @card(target, taps) }
+  claim every at, target in drawn { result[at].card == Rated(@start, @kept, target, taps) }
 
-  List.filled_by(drawn.size, round => Candidate { card: @card(drawn[round], taps), round })
-}
-
-fn Request.card(self, target: Links, taps: TapCount) -> Rated {
-  Rated { puzzle: Puzzle { start: @start, target: Network(@kept, target) }, taps }
+  List.filled_by(drawn.size, round => Candidate {
+    card: Rated(@start, @kept, drawn[round], taps),
+    round,
+  })
 }

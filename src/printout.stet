@@ -4,9 +4,9 @@ import ./notation { Names }
 import ./pack { Pack }
 import ./picture { Layout, Marks }
 import ./puzzle { Puzzle }
+import ./rated { Rated }
 import ./report
 import ./search { Outcome }
-import ./setter { Rated }
 
 const style: Html = embed "style.html"
 

@@ -6,8 +6,9 @@ import ./network { Move, Network }
 import ./notation { Names }
 import ./pack { Pack, TapRange, Unfit }
 import ./puzzle { Puzzle }
+import ./rated { Rated }
 import ./search { Outcome }
-import ./setter { NoPuzzle, Rated }
+import ./setter { NoPuzzle }
 
 pub fn solution(names: Names, puzzle: Puzzle, outcome: Outcome) -> Text {
   puzzle.text(names) + "\n" + match outcome {

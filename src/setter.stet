@@ -2,8 +2,6 @@
 //
 // A seed has to keep setting the same puzzle, and `by_listing` defines which. `by_flooding` makes
 // the same choice in a large family, without listing it.
-part proofs/setter
-
 import random
 import ./chart { Chart }
 import ./dials { Dials, State }
@@ -14,26 +12,23 @@ import ./links { Dots, Links, among }
 import ./listing
 import ./network { Network }
 import ./plan
-import ./puzzle as puzzles { Puzzle }
-import ./reach { origin_of }
+import ./rated { Rated, TapCount, a_new_target_takes_that_many_taps }
 import ./replay { BatchSize, Replay }
-import ./targets as all_targets { Targets, is_first_left, part_bits, part_of }
+import ./targets { Targets, part_bits, part_of }
 import ./twins { Twins }
-
-pub type TapCount = Int where it >= 1
-
-// A shortest solution to the puzzle has this many taps.
-pub data Rated { puzzle: Puzzle, taps: TapCount }
-
-// Whether that many taps and the removals solve it, and no solution has fewer moves.
-pub spec fn Rated.is_right(self) -> Bool {
-  @puzzle.takes_at_most(@taps) and @puzzle.needs_moves(@taps + @puzzle.removal_count())
-}
 
 pub type NoPuzzle = taps_change_nothing | wrong_length(wanted: TapCount, most: TapCount)
 
 data Request { start: Network, kept: Dots, wanted: TapCount?, seed: u64, batch_size: BatchSize }
   where kept & ~start.dots == 0
+
+spec fn Request.has_dots_of(self, rated: Rated) -> Bool {
+  rated.puzzle.start == @start and rated.puzzle.target.dots == @kept
+}
+
+spec fn Request.is_met_by(self, rated: Rated) -> Bool {
+  @has_dots_of(rated) and if @wanted is some(taps) { rated.taps == taps }
+}
 
 // Picks at random among the targets on the kept dots that take exactly `wanted` taps, or if that's
 // none, among those that take the most.
@@ -58,10 +53,6 @@ pub fn choose(start: Network, kept: Dots, wanted: TapCount?, seed: u64) -> Rated
   by_listing(request, listing.no_limit) else panic("no frontier is that large")
 }
 
-fn Request.rated(self, target: Links, taps: TapCount) -> Rated {
-  Rated { puzzle: Puzzle { start: @start, target: Network(@kept, target) }, taps }
-}
-
 // Returns none before it would tap a frontier of more than `limit` graphs.
 fn by_listing(request: Request, limit: Int) -> Rated? {
   claim if succeeds and result is some(rated) { request.is_met_by(rated) and rated.is_right() }
@@ -76,8 +67,8 @@ fn by_listing(request: Request, limit: Int) -> Rated? {
 
     seen.add_frontier(family)
     if family.depth > 0 and seen.pick_new(edit rng) is some(target) {
-      proof a_new_target_takes_that_many_taps(request, target, family.depth)
-      hardest = request.rated(target, family.depth)
+      proof a_new_target_takes_that_many_taps(request.start, request.kept, target, family.depth)
+      hardest = Rated(request.start, request.kept, target, family.depth)
       if request.wanted == family.depth { return hardest }
     }
 
@@ -116,7 +107,7 @@ fn by_flooding(request: Request, seeds: [Dials]) -> Rated? {
   var order = Replay(map, flooded.seal(), start, request.batch_size)
   graphs = start.at_each(last.settings else panic("the settings have just been collected"))
   target = pick_as_listed(graphs, last.depth, request.kept, edit order, edit last.rng)
-  request.rated(target, last.depth)
+  Rated(request.start, request.kept, target, last.depth)
 }
 
 // More than this would cost about as much as listing the family.

@@ -14,6 +14,7 @@ import /src/listing { Ending }
 import /src/matching
 import /src/network { Move, Network }
 import /src/puzzle { Puzzle }
+import /src/rated { Rated, TapCount }
 import /src/search
 import /src/setter
 import /src/sweep
@@ -103,7 +104,7 @@ fn check_solve(given: Puzzle) -> List<Dot>? {
   taps
 }
 
-fn check_set(start: Network, kept: Dots, wanted: setter.TapCount?, seed: u64) -> setter.Rated {
+fn check_set(start: Network, kept: Dots, wanted: TapCount?, seed: u64) -> Rated {
   rated = setter.choose(start, kept, wanted, seed) catch _ { fail Mismatch { what: "setting" } }
   check(rated.puzzle.start == start and rated.puzzle.target.dots == kept, "a new puzzle's dots")
   check(rated.taps == (wanted else rated.taps), "the taps that were asked for")

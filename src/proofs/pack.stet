@@ -39,26 +39,13 @@ proof fn taps_leave_a_cards_target(request: Request, card: Rated, taps: Int) {
   reach.one_seed_is_near(request.start, taps)
 }
 
-proof fn a_drawn_target_is_fit(request: Request, target: Links, taps: Size) {
-  require is_first_left(target, origin_of(request.start), request.kept, taps),
-    not request.strands(target)
-  require request.taps.low <= taps <= request.taps.high
-
-  spec card = request.card(target, taps)
-  claim request.is_fit(card) and card.is_right() and card.puzzle.target.links == target
-
-  prove card.puzzle.target.links == target
-  taps_leave_a_cards_target(request, card, taps)
-  taps_leave_a_cards_target(request, card, taps - 1)
-  puzzles.removals_can_come_last(card.puzzle)
-}
-
 proof fn a_fit_target_can_be_drawn(request: Request, card: Rated) {
   require request.is_fit(card)
 
   spec target = card.puzzle.target.links
   claim is_first_left(target, origin_of(request.start), request.kept, card.taps)
-  claim not request.strands(target) and card == request.card(target, card.taps)
+  claim not request.strands(target)
+    and card == Rated(request.start, request.kept, target, card.taps)
 
   taps_leave_a_cards_target(request, card, card.taps)
 }
@@ -88,7 +75,9 @@ proof fn a_layer_adds_its_own_targets(
 
   require after.size == before.size + drawn.size
   require every at, candidate in before { after[at] == candidate }
-  require every at, target in drawn { after[before.size + at].card == request.card(target, taps) }
+  require every at, target in drawn {
+    after[before.size + at].card == Rated(request.start, request.kept, target, taps)
+  }
 
   claim request.have_drawn(after, taps)
 
@@ -98,7 +87,12 @@ proof fn a_layer_adds_its_own_targets(
       and after[at].card.taps == taps
       and after[at].card.puzzle.target.links == drawn[at - before.size]
   } by {
-    a_drawn_target_is_fit(request, drawn[at - before.size], taps)
+    rated.a_new_target_takes_that_many_taps(
+      request.start,
+      request.kept,
+      drawn[at - before.size],
+      taps,
+    )
   }
 
   // An earlier card's target takes fewer taps, so it isn't drawn again.
