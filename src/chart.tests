@@ -1,12 +1,12 @@
 import random
 import ./dials { State }
-import ./plain
+import ./samples
 
 type DotCount = Int where min_dots <= it <= 11
 
 test "the reachable bits are the settings that taps make" (seed: u32, dot_count: DotCount) {
   var rng = random.new(seed)
-  start = plain.random_network(edit rng, plain.random_dots(edit rng, dot_count))
+  start = samples.random_start(edit rng, dot_count)
   chart = Chart(start)
 
   var listed = List<Dials>(), cells = no_cells
@@ -26,7 +26,7 @@ test "a tap shifts the position, and the position leads back to the dials" (
   taps: List<Dot>,
 ) {
   var rng = random.new(seed)
-  start = plain.random_network(edit rng, 0xffff)
+  start = samples.random_network(edit rng, 0xffff)
   chart = Chart(start)
 
   var state = State(start.links), position = 0

@@ -2,6 +2,7 @@ import random
 import ./links { each_dot }
 import ./network { Network }
 import ./plain
+import ./samples
 
 type DotCount = Int where 1 <= it <= 6
 
@@ -26,7 +27,7 @@ test "the dials determine the graph, and each graph has as many settings" (
   dot_count: DotCount,
 ) {
   var rng = random.new(seed), counts = Map<Links, Int>()
-  start = plain.random_network(edit rng, plain.random_dots(edit rng, dot_count))
+  start = samples.random_start(edit rng, dot_count)
   for _, state in reachable(start) { counts.increment(state.links) }
   expect counts.size == plain.distances([plain.unpacked(start)]).size
   expect Set.of(counts.values()).size == 1
@@ -34,7 +35,7 @@ test "the dials determine the graph, and each graph has as many settings" (
 
 test "each setting of some dials is visited once" (seed: u32, dot_count: DotCount, chosen: Dots) {
   var rng = random.new(seed), visited = List<Dials>()
-  start = plain.random_network(edit rng, plain.random_dots(edit rng, dot_count))
+  start = samples.random_start(edit rng, dot_count)
   all = reachable(start)
   varied = start.dots & chosen
   State(start.links).each_setting(varied, start.dots & ~varied, state => {
@@ -47,7 +48,7 @@ test "each setting of some dials is visited once" (seed: u32, dot_count: DotCoun
 
 test "a graph is rebuilt from its dials" (seed: u32, taps: List<Dot>) {
   var rng = random.new(seed)
-  var state = State(plain.random_network(edit rng, 0xffff).links)
+  var state = State(samples.random_network(edit rng, 0xffff).links)
   var rebuilt = copy state
   for dot in taps { state = state.after_tap(dot) }
   rebuilt.turn_to(state.frame.dials)

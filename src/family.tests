@@ -2,6 +2,7 @@ import random
 import ./links { among }
 import ./network { Move, Network }
 import ./plain
+import ./samples
 
 type DotCount = Int where 1 <= it <= 6
 type OneToThree = Int where 1 <= it <= 3
@@ -14,9 +15,9 @@ test "each layer is what a plain search finds" (
   batch_size: OneToThree,
 ) {
   var rng = random.new(seed)
-  dots = plain.random_dots(edit rng, dot_count)
+  dots = samples.random_dots(edit rng, dot_count)
   var starts = List<Network>()
-  for _ in 0..seed_count { starts.push(plain.random_network(edit rng, dots)) }
+  for _ in 0..seed_count { starts.push(samples.random_network(edit rng, dots)) }
   expected = plain.distances(starts.map(plain.unpacked))
 
   var family = Family(dots, starts.map(start => start.links))
@@ -35,7 +36,7 @@ test "each layer is what a plain search finds" (
 
 test "the way back takes one tap for each layer" (seed: u32, depth: OneToThree) {
   var rng = random.new(seed)
-  start = plain.random_network(edit rng, 0xffff)
+  start = samples.random_network(edit rng, 0xffff)
   var family = Family.of(start)
   for _ in 0..depth { family.advance() }
 
@@ -60,7 +61,7 @@ test "a family that's behind finds the same way back" (
   batch_size: OneToThree,
 ) {
   var rng = random.new(seed)
-  start = plain.random_network(edit rng, 0xffff)
+  start = samples.random_network(edit rng, 0xffff)
   behind = Family.of(start)
   var family = copy behind
   for _ in 0..depth { family.advance(batch_size) }

@@ -3,13 +3,14 @@ import ./dials { State }
 import ./family { Family }
 import ./matching
 import ./plain
+import ./samples
 
 type DotCount = Int where 9 <= it <= 11
 type Depth = Int where 0 <= it <= 6
 
 test "each layer is what a listing finds" (seed: u32, dot_count: DotCount) {
   var rng = random.new(seed)
-  start = plain.random_network(edit rng, plain.random_dots(edit rng, dot_count))
+  start = samples.random_start(edit rng, dot_count)
   chart = Chart(start)
   var flood = Flood(chart, matching.settings(start, start))
   var family = Family.of(start), frontiers = List<List<Dials>>()
@@ -34,7 +35,7 @@ test "each layer is what a listing finds" (seed: u32, dot_count: DotCount) {
 
 test "a sealed flood has each setting in one plane" (seed: u32, depth: Depth) {
   var rng = random.new(seed)
-  start = plain.random_network(edit rng, plain.random_dots(edit rng, 10))
+  start = samples.random_start(edit rng, 10)
   chart = Chart(start)
   var flood = Flood(chart, matching.settings(start, start))
   var frontiers: List<List<Dials>> = [flood.frontier(chart)]

@@ -1,7 +1,7 @@
 import ./listing
 import ./matching
 import ./notation
-import ./plain
+import ./samples
 
 type DotCount = Int where 9 <= it <= 10
 type RemovalCount = Int where 0 <= it <= 6
@@ -12,12 +12,11 @@ test "flooding sets the same puzzle as listing" (
   dot_count: DotCount,
   removal_count: RemovalCount,
   wanted: AnyTaps?,
-  size_choice: u8,
+  batch: samples.Batch,
 ) {
   var rng = random.new(seed)
-  start = plain.random_network(edit rng, plain.random_dots(edit rng, dot_count))
-  kept = plain.random_dots(edit rng, dot_count - removal_count, pool: start.dots)
-  request = Request { start, kept, wanted, seed, batch_size: [1, 3, 8, 1024][size_choice % 4] }
+  (start, kept) = samples.start_and_kept(edit rng, dot_count, dot_count - removal_count)
+  request = Request { start, kept, wanted, seed, batch_size: batch.graphs }
   seeds = matching.settings(start, start)
   expected = setter.by_listing(request, listing.no_limit) catch reason {
     flooded = choose(request, seeds) catch same_reason {

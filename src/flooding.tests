@@ -1,7 +1,7 @@
 import random
 import ./matching
 import ./network { Network }
-import ./plain
+import ./samples
 
 type DotCount = Int where 9 <= it <= 11
 type RemovalCount = Int where 0 <= it <= 4
@@ -17,21 +17,19 @@ fn check_against_listing(puzzles: [Puzzle], batch_size: BatchSize) {
   }
 }
 
-fn scrambled_puzzle(seed: u32, dot_count: Int, removal_count: Int) -> Puzzle {
+fn scrambled_puzzle(seed: u32, dot_count: Size, removal_count: Size) -> Puzzle {
   var rng = random.new(seed)
-  start = plain.random_network(edit rng, plain.random_dots(edit rng, dot_count))
-  kept = plain.random_dots(edit rng, dot_count - removal_count, pool: start.dots)
-  Puzzle { start, target: Network(kept, plain.scrambled(edit rng, start).links) }
+  samples.random_puzzle(edit rng, dot_count, removal_count, :reachable)
 }
 
 test "flooding chooses the same taps as listing" (
   seed: u32,
   dot_count: DotCount,
   removal_count: RemovalCount,
-  size_choice: u8,
+  batch: samples.Batch,
 ) {
   given = scrambled_puzzle(seed, dot_count, removal_count)
-  check_against_listing([given], [1, 3, 8, 1024][size_choice % 4])
+  check_against_listing([given], batch.graphs)
 }
 
 // Only these have a frontier that outnumbers the completions.
@@ -43,12 +41,10 @@ test "with one removal, the ends meet where a listing's would" (seed: u32, dot_c
 test "targets that share a flood each get a listing's taps" (
   seed: u32,
   is_one_removal: Bool,
-  size_choice: u8,
+  batch: samples.Batch,
 ) {
-  batch_size = [1, 3, 8, 1024][size_choice % 4]
   var rng = random.new(seed)
-  start = plain.random_network(edit rng, plain.random_dots(edit rng, 9))
-  kept = plain.random_dots(edit rng, if is_one_removal { 8 } else { 7 }, pool: start.dots)
+  (start, kept) = samples.start_and_kept(edit rng, 9, if is_one_removal { 8 } else { 7 })
   var puzzles = List<Puzzle>(), tapped = start
   for _ in 0..6 {
     puzzles.push(Puzzle { start, target: Network(kept, tapped.links) })
@@ -56,11 +52,11 @@ test "targets that share a flood each get a listing's taps" (
   }
 
   rng.shuffle(edit puzzles)
-  check_against_listing(puzzles, batch_size)
+  check_against_listing(puzzles, batch.graphs)
 }
 
 test "the bounds on the completions' frontier hold, however much has been listed" (seed: u32) {
-  var end = Completions(scrambled_puzzle(seed, 7, 1), 1024)
+  var end = Completions(scrambled_puzzle(seed, 7, 1), family.default_batch_size)
   end.depth = 1 + Int(seed % 4)
   var bounds = List<(Int, Int)>()
   while end.listed.depth < end.depth {

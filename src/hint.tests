@@ -1,6 +1,7 @@
 import random
 import ./network { Network }
 import ./plain
+import ./samples
 
 fn plain_distance(from: Network, target: Network) -> Int? {
   distances = plain.distances([plain.unpacked(from)], removable: from.dots & ~target.dots)
@@ -9,8 +10,7 @@ fn plain_distance(from: Network, target: Network) -> Int? {
 
 test "after any play, the advice agrees with a plain search" (seed: u32) {
   var rng = random.new(seed)
-  start = plain.random_network(edit rng, plain.random_dots(edit rng, 6))
-  target = plain.random_network(edit rng, plain.random_dots(edit rng, 3, pool: start.dots))
+  Puzzle { start, target } = samples.random_puzzle(edit rng, 6, 3, :arbitrary)
 
   var played = List<Move>(), now = start
   for _ in 0..rng.below(30) {

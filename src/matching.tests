@@ -1,5 +1,6 @@
 import random
-import ./plain
+import ./puzzle { Puzzle }
+import ./samples
 
 type DotCount = Int where 1 <= it <= 7
 type RemovalCount = Int where 0 <= it <= 5
@@ -8,20 +9,14 @@ test "the settings are all those that leave the target" (
   seed: u32,
   dot_count: DotCount,
   removal_count: RemovalCount,
-  is_scrambled: Bool,
+  kind: samples.TargetKind,
 ) {
   var rng = random.new(seed)
-  start = plain.random_network(edit rng, plain.random_dots(edit rng, dot_count))
-  kept = plain.random_dots(edit rng, max(dot_count - removal_count, 1), pool: start.dots)
-  target = if is_scrambled {
-    Network(kept, plain.scrambled(edit rng, start).links)
-  } else {
-    plain.random_network(edit rng, kept)
-  }
+  Puzzle { start, target } = samples.random_puzzle(edit rng, dot_count, removal_count, kind)
 
   var expected = List<Dials>()
   State(start.links).each_setting(start.dots, 0, state => {
-    if Network(kept, state.links) == target { expected.push(state.frame.dials) }
+    if Network(target.dots, state.links) == target { expected.push(state.frame.dials) }
   })
 
   expect settings(start, target).sorted() == expected.sorted()

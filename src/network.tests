@@ -1,6 +1,7 @@
 import random
 import ./links { link }
 import ./plain
+import ./samples
 
 test "tapping the middle of a star links all of its points" {
   star = link(0, 3).xor(link(0, 8)).xor(link(0, 15))
@@ -12,7 +13,7 @@ test "tapping the middle of a star links all of its points" {
 
 test "moves do what they do to a plain graph" (seed: u32, moves: List<Move>) {
   var rng = random.new(seed)
-  var network = plain.random_network(edit rng, 0xffff)
+  var network = samples.random_network(edit rng, 0xffff)
   var expected = plain.unpacked(network)
   for move in moves {
     network = network.after(move)

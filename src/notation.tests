@@ -1,5 +1,5 @@
 import random
-import ./plain
+import ./samples
 
 const sixteen_dots = "A B C D E F G H I J K L M N O P"
 
@@ -39,7 +39,7 @@ test "a later network can only use the start's dots" {
 test "what's written reads back the same" (seed: u32, dots: Dots) {
   var rng = random.new(seed)
   (names, _) = read_start(sixteen_dots)
-  network = plain.random_network(edit rng, dots)
+  network = samples.random_network(edit rng, dots)
   text = names.network_text(network)
   if dots == 0 { expect text == "" } else { expect names.read(text) == network }
 }

@@ -1,7 +1,10 @@
 import ./notation
 import ./plain { Graph }
+import ./samples
 
-// The ticket's rule, on a plain search. Returns the taps that each fit target takes.
+// Returns the taps that each fit target takes, by a plain search. As README.md defines it, a target
+// is fit if its taps are in the range, and every kept dot that has a link in the start still has
+// one.
 fn fit_targets(request: Request) -> Map<Graph, Int> {
   start = plain.unpacked(request.start)
   removed = start.dots & ~request.kept
@@ -40,8 +43,7 @@ fn random_request(
   kept_count: DotCount,
   ends: (FewTaps, FewTaps)?,
 ) -> Request {
-  start = plain.random_network(edit rng, plain.random_dots(edit rng, 6))
-  kept = plain.random_dots(edit rng, kept_count, pool: start.dots)
+  (start, kept) = samples.start_and_kept(edit rng, 6, kept_count)
   taps = if ends is some((a, b)) { TapRange { low: min(a, b), high: max(a, b) } } else { any_taps }
   Request { start, kept, count: 1, taps, seed: 0 }
 }
@@ -100,8 +102,8 @@ test "a chosen target gets a card just if a plain search finds it fit" (
   // The first needs no taps, the second is in reach, and the third often isn't.
   for source in [
     request.start,
-    plain.scrambled(edit rng, request.start),
-    plain.random_network(edit rng, request.kept),
+    samples.scrambled(edit rng, request.start),
+    samples.random_network(edit rng, request.kept),
   ] {
     target = Network(request.kept, source.links)
     graph = plain.unpacked(target)

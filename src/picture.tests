@@ -1,7 +1,7 @@
 import random
 import ./links { among }
 import ./notation
-import ./plain
+import ./samples
 import ./viewer { View }
 
 // Returns the names of this many dots, each a letter of its own after a stem.
@@ -24,12 +24,12 @@ test "a picture shows its network and marks, with each dot in its usual place" (
   var rng = random.new(seed)
   lengths = List.filled_by(count, _ => rng.below(12))
   (names, all_dots) = named(count, dot => "n".repeat(lengths[dot]))
-  dots = plain.random_dots(edit rng, rng.between(1, count), pool: all_dots)
-  network = plain.random_network(edit rng, dots)
+  dots = samples.random_dots(edit rng, rng.between(1, count), pool: all_dots)
+  network = samples.random_network(edit rng, dots)
   marks = if rng.chance(0.5) {
     Marks { to_remove: dots & u16.wrap(rng.next()) }
   } else {
-    Marks { tapped: plain.random_dots(edit rng, 1, pool: dots).trailing_zeros() }
+    Marks { tapped: samples.random_dots(edit rng, 1, pool: dots).trailing_zeros() }
   }
 
   layout = Layout(names)

@@ -1,7 +1,6 @@
 // The game as SPEC.md words it, a link at a time, for the tests to compare the packed code with.
-import random
 import ./family { Family, shard_count }
-import ./links { Dots, Links, link, no_links, only }
+import ./links { Links, link, no_links }
 import ./network { Move, Network }
 
 // rows[a] has bit b set if a is linked to b.
@@ -88,34 +87,6 @@ pub fn unpacked(network: Network) -> Graph {
   }
 
   Graph { dots: network.dots, rows }
-}
-
-// Picks this many dots of the pool, so that small networks use every part of the word.
-pub fn random_dots(edit rng: random.Rng, count: Size, pool: Dots = 0xffff) -> Dots {
-  var candidates = List<Int>(), dots: Dots = 0
-  links.each_dot(pool, dot => candidates.push(dot))
-  for dot in rng.sample(candidates, count) { dots |= only(dot) }
-  dots
-}
-
-// Returns a network that may be sparse, dense or in between.
-pub fn random_network(edit rng: random.Rng, dots: Dots) -> Network {
-  density = 0.2 + 0.6 * rng.float()
-  var chosen = no_links
-  for a in 0..16 {
-    for b in 0..a {
-      if rng.chance(density) { chosen = chosen.xor(link(a, b)) }
-    }
-  }
-
-  Network(dots, chosen)
-}
-
-// Returns a network of the same family.
-pub fn scrambled(edit rng: random.Rng, start: Network) -> Network {
-  var network = start
-  for _ in 0..100 { network = network.after(:tap(rng.below(16))) }
-  network
 }
 
 // Returns the graphs of a family's frontier, in order and without their tags.

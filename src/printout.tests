@@ -3,6 +3,7 @@ import ./network { Network }
 import ./notation
 import ./plain
 import ./puzzle as puzzles
+import ./samples
 import ./viewer
 
 fn sections(page: Str) -> List<Str> { page.split_text("<section ").list()[1..] }
@@ -19,8 +20,8 @@ test "the pages show each card's file, and the moves that solve prints for it" (
 ) {
   var rng = random.new(seed)
   (names, lone) = notation.read_start("q10 b q2 B tap Zoë 7")
-  start = plain.random_network(edit rng, lone.dots)
-  to_remove = plain.random_dots(edit rng, removal_count, pool: start.dots)
+  start = samples.random_network(edit rng, lone.dots)
+  to_remove = samples.random_dots(edit rng, removal_count, pool: start.dots)
   request = pack.Request {
     start,
     kept: start.dots & ~to_remove,

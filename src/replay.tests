@@ -3,27 +3,26 @@ import ./family { Family }
 import ./flood { Flood }
 import ./matching
 import ./plain
+import ./samples
 
 type DotCount = Int where 9 <= it <= 10
 type Depth = Int where 0 <= it <= 11
 
-// Small batches make a layer take many rounds, and with large ones the last layers take one.
 test "a replay has a listing's order and taps" (
   seed: u32,
   dot_count: DotCount,
   deepest: Depth,
-  size_choice: u8,
+  batch: samples.Batch,
 ) {
-  batch_size = [1, 3, 8, 1024][size_choice % 4]
   var rng = random.new(seed)
-  start = plain.random_network(edit rng, plain.random_dots(edit rng, dot_count))
+  start = samples.random_start(edit rng, dot_count)
   chart = Chart(start)
   var flood = Flood(chart, matching.settings(start, start))
   var family = Family.of(start)
   var settings = flood.frontier(chart), listed: List<Links> = [start.links], depth = 0
   while depth < deepest {
     flood.advance(chart)
-    family.advance(batch_size)
+    family.advance(batch.graphs)
     if flood.is_exhausted() { break }
 
     (settings, depth) = (flood.frontier(chart), depth + 1)
@@ -32,7 +31,7 @@ test "a replay has a listing's order and taps" (
 
   states = State(start.links).at_each(settings)
   chosen = rng.choice(states) else panic("the layer is empty")
-  var replay = Replay(chart, flood.seal(), State(start.links), batch_size)
+  var replay = Replay(chart, flood.seal(), State(start.links), batch.graphs)
   expect replay.taps_to_seed(chosen, depth) == family.taps_to_seed(chosen.links)
   expect replay.first(states, depth).links == listed[0]
 

@@ -2,6 +2,7 @@
 import random
 import ./plain { Graph }
 import ./puzzle as puzzles
+import ./samples
 import ./search
 
 // These aren't in the order that the program gives them, so its dots aren't numbered as ours are.
@@ -54,9 +55,9 @@ test "the printed moves turn the start that was written into the target" (
   kept_count: KeptCount,
 ) {
   var rng = random.new(seed)
-  start = plain.random_network(edit rng, 0b111_1111)
-  kept = plain.random_dots(edit rng, kept_count, pool: start.dots)
-  target = plain.unpacked(Network(kept, plain.scrambled(edit rng, start).links))
+  start = samples.random_network(edit rng, 0b111_1111)
+  kept = samples.random_dots(edit rng, kept_count, pool: start.dots)
+  target = plain.unpacked(Network(kept, samples.scrambled(edit rng, start).links))
 
   var graph = plain.unpacked(start)
   (read_names, given) = puzzles.read("start: {written(graph)}\ntarget: {written(target)}")

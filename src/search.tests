@@ -3,6 +3,7 @@ import ./network { Network }
 import ./notation
 import ./plain
 import ./puzzle as puzzles
+import ./samples
 
 type DotCount = Int where 1 <= it <= 7
 type RemovalCount = Int where 0 <= it <= 3
@@ -37,10 +38,7 @@ test "a scrambled start is solved in the fewest moves" (
   removal_count: RemovalCount,
 ) {
   var rng = random.new(seed)
-  start = plain.random_network(edit rng, plain.random_dots(edit rng, dot_count))
-  scrambled = plain.scrambled(edit rng, start)
-  kept = plain.random_dots(edit rng, max(dot_count - removal_count, 1), pool: start.dots)
-  check_against_plain(Puzzle { start, target: Network(kept, scrambled.links) })
+  check_against_plain(samples.random_puzzle(edit rng, dot_count, removal_count, :reachable))
 }
 
 test "any target is solved, or else every reachable graph is counted" (
@@ -49,9 +47,7 @@ test "any target is solved, or else every reachable graph is counted" (
   removal_count: RemovalCount,
 ) {
   var rng = random.new(seed)
-  start = plain.random_network(edit rng, plain.random_dots(edit rng, dot_count))
-  kept = plain.random_dots(edit rng, max(dot_count - removal_count, 1), pool: start.dots)
-  check_against_plain(Puzzle { start, target: plain.random_network(edit rng, kept) })
+  check_against_plain(samples.random_puzzle(edit rng, dot_count, removal_count, :arbitrary))
 }
 
 // Small starts seldom have a frontier that outnumbers the completions, but this one does.
@@ -94,9 +90,7 @@ test "a survey that lists nothing agrees with one that lists everything" (
   removal_count: RemovalCount,
 ) {
   var rng = random.new(seed)
-  start = plain.random_network(edit rng, plain.random_dots(edit rng, 8))
-  kept = plain.random_dots(edit rng, 8 - removal_count, pool: start.dots)
-  given = Puzzle { start, target: plain.random_network(edit rng, kept) }
+  given = samples.random_puzzle(edit rng, 8, removal_count, :arbitrary)
   match survey(given, listing.no_limit) {
     :unreachable(searched) => expect survey(given, 0) == :unreachable(searched)
     else => expect survey(given, 0) is :near(_) | :far(_)
@@ -110,14 +104,13 @@ test "puzzles with one start are solved together just as they are alone" (
   targets: [u8; 4],
 ) {
   var rng = random.new(seed)
-  start = plain.random_network(edit rng, plain.random_dots(edit rng, 10))
-  kept = plain.random_dots(edit rng, 10 - removal_count, pool: start.dots)
+  (start, kept) = samples.start_and_kept(edit rng, 10, 10 - removal_count)
   var all = List<Puzzle>()
   for choice in targets {
     network = match choice % 4 {
       0 => start.after(:tap(rng.below(16)))
-      1 => plain.random_network(edit rng, kept)
-      else => plain.scrambled(edit rng, start)
+      1 => samples.random_network(edit rng, kept)
+      else => samples.scrambled(edit rng, start)
     }
 
     all.push(Puzzle { start, target: Network(kept, network.links) })

@@ -1,4 +1,5 @@
 import ./plain
+import ./samples
 
 type KeptCount = Int where 1 <= it <= 6
 type FewTaps = Int where 1 <= it <= 7
@@ -9,8 +10,7 @@ test "a puzzle takes the taps that were asked for" (
   wanted: FewTaps?,
 ) {
   var rng = random.new(seed)
-  start = plain.random_network(edit rng, plain.random_dots(edit rng, 6))
-  kept = plain.random_dots(edit rng, kept_count, pool: start.dots)
+  (start, kept) = samples.start_and_kept(edit rng, 6, kept_count)
 
   var taps_by_target = Map<plain.Graph, Int>()
   for graph, moves in plain.distances([plain.unpacked(start)], removable: start.dots & ~kept) {

@@ -1,6 +1,7 @@
 import random
 import ./family { Family }
-import ./plain
+import ./puzzle { Puzzle }
+import ./samples
 
 type DotCount = Int where 2 <= it <= 10
 type RemovalCount = Int where 0 <= it <= 8
@@ -9,21 +10,13 @@ test "it sees the graphs that a search by layers does" (
   seed: u32,
   dot_count: DotCount,
   removal_count: RemovalCount,
-  is_scrambled: Bool,
+  kind: samples.TargetKind,
 ) {
   var rng = random.new(seed)
-  start = plain.random_network(edit rng, plain.random_dots(edit rng, dot_count))
-  kept = plain.random_dots(edit rng, max(dot_count - removal_count, 1), pool: start.dots)
-  source = if is_scrambled {
-    plain.scrambled(edit rng, start)
-  } else {
-    plain.random_network(edit rng, kept)
-  }
-
-  target = Network(kept, source.links)
+  Puzzle { start, target } = samples.random_puzzle(edit rng, dot_count, removal_count, kind)
   var family = Family.of(start), has_target = false
   while not family.is_exhausted() {
-    if family.find_in_frontier(graph => Network(kept, graph) == target) is not none {
+    if family.find_in_frontier(graph => Network(target.dots, graph) == target) is not none {
       has_target = true
     }
 

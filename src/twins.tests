@@ -1,13 +1,12 @@
 import random
 import ./links { Links }
-import ./plain
+import ./samples
 
 type KeptCount = Int where 1 <= it <= 6
 
 test "a setting's twins are all those with its target" (seed: u32, kept_count: KeptCount) {
   var rng = random.new(seed)
-  start = plain.random_network(edit rng, plain.random_dots(edit rng, 6))
-  kept = plain.random_dots(edit rng, kept_count, pool: start.dots)
+  (start, kept) = samples.start_and_kept(edit rng, 6, kept_count)
   twins = Twins.find(start, kept, Int.max_value()) else panic("six dots have few matches")
 
   var by_target = Map<Links, List<Dials>>()
