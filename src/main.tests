@@ -1,5 +1,21 @@
-// These tests run the real main on a simulated machine.
+// These tests run the real main on a simulated machine. The helpers come first, and then each
+// command's tests.
 import server/scenarios { CommandResult, read_file, run_command, start_command, write_file }
+
+// What `solve` prints for the one target that takes 4 taps from A-B-C-D.
+const hardest_on_a_line = """
+  start:  A-B B-C C-D
+  target: A-B A-D C-D
+
+  A shortest solution takes 4 taps:
+  1.  tap C  links B-D
+  2.  tap B  links A-C A-D and unlinks C-D
+  3.  tap A  links C-D and unlinks B-C B-D
+  4.  tap D  unlinks A-C
+
+  """
+
+type CardCount = Int where 1 <= it <= 4
 
 fn with_tool(scene: fn()) {
   scenarios.run(main, autostart: false, files: [("relay", "start: A-B-C-D\ntarget: A-D\n")], scene)
@@ -8,6 +24,35 @@ fn with_tool(scene: fn()) {
 fn refusal(message: Str) -> CommandResult {
   CommandResult { exit_code: 2, stderr: "rewire: {message}\n" }
 }
+
+// What `pack` prints for cards that take these many taps.
+fn pack_of(taps: [Int], removals: Str, seed: Int, included_on: Int? = none) -> CommandResult {
+  var stdout = ""
+  for index, count in taps {
+    stdout.add("Card {index + 1} takes {count.with_noun("tap", "taps")}{removals}.\n")
+  }
+
+  if included_on is some(number) { stdout.add("Your target is on card {number}.\n") }
+  CommandResult { stdout: stdout + "The pack was set with --seed {seed}.\n" }
+}
+
+fn file_names() -> List<Text> {
+  var names = List<Text>()
+  scenarios.main_host().edit_disk(disk => { names = disk.files.keys().sorted() })
+  names
+}
+
+fn saved(name: Str) -> Text { read_file(name) else panic("there's no such file") }
+
+fn target_on(card: Str) -> Text { saved(card).lines()[2].trim_prefix("target: ") }
+
+// Returns the options that a file says its pack was set with.
+fn options_named_in(file: Str) -> Text {
+  sentence = file.cut_text("pack was set with ").1 else panic("the file names no options")
+  sentence.cut('.').0
+}
+
+// ## Solving
 
 // Tapping B first is just as short. The search breaks the tie the same way on every run.
 test "solve prints each move and what it does" with scenarios {
@@ -67,6 +112,8 @@ test "a ring can't be opened into a line" with scenarios {
   })
 }
 
+// ## Reading a puzzle, and printing
+
 test "bad input exits with 2" with scenarios {
   with_tool(() => {
     write_file("binary", [u8(0xff)])
@@ -106,6 +153,16 @@ test "a # inside a word is refused, and one after a space or a tab starts a comm
     expect run_command("hint noted tap B") == CommandResult { stdout: advice }
   })
 }
+
+test "a reader that goes away ends the tool with 141" with scenarios {
+  with_tool(() => {
+    process = start_command("solve relay")
+    process.close_output()
+    expect process.wait_for_exit(1m) == 141
+  })
+}
+
+// ## Hints
 
 test "hint gives the next move, for a visitor on any route" with scenarios {
   expected = """
@@ -173,6 +230,8 @@ test "hint refuses moves that can't be made" with scenarios {
   })
 }
 
+// ## Setting a puzzle
+
 test "set writes a puzzle that solve can read" with scenarios {
   expected = """
     # This takes 2 taps and 2 removals. It was set with --seed 7.
@@ -224,36 +283,9 @@ test "set says why there's no such puzzle" with scenarios {
   })
 }
 
-// What `pack` prints for cards that take these many taps.
-fn pack_of(taps: [Int], removals: Str, seed: Int, included_on: Int? = none) -> CommandResult {
-  var stdout = ""
-  for index, count in taps {
-    stdout.add("Card {index + 1} takes {count.with_noun("tap", "taps")}{removals}.\n")
-  }
-
-  if included_on is some(number) { stdout.add("Your target is on card {number}.\n") }
-  CommandResult { stdout: stdout + "The pack was set with --seed {seed}.\n" }
-}
-
-fn file_names() -> List<Text> {
-  var names = List<Text>()
-  scenarios.main_host().edit_disk(disk => { names = disk.files.keys().sorted() })
-  names
-}
+// ## Making a pack
 
 test "pack writes cards that solve and hint can read, and never replaces a folder" with scenarios {
-  solution = """
-    start:  A-B B-C C-D
-    target: A-B A-D C-D
-
-    A shortest solution takes 4 taps:
-    1.  tap C  links B-D
-    2.  tap B  links A-C A-D and unlinks C-D
-    3.  tap A  links C-D and unlinks B-C B-D
-    4.  tap D  unlinks A-C
-
-    """
-
   with_tool(() => {
     expect run_command("pack A-B-C-D --cards 9 --out day --seed 1")
       == pack_of([1, 1, 2, 2, 2, 3, 3, 3, 4], "", 1)
@@ -263,7 +295,7 @@ test "pack writes cards that solve and hint can read, and never replaces a folde
     expect saved("day/card-9.txt").lines()[0]
       == "# Card 9 takes 4 taps. Its pack was set with --seed 1."
     expect saved("day/answers.html").contains("removed. The pack was set with --seed 1.</p>")
-    expect run_command("solve day/card-9.txt") == CommandResult { stdout: solution }
+    expect run_command("solve day/card-9.txt") == CommandResult { stdout: hardest_on_a_line }
     expect run_command("hint day/card-9.txt tap C").stdout.contains("finish with 3 taps.")
   })
 }
@@ -276,18 +308,6 @@ test "pack takes a range of taps, and dots to remove" with scenarios {
       == pack_of([2, 3, 3, 3], " and 2 removals", 3)
     expect run_command("pack 'A-B-C Z' --cards 2 --out c --taps 2 --seed 5")
       == pack_of([2, 2], "", 5)
-  })
-}
-
-test "the seed that pack prints makes the same files again" with scenarios {
-  with_tool(() => {
-    command = "pack A-B-C-D-E-F-A --cards 3 --remove A"
-    first = run_command("{command} --out first")
-    seed = first.stdout.trim_suffix(".\n").words().last() else panic("nothing was printed")
-    expect run_command("{command} --out again --seed {seed}") == first
-    for name in ["card-1.txt", "card-2.txt", "card-3.txt", "cards.html", "answers.html"] {
-      expect read_file("first/{name}") is some(text) and read_file("again/{name}") == text
-    }
   })
 }
 
@@ -316,6 +336,8 @@ test "a refused pack creates nothing" with scenarios {
   })
 }
 
+// ## Including a target in a pack
+
 test "an included target takes the last card's place" with scenarios {
   printed = """
     Card 1 takes 1 tap.
@@ -326,24 +348,12 @@ test "an included target takes the last card's place" with scenarios {
 
     """
 
-  solution = """
-    start:  A-B B-C C-D
-    target: A-B A-D C-D
-
-    A shortest solution takes 4 taps:
-    1.  tap C  links B-D
-    2.  tap B  links A-C A-D and unlinks C-D
-    3.  tap A  links C-D and unlinks B-C B-D
-    4.  tap D  unlinks A-C
-
-    """
-
   with_tool(() => {
     expect run_command("pack A-B-C-D --cards 3 --out day --seed 1 --include B-A-D-C")
       == CommandResult { stdout: printed }
-    expect run_command("solve day/card-3.txt") == CommandResult { stdout: solution }
-    expect read_file("day/cards.html") is some(page) and page.contains("It takes 4 taps.")
-    expect read_file("day/answers.html") is some(page) and page.contains("4. tap D")
+    expect run_command("solve day/card-3.txt") == CommandResult { stdout: hardest_on_a_line }
+    expect saved("day/cards.html").contains("It takes 4 taps.")
+    expect saved("day/answers.html").contains("4. tap D")
 
     expect run_command("pack A-B-C-D-E --cards 1 --out one --seed 2 --include 'A-B-C-D-E A-C C-E'")
       == pack_of([2], "", 2, included_on: 1)
@@ -385,10 +395,6 @@ test "an included target goes after the others that take as many taps" with scen
   })
 }
 
-fn saved(name: Str) -> Text { read_file(name) else panic("there's no such file") }
-
-fn target_on(card: Str) -> Text { saved(card).lines()[2].trim_prefix("target: ") }
-
 test "an included target that the seed chose too is on just one card" with scenarios {
   with_tool(() => {
     command = "pack A-B-C-D --cards 5 --seed 1"
@@ -397,76 +403,6 @@ test "an included target that the seed chose too is on just one card" with scena
       == pack_of([1, 1, 2, 3, 4], "", 1, included_on: 2)
     expect [1, 2, 3, 4, 5].map(number => target_on("day/card-{number}.txt"))
       == [2, 1, 3, 4, 5].map(number => target_on("usual/card-{number}.txt"))
-  })
-}
-
-test "a pack's files name the included target, even if the seed chose it too" with scenarios {
-  (include, options, number) = each(
-    ("B-A-D-C", `--seed 1 --include "A-B A-D C-D"`, 3),
-    ("D-B-C-D,B-A", `--seed 1 --include "A-B B-C B-D C-D"`, 1),
-  )
-
-  with_tool(() => {
-    printed = run_command("pack A-B-C-D --cards 3 --out ours --seed 1 --include {include}").stdout
-    expect printed.ends_with("Your target is on card {number}.\nThe pack was set with --seed 1.\n")
-    expect saved("ours/card-1.txt").lines()[0]
-      == "# Card 1 takes 1 tap. Its pack was set with {options}."
-    expect saved("ours/answers.html")
-      .contains("removed. The pack was set with {options}. Your target is on card {number}.</p>")
-    expect not saved("ours/cards.html").contains("--include")
-  })
-}
-
-type CardCount = Int where 1 <= it <= 4
-
-// Returns the options that a file says its pack was set with.
-fn options_named_in(file: Str) -> Text {
-  sentence = file.cut_text("pack was set with ").1 else panic("the file names no options")
-  sentence.cut('.').0
-}
-
-// Any target of a larger pack can be included, so some are ones that the seed chooses anyway.
-test "the options that any of a pack's files names make the same files again" (
-  card_count: CardCount,
-  seed: u64?,
-  included: u8?,
-  start_choice: u8,
-) with scenarios {
-  start = ["A-B-C-D", "'Zoë-q10-q2-b_1 7'", "A-B-C-D-E-A --remove B --taps 1-3"][start_choice % 3]
-  command = "pack {start} --cards {card_count}"
-  with_tool(() => {
-    var options = if seed is some(number) { "--seed {number}" } else { "" }
-    if included is some(choice) {
-      expect run_command("pack {start} --cards 8 --out pool --seed 1").exit_code == 0
-      options.add(" --include {target_on("pool/card-{choice % 8 + 1}.txt").replace(" ", ",")}")
-    }
-
-    first = run_command("{command} --out first {options}")
-    named = options_named_in(saved("first/answers.html"))
-    expect run_command("{command} --out again {named}") == first
-
-    cards = List.filled_by(card_count, index => "card-{index + 1}.txt")
-    for name in cards { expect options_named_in(saved("first/{name}")) == named }
-    for name in cards + ["cards.html", "answers.html"] {
-      expect saved("again/{name}") == saved("first/{name}")
-    }
-  })
-}
-
-test "a card that names the included target can still be solved" with scenarios {
-  solution = """
-    start:  A-B B-C C-D
-    target: A-B B-C B-D C-D
-
-    A shortest solution takes 1 tap:
-    1.  tap C  links B-D
-
-    """
-
-  with_tool(() => {
-    expect run_command("pack A-B-C-D --cards 3 --out ours --seed 1 --include 'A-B A-D C-D'")
-      == pack_of([1, 2, 4], "", 1, included_on: 3)
-    expect run_command("solve ours/card-1.txt") == CommandResult { stdout: solution }
   })
 }
 
@@ -534,6 +470,84 @@ test "--include is given once, and doesn't rescue a pack that's refused" with sc
   })
 }
 
+// ## Making a pack again
+
+test "the seed that pack prints makes the same files again" with scenarios {
+  with_tool(() => {
+    command = "pack A-B-C-D-E-F-A --cards 3 --remove A"
+    first = run_command("{command} --out first")
+    seed = first.stdout.trim_suffix(".\n").words().last() else panic("nothing was printed")
+    expect run_command("{command} --out again --seed {seed}") == first
+    for name in ["card-1.txt", "card-2.txt", "card-3.txt", "cards.html", "answers.html"] {
+      expect saved("again/{name}") == saved("first/{name}")
+    }
+  })
+}
+
+test "a pack's files name the included target, even if the seed chose it too" with scenarios {
+  (include, options, number) = each(
+    ("B-A-D-C", `--seed 1 --include "A-B A-D C-D"`, 3),
+    ("D-B-C-D,B-A", `--seed 1 --include "A-B B-C B-D C-D"`, 1),
+  )
+
+  with_tool(() => {
+    printed = run_command("pack A-B-C-D --cards 3 --out ours --seed 1 --include {include}").stdout
+    expect printed.ends_with("Your target is on card {number}.\nThe pack was set with --seed 1.\n")
+    expect saved("ours/card-1.txt").lines()[0]
+      == "# Card 1 takes 1 tap. Its pack was set with {options}."
+    expect saved("ours/answers.html")
+      .contains("removed. The pack was set with {options}. Your target is on card {number}.</p>")
+    expect not saved("ours/cards.html").contains("--include")
+  })
+}
+
+test "a card that names the included target can still be solved" with scenarios {
+  solution = """
+    start:  A-B B-C C-D
+    target: A-B B-C B-D C-D
+
+    A shortest solution takes 1 tap:
+    1.  tap C  links B-D
+
+    """
+
+  with_tool(() => {
+    expect run_command("pack A-B-C-D --cards 3 --out ours --seed 1 --include 'A-B A-D C-D'")
+      == pack_of([1, 2, 4], "", 1, included_on: 3)
+    expect run_command("solve ours/card-1.txt") == CommandResult { stdout: solution }
+  })
+}
+
+// Any target of a larger pack can be included, so some are ones that the seed chooses anyway.
+test "the options that any of a pack's files names make the same files again" (
+  card_count: CardCount,
+  seed: u64?,
+  included: u8?,
+  start_choice: u8,
+) with scenarios {
+  start = ["A-B-C-D", "'Zoë-q10-q2-b_1 7'", "A-B-C-D-E-A --remove B --taps 1-3"][start_choice % 3]
+  command = "pack {start} --cards {card_count}"
+  with_tool(() => {
+    var options = if seed is some(number) { "--seed {number}" } else { "" }
+    if included is some(choice) {
+      expect run_command("pack {start} --cards 8 --out pool --seed 1").exit_code == 0
+      options.add(" --include {target_on("pool/card-{choice % 8 + 1}.txt").replace(" ", ",")}")
+    }
+
+    first = run_command("{command} --out first {options}")
+    named = options_named_in(saved("first/answers.html"))
+    expect run_command("{command} --out again {named}") == first
+
+    cards = List.filled_by(card_count, index => "card-{index + 1}.txt")
+    for name in cards { expect options_named_in(saved("first/{name}")) == named }
+    for name in cards + ["cards.html", "answers.html"] {
+      expect saved("again/{name}") == saved("first/{name}")
+    }
+  })
+}
+
+// ## Saving a pack
+
 test "a pack that can't be written exits with 3, and leaves nothing" with scenarios {
   with_tool(() => {
     missing = "rewire: can't write the pack to \"no/day\": no such file or folder\n"
@@ -557,13 +571,5 @@ test "of two runs that make the same folder, one is refused" with scenarios {
       "pack X-Y-Z --cards 1 --out day --seed 2",
       busy: ["another run"],
     )
-  })
-}
-
-test "a reader that goes away ends the tool with 141" with scenarios {
-  with_tool(() => {
-    process = start_command("solve relay")
-    process.close_output()
-    expect process.wait_for_exit(1m) == 141
   })
 }
