@@ -1,17 +1,16 @@
 #!/bin/sh
 # Checks every word that the built program, $PROGRAM, prints for three commands that are too slow for
 # src/main.tests.
-set -eu
+. "$(dirname "$0")/helpers.sh"
 
-grid='A-B-C-D E-F-G-H I-J-K-L M-N-O-P A-E-I-M B-F-J-N C-G-K-O D-H-L-P'
-"$PROGRAM" set "$grid" --remove F,K --seed 3 > puzzle
+run 0 set "$grid" --remove F,K --seed 3 > puzzle
 diff - puzzle <<'END'
 # This takes 16 taps and 2 removals. It was set with --seed 3.
 start:  A-B A-E B-C B-F C-D C-G D-H E-F E-I F-G F-J G-H G-K H-L I-J I-M J-K J-N K-L K-O L-P M-N N-O O-P
 target: A-B A-C A-H A-I A-N B-C B-E B-G B-H B-I B-J B-L B-N B-O C-G C-H C-I C-L C-N C-P D-G D-H D-J D-M D-N E-G E-J E-L E-O G-H G-M G-N G-O G-P H-I H-L H-N H-P I-J I-N I-O I-P J-L J-M J-O L-O L-P N-O N-P
 END
 
-"$PROGRAM" solve - < puzzle > solution
+run 0 solve - < puzzle > solution
 diff - solution <<'END'
 start:  A-B A-E B-C B-F C-D C-G D-H E-F E-I F-G F-J G-H G-K H-L I-J I-M J-K J-N K-L K-O L-P M-N N-O O-P
 target: A-B A-C A-H A-I A-N B-C B-E B-G B-H B-I B-J B-L B-N B-O C-G C-H C-I C-L C-N C-P D-G D-H D-J D-M D-N E-G E-J E-L E-O G-H G-M G-N G-O G-P H-I H-L H-N H-P I-J I-N I-O I-P J-L J-M J-O L-O L-P N-O N-P
@@ -38,7 +37,7 @@ A shortest solution takes 16 taps and 2 removals:
 END
 
 start='A-B-C-D-E-F-G-H-I-J-K-L-A A-E C-H D-J'
-"$PROGRAM" pack "$start" --cards 3 --taps 11-12 --remove A,B --out day --seed 2 > printed
+run 0 pack "$start" --cards 3 --taps 11-12 --remove A,B --out day --seed 2 > printed
 diff - printed <<'END'
 Card 1 takes 11 taps and 2 removals.
 Card 2 takes 11 taps and 2 removals.

@@ -1,47 +1,37 @@
 #!/bin/sh
 # Runs each command of the built program, $PROGRAM, on networks of 16 dots with huge families.
 # The first family's size and depth were worked out separately, by a plain search in C.
-set -eu
+. "$(dirname "$0")/helpers.sh"
 
-ring=A-B-C-D-E-F-G-H-I-J-K-L-M-N-O-P-A
-start="$ring A-D-G-J-M-P-C-F-I-L-O-B-E-H-K-N-A A-F B-K C-M E-O"
-
-expect_text() {
-  grep -qF -- "$2" "$1" || { echo "expected '$2' in $1, but got: $(cat "$1")"; exit 1; }
-}
-
-printf 'start: %s\ntarget: %s\n' "$start" "$ring" > impossible
-code=0
-"$PROGRAM" solve impossible > out || code=$?
-[ "$code" = 1 ] || { echo "expected exit code 1, but got $code"; exit 1; }
+printf 'start: %s\ntarget: %s\n' "$huge_start" "$ring" > impossible
+run 1 solve impossible > out
 expect_text out 'all 16,818,516 networks'
 
 # set only searches forward and solve searches from both ends, so each checks the other's count.
-"$PROGRAM" set "$start" --seed 1 > hardest
+run 0 set "$huge_start" --seed 1 > hardest
 expect_text hardest 'takes 16 taps.'
-"$PROGRAM" solve hardest > out
+run 0 solve hardest > out
 expect_text out 'takes 16 taps:'
 
-"$PROGRAM" set "$start" --seed 1 --taps 10 --remove H > measured
-"$PROGRAM" solve measured > out
+run 0 set "$huge_start" --seed 1 --taps 10 --remove H > measured
+run 0 solve measured > out
 expect_text out 'takes 10 taps and 1 removal:'
 
 # Following the hints finishes it in those 11 moves.
 moves=
 for _ in 1 2 3 4 5 6 7 8 9 10 11; do
-  "$PROGRAM" hint measured "$moves" > out
+  run 0 hint measured "$moves" > out
   expect_text out 'Next, '
   moves="$moves $(sed -n 's/^Next, \([a-z]* [A-P]\)\..*/\1/p' out)"
 done
 
-"$PROGRAM" hint measured "$moves" > out
+run 0 hint measured "$moves" > out
 expect_text out 'Solved!'
 
 # This is the costliest kind of tie: choosing among the hardest targets replays most of the family.
 # The checksum is of what was printed when every search was a listing.
 late_tie='A-B A-I A-L A-N A-O B-C B-D B-F B-J C-G C-L C-P D-I E-F E-H E-J E-K E-M F-G F-N F-O G-J
 G-K G-M H-I H-L H-N I-J I-K J-L K-L K-N K-O M-P'
-"$PROGRAM" set "$late_tie" --seed 1 > hardest
-"$PROGRAM" solve hardest > out
-cat hardest out | cksum > sum
-expect_text sum '2375676127 '
+run 0 set "$late_tie" --seed 1 > hardest
+run 0 solve hardest > out
+expect_checksum '2375676127 3580' hardest out

@@ -1,11 +1,9 @@
 #!/bin/sh
 # Draws starts of 16 dots, and checks that the built program, $PROGRAM, makes 100 of their hardest
 # cards in the time that README.md gives. slow/pack_times.sh passes it more draws than it makes alone.
-set -eu
+. "$(dirname "$0")/helpers.sh"
 
-# README.md allows 12 s on four cores. Processor time on one isn't upset by what else is running.
-export STET_CORES=1
-ulimit -t 48
+limit_each_run_to_a_packs_time
 
 # Prints a start whose last few dots have one link each, and whose others are linked at random. Each
 # such dot halves the family. The generator is written out so that every awk draws the same.
@@ -28,8 +26,8 @@ in_turn() {
 for draw in $(seq "${1:-1}" "${2:-6}"); do
   start=$(random_start "$draw" "$(in_turn "$draw" 0 1 1 4 2)")
   removed=$(in_turn "$draw" A,B,C,D,E,F A,B A,B,C A,B '' A A,B)
-  most=$("$PROGRAM" set "$start" --remove "$removed" | sed -n 's/^# This takes \([0-9]*\).*/\1/p')
-  options="--cards 100 --taps $((most - 1))-$most --remove=$removed --seed 1"
-  "$PROGRAM" pack "$start" $options --out "day-$draw" > printed ||
-    { echo "draw $draw failed or ran out of time: pack '$start' $options"; exit 1; }
+  run 0 set "$start" --remove "$removed" > puzzle
+  most=$(sed -n 's/^# This takes \([0-9]*\).*/\1/p' puzzle)
+  run 0 pack "$start" --cards 100 --taps "$((most - 1))-$most" --remove "$removed" --seed 1 \
+    --out "day-$draw" > printed
 done
