@@ -25,18 +25,18 @@ pub fn choose(request: Request, seeds: [Dials]) -> Rated? {
   claim if succeeds and result is some(rated) { request.is_met_by(rated) }
 
   twins = try Twins.find(request.start, request.kept, max_matches(request.start))
-  map = Chart(request.start)
-  var flooded = Flood(map, seeds)
-  var last = try last_candidates(request, twins, map, edit flooded)
+  chart = Chart(request.start)
+  var flooded = Flood(chart, seeds)
+  var last = try last_candidates(request, twins, chart, edit flooded)
   if last.settings is none {
     // It was a large layer, and it takes another flood to go back to it.
-    flooded = Flood(map, seeds)
-    while flooded.depth() < last.depth { flooded.advance(map) }
-    last.settings = new_settings(twins, map, flooded)
+    flooded = Flood(chart, seeds)
+    while flooded.depth() < last.depth { flooded.advance(chart) }
+    last.settings = new_settings(twins, chart, flooded)
   }
 
   start = State(request.start.links)
-  var order = Replay(map, flooded.seal(), start, request.batch_size)
+  var order = Replay(chart, flooded.seal(), start, request.batch_size)
   graphs = start.at_each(last.settings else panic("the settings have just been collected"))
   target = pick_as_listed(graphs, last.depth, request.kept, edit order, edit last.rng)
   Rated(request.start, request.kept, target, last.depth)
@@ -47,14 +47,19 @@ fn max_matches(start: Network) -> Int { max(3.pow(start.dots.count_ones()) / 16,
 
 // Floods as far as the layer that's wanted, or else to the end, and returns the last with new
 // targets.
-fn last_candidates(request: Request, twins: Twins, map: Chart, edit flooded: Flood) -> Candidates? {
+fn last_candidates(
+  request: Request,
+  twins: Twins,
+  chart: Chart,
+  edit flooded: Flood,
+) -> Candidates? {
   claim if succeeds and result is some(last) and request.wanted is some(taps) { last.depth == taps }
 
   var rng = random.new(request.seed), hardest: Candidates? = none
   loop {
-    flooded.advance(map)
+    flooded.advance(chart)
     if flooded.is_exhausted() { break }
-    if not flooded.any_in_frontier(map, setting => is_new(setting, twins, map, flooded)) {
+    if not flooded.any_in_frontier(chart, setting => is_new(setting, twins, chart, flooded)) {
       continue
     }
 
@@ -62,7 +67,7 @@ fn last_candidates(request: Request, twins: Twins, map: Chart, edit flooded: Flo
     is_wanted = request.wanted == depth
     could_be_last = request.wanted is none and flooded.small_layers.has(depth)
     settings: List<Dials>? = if is_wanted or could_be_last {
-      new_settings(twins, map, flooded)
+      new_settings(twins, chart, flooded)
     } else {
       none
     }
@@ -80,13 +85,13 @@ fn last_candidates(request: Request, twins: Twins, map: Chart, edit flooded: Flo
   last
 }
 
-fn new_settings(twins: Twins, map: Chart, flooded: Flood) -> List<Dials> {
-  flooded.frontier_where(map, setting => is_new(setting, twins, map, flooded))
+fn new_settings(twins: Twins, chart: Chart, flooded: Flood) -> List<Dials> {
+  flooded.frontier_where(chart, setting => is_new(setting, twins, chart, flooded))
 }
 
 // Whether no earlier layer has the target that this setting leaves.
-inline fn is_new(setting: Dials, twins: Twins, map: Chart, flooded: Flood) -> Bool {
-  not twins.any(setting, twin => flooded.has_passed(map.position(twin)))
+inline fn is_new(setting: Dials, twins: Twins, chart: Chart, flooded: Flood) -> Bool {
+  not twins.any(setting, twin => flooded.has_passed(chart.position(twin)))
 }
 
 // Returns the target that `pick_new` would. Its part is in the order of the first graph that leaves

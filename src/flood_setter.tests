@@ -38,14 +38,14 @@ test "a flood goes on past a layer that has no new target" {
   (names, start) = notation.read_start("A-B-C-D-E-F-G-H-I-A")
   kept = names.read_dots("A B E")
   twins = Twins.find(start, kept, Int.max_value()) else panic("there's no limit")
-  map = Chart(start)
-  var flooded = Flood(map, matching.settings(start, start))
+  chart = Chart(start)
+  var flooded = Flood(chart, matching.settings(start, start))
 
   wanted: TapCount? = each(none, 1, 2, 5, 6)
   request = Request { start, kept, wanted, seed: 1, batch_size: family.default_batch_size }
   if wanted is some(taps) and taps is 1 | 5 {
-    expect last_candidates(request, twins, map, edit flooded) fails NoPuzzle.wrong_length(taps, 6)
+    expect last_candidates(request, twins, chart, edit flooded) fails NoPuzzle.wrong_length(taps, 6)
   } else {
-    expect last_candidates(request, twins, map, edit flooded)?.depth == (wanted else 6)
+    expect last_candidates(request, twins, chart, edit flooded)?.depth == (wanted else 6)
   }
 }

@@ -27,22 +27,22 @@ pub fn fewest_taps(puzzles: [Far], seeds: [Dials], batch_size: BatchSize) -> Lis
 }
 
 fn without_removals(far: Far, seeds: [Dials], batch_size: BatchSize) -> List<Dot> {
-  map = Chart(far.puzzle.start)
-  var from_start = Flood(map, seeds)
-  var from_target = Flood(map, far.goals)
-  var meeting = from_start.meeting(from_target, map)
+  chart = Chart(far.puzzle.start)
+  var from_start = Flood(chart, seeds)
+  var from_target = Flood(chart, far.goals)
+  var meeting = from_start.meeting(from_target, chart)
   while meeting.is_empty() {
     is_targets_turn = from_target.frontier_size() < from_start.frontier_size()
     edit smaller = if is_targets_turn { from_target } else { from_start }
-    advance(edit smaller, map)
-    meeting = from_start.meeting(from_target, map)
+    advance(edit smaller, chart)
+    meeting = from_start.meeting(from_target, chart)
   }
 
   start = State(far.puzzle.start.links)
   (start_depth, target_depth) = (from_start.depth(), from_target.depth())
   is_target_smaller = from_target.frontier_size() < from_start.frontier_size()
-  var forward = Replay(map, from_start.seal(), start, batch_size)
-  var backward = Replay(map, from_target.seal(), start.at_each(far.goals[..1])[0], batch_size)
+  var forward = Replay(chart, from_start.seal(), start, batch_size)
+  var backward = Replay(chart, from_target.seal(), start.at_each(far.goals[..1])[0], batch_size)
 
   graphs = start.at_each(meeting)
   middle = if is_target_smaller {
@@ -59,28 +59,28 @@ fn without_removals(far: Far, seeds: [Dials], batch_size: BatchSize) -> List<Dot
 // replay most of the family, so the targets share one flood and one replay.
 fn with_removals(puzzles: [Far], seeds: [Dials], batch_size: BatchSize) -> List<List<Dot>> {
   start = puzzles[0].puzzle.start
-  map = Chart(start)
-  var from_start = Flood(map, seeds)
-  arrivals = flood_to_each(edit from_start, map, puzzles)
+  chart = Chart(start)
+  var from_start = Flood(chart, seeds)
+  arrivals = flood_to_each(edit from_start, chart, puzzles)
   sizes = copy from_start.sizes
-  var forward = Replay(map, from_start.seal(), State(start.links), batch_size)
+  var forward = Replay(chart, from_start.seal(), State(start.links), batch_size)
   puzzles.map(far => work_back(far.puzzle, arrivals[far.puzzle], sizes, edit forward, batch_size))
 }
 
 // A sealed flood can't tell a layer from the third after it, so each arrival is noted on the way.
-fn flood_to_each(edit from_start: Flood, map: Chart, puzzles: [Far]) -> Map<Puzzle, Arrival> {
+fn flood_to_each(edit from_start: Flood, chart: Chart, puzzles: [Far]) -> Map<Puzzle, Arrival> {
   var arrivals = Map<Puzzle, Arrival>()
   loop {
     for far in puzzles {
       if arrivals.has(far.puzzle) { continue }
-      goals = far.goals.filter(goal => from_start.frontier_has(map.position(goal)))
+      goals = far.goals.filter(goal => from_start.frontier_has(chart.position(goal)))
       if goals.size > 0 {
         arrivals[far.puzzle] = Arrival { distance: from_start.depth(), goals }
       }
     }
 
     if puzzles.all(far => arrivals.has(far.puzzle)) { return arrivals }
-    advance(edit from_start, map)
+    advance(edit from_start, chart)
   }
 }
 
@@ -120,8 +120,8 @@ fn work_back(
   forward.taps_to_seed(middle, depth).reversed() + from_target.taps_to_seed(middle.links)
 }
 
-fn advance(edit end: Flood, map: Chart) {
-  end.advance(map)
+fn advance(edit end: Flood, chart: Chart) {
+  end.advance(chart)
   if end.is_exhausted() { panic("the target has a setting, but no taps lead to it") }
 }
 

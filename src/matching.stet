@@ -70,14 +70,14 @@ pub fn each_match<E>(start: Network, kept: Dots, targets: [State], visit: fn(Int
   share = targets_share(start.dots, kept, targets.size)
   kept_links = among(kept)
 
-  // `latest` has an entry for each graph of the set, which is the head of its chain of origins.
-  var graphs = GraphSet(), latest = List<Int?>(), origins = List<Origin>()
+  // For each graph of the set, `latest` has the head of the chain of ways that made it.
+  var graphs = GraphSet(), latest = List<Int?>(), ways = List<Way>()
   for index, target in targets {
     target.each_setting(share, 0, state => {
       position = graphs.add(state.links.masked(kept_links))
       latest.grow_to(graphs.graphs.size, none)
-      origins.push(Origin { target: index, frame: state.frame, earlier: latest[position] })
-      latest[position] = origins.size - 1
+      ways.push(Way { target: index, frame: state.frame, earlier: latest[position] })
+      latest[position] = ways.size - 1
     })
   }
 
@@ -91,14 +91,14 @@ pub fn each_match<E>(start: Network, kept: Dots, targets: [State], visit: fn(Int
   for (position, frame) in meetings {
     var next = latest[position]
     while next is some(at) {
-      visit(origins[at].target, Match { from: origins[at].frame, to: frame })
-      next = origins[at].earlier
+      visit(ways[at].target, Match { from: ways[at].frame, to: frame })
+      next = ways[at].earlier
     }
   }
 }
 
 // How the targets' end made a graph, and the previous way that it made the same one.
-type Origin { target: Int, frame: Frame, earlier: Int? }
+type Way { target: Int, frame: Frame, earlier: Int? }
 
 // Returns the dots whose dials the targets' end tries, so that the two ends have about equal work.
 fn targets_share(start: Dots, kept: Dots, target_count: Size) -> Dots {

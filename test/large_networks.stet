@@ -117,11 +117,11 @@ fn check_set(start: Network, kept: Dots, wanted: TapCount?, seed: u64) -> Rated 
 fn check_layers(start: Network, kept: Dots) -> Int {
   var family = Family.of(start), most = 0
   var targets = List.filled_by(shard_count, _ => GraphSet())
-  (map, seeds) = (Chart(start), matching.settings(start, start))
-  var flooded = Flood(map, seeds)
+  (chart, seeds) = (Chart(start), matching.settings(start, start))
+  var flooded = Flood(chart, seeds)
   while not family.is_exhausted() {
     check(flooded.frontier_size() == family.frontier_size(), "the size of a flood's layer")
-    check(flooded.frontier(map).size == seeds.size * family.frontier_size(), "a layer's settings")
+    check(flooded.frontier(chart).size == seeds.size * family.frontier_size(), "a layer's settings")
 
     var left = List.filled_by(shard_count, _ => List<Links>())
     for shard in 0..shard_count {
@@ -135,7 +135,7 @@ fn check_layers(start: Network, kept: Dots) -> Int {
     targets.parallel_each((shard, edit set) => set.add_all(left[shard]))
     if targets.sum(set => set.graphs.size) > known { most = family.depth }
     family.advance()
-    flooded.advance(map)
+    flooded.advance(chart)
   }
 
   check(flooded.is_exhausted(), "the end of a flood")
