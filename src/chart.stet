@@ -11,16 +11,43 @@ import ./network { Network }
 // A smaller network wouldn't fill a block.
 pub const min_dots = 9
 
-pub type Vector = [u32; 32]
-pub const zeros: Vector = [0; 32]
+const cell_bits = 32
+pub const vector_cells = 32
+const vector_bits = vector_cells * cell_bits
+
+pub const row_cells = 27
+pub const block_rows = 27
 pub const block_vectors = 23
 
-// A block, in a form that a row can be read from or written to.
-pub type Cells = [u32; 32 * block_vectors]
-pub const no_cells: Cells = [0; 32 * block_vectors]
+pub type Vector = [u32; vector_cells]
+pub const zeros: Vector = [0; vector_cells]
 
-// The index of a bit, counting through the vectors.
+// A block, in a form that a row can be read from or written to.
+pub type Cells = [u32; vector_cells * block_vectors]
+pub const no_cells: Cells = [0; vector_cells * block_vectors]
+
+// The index of a bit in a plane, which is the vectors of all the blocks, end to end.
 pub type Position = Int where 0 <= it < 1 << 26
+
+pub inline fn block_of(position: Position) -> Size { vector_of(position) / block_vectors }
+
+inline fn vector_of(position: Position) -> Size { position / vector_bits }
+
+inline fn cell_of(position: Position) -> Size { position / cell_bits % vector_cells }
+
+inline fn bit_of(position: Position) -> Size { position % cell_bits }
+
+pub inline fn is_marked(plane: [Vector], position: Position) -> Bool {
+  (plane[vector_of(position)][cell_of(position)] >> bit_of(position)) & 1 == 1
+}
+
+pub fn mark(edit plane: [Vector], position: Position) {
+  plane[vector_of(position)][cell_of(position)] |= u32(1) << bit_of(position)
+}
+
+pub inline fn prefetch(plane: [Vector], position: Position) {
+  plane[vector_of(position)].prefetch(cell_of(position))
+}
 
 pub type Chart {
   pub readonly dots: Dots,
@@ -65,7 +92,10 @@ pub fn Chart.new(start: Network) -> Chart {
     dots: start.dots,
     block_count: 3.pow(digit_dots.size - min_dots),
     bit_turns: List.filled_by(27, bit => turns(digit_dots[..3], bit)),
-    cell_turns: List.filled_by(729, cell => turns(digit_dots[3..min_dots], cell)),
+    cell_turns: List.filled_by(
+      block_rows * row_cells,
+      cell => turns(digit_dots[3..min_dots], cell),
+    ),
     basis: basis_rows(pairing_parities(start, digit_dots)),
     digit_dots,
     steps,
@@ -75,8 +105,8 @@ pub fn Chart.new(start: Network) -> Chart {
 
 fn digit_step(digit: Size) -> Int {
   if digit < 3 { return 3.pow(digit) }
-  if digit < min_dots { return 32 * 3.pow(digit - 3) }
-  1024 * block_vectors * 3.pow(digit - min_dots)
+  if digit < min_dots { return cell_bits * 3.pow(digit - 3) }
+  vector_bits * block_vectors * 3.pow(digit - min_dots)
 }
 
 pub inline fn Chart.position(self, setting: Dials) -> Position {
@@ -113,7 +143,9 @@ pub inline fn Chart.list_block(
 
       var rest = cells[cell]
       while rest != 0 {
-        settings.push(first ^ @cell_turns[32 * index + cell] ^ @bit_turns[rest.trailing_zeros()])
+        settings.push(
+          first ^ @cell_turns[vector_cells * index + cell] ^ @bit_turns[rest.trailing_zeros()]
+        )
         rest &= rest - 1
       }
     }
@@ -125,7 +157,7 @@ pub inline fn Chart.list_block(
 // With the other dials fixed, a dial's three positions have either two reachable settings or none.
 // So the bits for a digit of 2 are the XOR of those for 0 and 1, and the basis gives all the rest.
 pub inline fn Chart.mark_reachable(self, block: Size, edit cells: Cells) {
-  var rows = [zeros; 27]
+  var rows = [zeros; block_rows]
   var ones = 0, twos = 0, rest = block, bit = 1
   while rest > 0 {
     if rest % 3 == 1 { ones |= bit }
@@ -147,22 +179,22 @@ pub inline fn Chart.mark_reachable(self, block: Size, edit cells: Cells) {
   for (sum, a, b) in sums { rows[sum] = xor(rows[a], rows[b]) }
 
   // Each row's spare cells are overwritten by the next row.
-  for row in 0..27 { store(edit cells, 27 * row, rows[row]) }
+  for row in 0..block_rows { store(edit cells, row_cells * row, rows[row]) }
 }
 
 pub inline fn load(cells: Cells, first: Size) -> Vector {
   var vector = zeros
-  for cell in 0..32 { vector[cell] = cells[first + cell] }
+  for cell in 0..vector_cells { vector[cell] = cells[first + cell] }
   vector
 }
 
 pub inline fn store(edit cells: Cells, first: Size, vector: Vector) {
-  for cell in 0..32 { cells[first + cell] = vector[cell] }
+  for cell in 0..vector_cells { cells[first + cell] = vector[cell] }
 }
 
 inline fn xor(a: Vector, b: Vector) -> Vector {
   var result = zeros
-  for cell in 0..32 { result[cell] = a[cell] ^ b[cell] }
+  for cell in 0..vector_cells { result[cell] = a[cell] ^ b[cell] }
   result
 }
 

@@ -3,7 +3,10 @@
 // A tap changes one digit of a setting, so a few masks and shifts tap a whole row of graphs at
 // once. A flood knows what's in each layer, but not in what order a listing would have found it.
 import parallel
-import ./chart { Cells, Chart, Position, Vector, block_vectors, load, no_cells, store, zeros }
+import ./chart {
+  Cells, Chart, Position, Vector, block_of, block_rows, block_vectors, is_marked, load, mark,
+  no_cells, row_cells, store, vector_cells, zeros,
+}
 import ./dials { Dials }
 import ./family
 
@@ -57,7 +60,7 @@ pub fn Flood.new(chart: Chart, seeds: [Dials]) -> Flood {
     position = chart.position(seed)
     mark(edit flood.current, position)
     mark(edit flood.next, position)
-    flood.blocks[position / 1024 / block_vectors].in_frontier += 1
+    flood.blocks[block_of(position)].in_frontier += 1
   }
 
   flood
@@ -188,18 +191,6 @@ pub fn Flood.seal(take self) -> Layers {
 // Returns the plane that has this layer, along with every third one before and after it.
 pub fn Layers.plane(self, depth: Size) -> [Vector] { @planes[depth % 3] }
 
-pub inline fn is_marked(plane: [Vector], position: Position) -> Bool {
-  (plane[position >> 10][(position >> 5) & 31] >> (position & 31)) & 1 == 1
-}
-
-pub inline fn prefetch(plane: [Vector], position: Position) {
-  plane[position >> 10].prefetch((position >> 5) & 31)
-}
-
-fn mark(edit plane: [Vector], position: Position) {
-  plane[position >> 10][(position >> 5) & 31] |= u32(1) << (position & 31)
-}
-
 fn from_each_block(chart: Chart, add: pure fn(Size, edit List<Dials>)) -> List<Dials> {
   parallel
     .filled_by(chart.block_count.ceil_div(job_blocks), job => {
@@ -253,20 +244,22 @@ simd fn advance_blocks(
 
     chart.mark_reachable(index, edit reachable)
     if is_source {
-      for at in 0..block_vectors { store(edit marked, 32 * at, own[at]) }
-      for row in 0..27 { store(edit within, 27 * row, tapped_within(marked, row)) }
+      for at in 0..block_vectors { store(edit marked, vector_cells * at, own[at]) }
+      for row in 0..block_rows {
+        store(edit within, row_cells * row, tapped_within(marked, row))
+      }
     }
 
     var counts = zeros, missing = zeros
     for part in 0..block_vectors {
-      var tapped = if is_source { load(within, 32 * part) } else { zeros }
+      var tapped = if is_source { load(within, vector_cells * part) } else { zeros }
       for source in sources[..source_count] { tapped = either(tapped, current[source + part]) }
 
       at = i * block_vectors + part
       var for_next = next[at], for_previous = previous[at]
-      for cell in 0..32 {
+      for cell in 0..vector_cells {
         seen = own[part][cell] | for_next[cell] | for_previous[cell]
-        unseen = reachable[32 * part + cell] & ~seen
+        unseen = reachable[vector_cells * part + cell] & ~seen
         fresh = tapped[cell] & unseen
         for_next[cell] = (for_next[cell] & ~own[part][cell]) | fresh
         for_previous[cell] |= fresh
@@ -278,7 +271,7 @@ simd fn advance_blocks(
     }
 
     var count: u32 = 0, any_missing: u32 = 0
-    for cell in 0..32 {
+    for cell in 0..vector_cells {
       count += counts[cell]
       any_missing |= missing[cell]
     }
@@ -289,23 +282,23 @@ simd fn advance_blocks(
 
 inline fn unmark(edit vectors: [Vector], marks: [Vector]) {
   for at, edit vector in vectors {
-    for cell in 0..32 { vector[cell] &= ~marks[at][cell] }
+    for cell in 0..vector_cells { vector[cell] &= ~marks[at][cell] }
   }
 }
 
 // Returns the bits of a row that are one digit away from a marked bit of the same block, along with
 // some that are marked themselves.
 inline fn tapped_within(block: Cells, row: Size) -> Vector {
-  marked = load(block, 27 * row)
+  marked = load(block, row_cells * row)
   var result = zeros
-  for cell in 0..32 {
+  for cell in 0..vector_cells {
     bits = marked[cell]
     result[cell] = spread(bits, 1, 0x124_9249) | spread(bits, 3, 0x1c_0e07) | spread(bits, 9, 0x1ff)
   }
 
   for mate in 0..6 {
-    for cell in 0..32 { result[cell] |= marked[mates[mate][cell]] }
-    result = either(result, load(block, 27 * Int(mates[mate][row])))
+    for cell in 0..vector_cells { result[cell] |= marked[mates[mate][cell]] }
+    result = either(result, load(block, row_cells * Int(mates[mate][row])))
   }
 
   result
@@ -319,13 +312,13 @@ inline fn spread(bits: u32, step: Int, firsts: u32) -> u32 {
 }
 
 // For each number below 27, the six that differ from it in one digit. The padding has itself.
-const mates: [[u8; 32]; 6] = list_mates()
+const mates: [[u8; vector_cells]; 6] = list_mates()
 
-fn list_mates() -> [[u8; 32]; 6] {
-  var all = [[u8(0); 32]; 6]
+fn list_mates() -> [[u8; vector_cells]; 6] {
+  var all = [[u8(0); vector_cells]; 6]
   for mate in 0..6 {
     step = 3.pow(mate / 2)
-    for index in 0..32 {
+    for index in 0..vector_cells {
       digit = index / step % 3
       other = index + ((digit + 1 + mate % 2) % 3 - digit) * step
       all[mate][index] = u8(if index < 27 { other } else { index })
@@ -337,12 +330,12 @@ fn list_mates() -> [[u8; 32]; 6] {
 
 inline fn either(a: Vector, b: Vector) -> Vector {
   var result = zeros
-  for cell in 0..32 { result[cell] = a[cell] | b[cell] }
+  for cell in 0..vector_cells { result[cell] = a[cell] | b[cell] }
   result
 }
 
 inline fn both(a: Vector, b: Vector) -> Vector {
   var result = zeros
-  for cell in 0..32 { result[cell] = a[cell] & b[cell] }
+  for cell in 0..vector_cells { result[cell] = a[cell] & b[cell] }
   result
 }

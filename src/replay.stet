@@ -6,10 +6,10 @@
 // of a layer only depends on the front of the one before, once a flood has said which graphs are in
 // it. A replay takes just the turns that it needs, which is usually a fraction of the first round.
 import parallel
-import ./chart { Chart, Vector }
+import ./chart { Chart, Vector, is_marked, prefetch }
 import ./dials { Dials, Frame, State }
 import ./family { Shards, default_batch_size, last_tap, shard_count, shard_of, worth_tapping }
-import ./flood { Layers, is_marked, prefetch }
+import ./flood { Layers }
 import ./graph_set { GraphSet }
 import ./links { Dot, Dots, Links, each_dot, tap }
 
