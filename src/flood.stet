@@ -5,10 +5,11 @@
 import parallel
 import ./chart {
   Cells, Chart, Position, Vector, block_of, block_rows, block_vectors, is_marked, load, mark,
-  no_cells, row_cells, store, vector_cells, zeros,
+  min_dots, no_cells, row_cells, store, vector_cells, zeros,
 }
 import ./dials { Dials }
 import ./family
+import ./links { max_dots }
 
 // How many blocks a thread takes at a time.
 const job_blocks = 81
@@ -16,6 +17,10 @@ const job_blocks = 81
 // How many vectors fill a page of memory, and a huge one.
 const page_vectors = 32
 const huge_page_vectors = 512 * page_vectors
+
+// The most blocks that a tap can lead into one from. Each digit that chooses the block has two
+// other values.
+const max_sources = 2 * (max_dots - min_dots)
 
 // A listing can't tap more graphs than this in one round.
 const max_small_layer = family.shard_count * family.default_batch_size
@@ -214,70 +219,94 @@ simd fn advance_blocks(
   edit next: [Vector],
   edit previous: [Vector],
 ) {
-  var reachable = no_cells, marked = no_cells, within = no_cells, sources = [0; 14]
+  var reachable = no_cells, marked = no_cells, within = no_cells, sources = [0; max_sources]
   for i, edit block in blocks {
     index = first + i
     is_source = block.in_frontier > 0
     own = current[index * block_vectors..][..block_vectors]
+    edit own_next = next[i * block_vectors..][..block_vectors]
     if block.is_full {
-      if is_source { unmark(edit next[i * block_vectors..][..block_vectors], own) }
+      if is_source { unmark(edit own_next, own) }
       block.in_frontier = 0
       continue
     }
 
-    // The blocks that differ from this one in one digit, and have some of the frontier.
-    var source_count = 0, step = 1, digits = index
-    while step < before.size {
-      digit = digits % 3
-      for other in [
-        index + ((digit + 1) % 3 - digit) * step,
-        index + ((digit + 2) % 3 - digit) * step,
-      ] {
-        sources[source_count] = other * block_vectors
-        source_count += Int(before[other].in_frontier > 0)
-      }
-
-      (step, digits) = (step * 3, digits / 3)
-    }
-
+    source_count = find_sources(before, index, edit sources)
     if source_count == 0 and not is_source { continue }
 
     chart.mark_reachable(index, edit reachable)
-    if is_source {
-      for at in 0..block_vectors { store(edit marked, vector_cells * at, own[at]) }
-      for row in 0..block_rows {
-        store(edit within, row_cells * row, tapped_within(marked, row))
-      }
-    }
+    if is_source { tap_within_block(own, edit marked, edit within) }
 
-    var counts = zeros, missing = zeros
-    for part in 0..block_vectors {
+    edit own_previous = previous[i * block_vectors..][..block_vectors]
+    block = mark_new_layer(reachable, own, edit own_next, edit own_previous, part => {
       var tapped = if is_source { load(within, vector_cells * part) } else { zeros }
       for source in sources[..source_count] { tapped = either(tapped, current[source + part]) }
-
-      at = i * block_vectors + part
-      var for_next = next[at], for_previous = previous[at]
-      for cell in 0..vector_cells {
-        seen = own[part][cell] | for_next[cell] | for_previous[cell]
-        unseen = reachable[vector_cells * part + cell] & ~seen
-        fresh = tapped[cell] & unseen
-        for_next[cell] = (for_next[cell] & ~own[part][cell]) | fresh
-        for_previous[cell] |= fresh
-        counts[cell] += u32(fresh.count_ones())
-        missing[cell] |= unseen & ~fresh
-      }
-
-      (next[at], previous[at]) = (for_next, for_previous)
-    }
-
-    var count: u32 = 0, any_missing: u32 = 0
-    for cell in 0..vector_cells {
-      count += counts[cell]
-      any_missing |= missing[cell]
-    }
-
-    block = Block { in_frontier: u16(count), is_full: any_missing == 0 }
+      tapped
+    })
   }
+}
+
+// Finds the blocks that differ from this one in one digit, and have some of the frontier. It writes
+// the index of each one's first vector, and returns how many there are.
+inline fn find_sources(blocks: [Block], index: Size, edit sources: [Int; max_sources]) -> Size {
+  var count = 0, step = 1, digits = index
+  while step < blocks.size {
+    digit = digits % 3
+    for other in [
+      index + ((digit + 1) % 3 - digit) * step,
+      index + ((digit + 2) % 3 - digit) * step,
+    ] {
+      sources[count] = other * block_vectors
+      count += Int(blocks[other].in_frontier > 0)
+    }
+
+    (step, digits) = (step * 3, digits / 3)
+  }
+
+  count
+}
+
+// Sets `within` to where taps lead without leaving the block. `marked` is just room to work in.
+inline fn tap_within_block(own: [Vector], edit marked: Cells, edit within: Cells) {
+  for at in 0..block_vectors { store(edit marked, vector_cells * at, own[at]) }
+  for row in 0..block_rows {
+    store(edit within, row_cells * row, tapped_within(marked, row))
+  }
+}
+
+// Marks the block's reachable settings that a tap leads to, and that no layer has yet, as the new
+// frontier. `tapped_in` returns where taps lead in each of the block's vectors.
+inline fn mark_new_layer(
+  reachable: Cells,
+  current: [Vector],
+  edit next: [Vector],
+  edit previous: [Vector],
+  tapped_in: fn(Size) -> Vector,
+) -> Block {
+  var counts = zeros, missing = zeros
+  for part in 0..block_vectors {
+    tapped = tapped_in(part)
+    var for_next = next[part], for_previous = previous[part]
+    for cell in 0..vector_cells {
+      seen = current[part][cell] | for_next[cell] | for_previous[cell]
+      unseen = reachable[vector_cells * part + cell] & ~seen
+      fresh = tapped[cell] & unseen
+      for_next[cell] = (for_next[cell] & ~current[part][cell]) | fresh
+      for_previous[cell] |= fresh
+      counts[cell] += u32(fresh.count_ones())
+      missing[cell] |= unseen & ~fresh
+    }
+
+    (next[part], previous[part]) = (for_next, for_previous)
+  }
+
+  var count: u32 = 0, any_missing: u32 = 0
+  for cell in 0..vector_cells {
+    count += counts[cell]
+    any_missing |= missing[cell]
+  }
+
+  Block { in_frontier: u16(count), is_full: any_missing == 0 }
 }
 
 inline fn unmark(edit vectors: [Vector], marks: [Vector]) {
