@@ -11,21 +11,32 @@ import ./dials { Dials, Frame, State }
 import ./family { Shards, default_batch_size, last_tap, shard_count, shard_of, worth_tapping }
 import ./flood { Layers }
 import ./graph_set { GraphSet }
-import ./links { Dot, Dots, Links, each_dot, tap }
+import ./links { Dot, Dots, Links, each_dot, max_dots, tap }
 
 // How many turns are taken side by side. Each has to divide the number of shards. Most layers only
 // need a few turns, but one that gets past its first round usually needs many.
 const first_round_turns = 4
 const later_round_turns = 16
 
+// The most taps that one turn can make.
+const max_taps = max_dots * default_batch_size
+
 // How many graphs ahead a shard fetches its slots.
 const prefetch_distance = 8
+
+// How many graphs have their bits fetched before any of those is read.
+const group_size = 32
 
 // The front of a shard's part of a layer, which is all that came from the first `turns_read` turns.
 type Shard { set: GraphSet, frames: List<Frame>, turns_read: Size }
 
-// A tap on the graph at this index of a batch.
+// A tap on a dot of the graph at some index of a batch.
 type Tap = u16
+
+inline fn pack_tap(index: Size, dot: Size) -> Tap { Tap(max_dots * index + dot) }
+
+// Returns the index and the dot.
+inline fn unpack_tap(packed: Tap) -> (Size, Dot) { (packed / max_dots, packed % max_dots) }
 
 // A turn's taps that lead into the next layer. Those for shard s are at `starts[s]..starts[s + 1]`.
 type Turn { taps: List<Tap>, starts: [u16; shard_count + 1] }
@@ -225,16 +236,17 @@ fn Replay.take_turns(edit self, depth: Size) {
 simd fn Turn.new(chart: Chart, plane: [Vector], graphs: [Links], frames: [Frame]) -> Turn {
   require graphs.size == frames.size, graphs.size <= default_batch_size
 
-  var taps = [Tap(0); 16 * default_batch_size], count = 0
+  var taps = [Tap(0); max_taps], count = 0
   for index, dots in onward_dots(chart, plane, graphs, frames)[..graphs.size] {
-    list_taps(index, dots, edit taps[count..count + 16])
+    list_taps(index, dots, edit taps[count..count + max_dots])
     count += dots.count_ones()
   }
 
   // This is a counting sort, which keeps each shard's taps in order.
-  var shards = [u8(0); 16 * default_batch_size], starts = [u16(0); shard_count + 1]
+  var shards = [u8(0); max_taps], starts = [u16(0); shard_count + 1]
   for i, made in taps[..count] {
-    shard = shard_of(tap(graphs[made >> 4], made & 15))
+    (index, dot) = unpack_tap(made)
+    shard = shard_of(tap(graphs[index], dot))
     shards[i] = u8(shard)
     starts[shard + 1] += 1
   }
@@ -258,9 +270,9 @@ inline fn onward_dots(
   graphs: [Links],
   frames: [Frame],
 ) -> [Dots; default_batch_size] {
-  var onward = [Dots(0); default_batch_size], positions = [[u32(0); 16]; 32]
-  for first in 0..graphs.size by 32 {
-    group = min(graphs.size - first, 32)
+  var onward = [Dots(0); default_batch_size], positions = [[u32(0); max_dots]; group_size]
+  for first in 0..graphs.size by group_size {
+    group = min(graphs.size - first, group_size)
     for i in 0..group {
       positions[i] = chart.after_each_tap(frames[first + i], worth_tapping(graphs[first + i]))
       for position in positions[i] { prefetch(plane, position) }
@@ -278,7 +290,7 @@ inline fn list_taps(index: Size, dots: Dots, edit taps: [Tap]) {
   var rest = dots
   for first in [0, 8] {
     for i in first..first + 8 {
-      taps[i] = Tap(16 * index + rest.trailing_zeros())
+      taps[i] = pack_tap(index, rest.trailing_zeros())
       rest &= rest -% 1
     }
 
@@ -287,9 +299,9 @@ inline fn list_taps(index: Size, dots: Dots, edit taps: [Tap]) {
 }
 
 // Returns the dots whose positions are marked.
-inline fn marked_dots(plane: [Vector], positions: [u32; 16]) -> Dots {
+inline fn marked_dots(plane: [Vector], positions: [u32; max_dots]) -> Dots {
   var dots: Dots = 0
-  for dot in 0..16 { dots |= u16(is_marked(plane, positions[dot])) << dot }
+  for dot in 0..max_dots { dots |= u16(is_marked(plane, positions[dot])) << dot }
   dots
 }
 
@@ -305,7 +317,8 @@ fn Shard.read_turns(edit self, index: Size, before: Front, batch_size: BatchSize
       source = before.shards[@turns_read % shard_count]
       start = @turns_read / shard_count * batch_size
       for made in before.turns[@turns_read].taps_for(index) {
-        parents.push((source.state(start + (made >> 4)), made & 15))
+        (at, dot) = unpack_tap(made)
+        parents.push((source.state(start + at), dot))
       }
 
       @turns_read += 1
