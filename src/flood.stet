@@ -219,7 +219,7 @@ simd fn advance_blocks(
   edit next: [Vector],
   edit previous: [Vector],
 ) {
-  var reachable = no_cells, marked = no_cells, within = no_cells, sources = [0; max_sources]
+  var reachable = no_cells, marked = no_cells, within = no_cells, sources = [u32(0); max_sources]
   for i, edit block in blocks {
     index = first + i
     is_source = block.in_frontier > 0
@@ -235,12 +235,12 @@ simd fn advance_blocks(
     if source_count == 0 and not is_source { continue }
 
     chart.mark_reachable(index, edit reachable)
-    if is_source { tap_within_block(own, edit marked, edit within) }
+    if is_source { tap_within_block(own, edit marked, edit within) } else { within = no_cells }
 
     edit own_previous = previous[i * block_vectors..][..block_vectors]
     block = mark_new_layer(reachable, own, edit own_next, edit own_previous, part => {
-      var tapped = if is_source { load(within, vector_cells * part) } else { zeros }
-      for source in sources[..source_count] { tapped = either(tapped, current[source + part]) }
+      var tapped = load(within, vector_cells * part)
+      for source in sources[..source_count] { tapped = either(tapped, current[Int(source) + part]) }
       tapped
     })
   }
@@ -248,7 +248,7 @@ simd fn advance_blocks(
 
 // Finds the blocks that differ from this one in one digit, and have some of the frontier. It writes
 // the index of each one's first vector, and returns how many there are.
-inline fn find_sources(blocks: [Block], index: Size, edit sources: [Int; max_sources]) -> Size {
+inline fn find_sources(blocks: [Block], index: Size, edit sources: [u32; max_sources]) -> Size {
   var count = 0, step = 1, digits = index
   while step < blocks.size {
     digit = digits % 3
@@ -256,7 +256,7 @@ inline fn find_sources(blocks: [Block], index: Size, edit sources: [Int; max_sou
       index + ((digit + 1) % 3 - digit) * step,
       index + ((digit + 2) % 3 - digit) * step,
     ] {
-      sources[count] = other * block_vectors
+      sources[count] = u32(other * block_vectors)
       count += Int(blocks[other].in_frontier > 0)
     }
 
